@@ -9,3 +9,11 @@ pub type Head = Int where it >= 1, "must be at least 1"
 pub type Appetite = Kg where it > 0, "must be more than 0"
 
 pub type Name = Text where not it.is_blank(), "can't be blank"
+
+pub type Hectares = Decimal(2)
+pub type Area = Hectares where it > 0, "must be more than 0"
+
+pub type RestDays = Int where it >= 0, "can't be negative"
+
+// A plan's first day is 0, and the days before it are negative.
+pub type Day = Int

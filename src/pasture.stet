@@ -1,0 +1,172 @@
+// The paddocks, and a record of what every herd has eaten from them. Recovery is a paddock's own
+// state, so no regrouping can reset it. The planner chooses where herds go, but it can only add to
+// the record through `Pasture.feed`.
+import ./herds { Herd, HerdId }
+import ./units { Area, Day, Kg, Name, RestDays }
+
+// A paddock as it is when the plan starts. Its amounts are for the whole area.
+pub data Field {
+  name: Name,
+  area: Area,
+  forage: Kg,
+  daily_growth: Kg,
+  rest_days: RestDays,
+  regrowth: Kg,
+  last_grazing: Grazing?,
+}
+
+// The last day that a paddock was grazed, and the forage that was left that evening.
+pub data Grazing { day: Day, herd: HerdId?, left: Kg }
+
+// One herd's day.
+pub data Ration {
+  day: Day,
+  herd: HerdId,
+  herd_name: Name,
+  head: Int,
+  place: Place,
+  eaten: Kg,
+  short: Kg,
+}
+
+pub type Place = yard | paddock(Visit)
+
+// `before` is the forage in the morning, and `after` is that plus a day's growth, less what's
+// eaten.
+pub data Visit { field: Size, before: Kg, after: Kg }
+
+pub type Pasture {
+  pub readonly fields: List<Field>,
+  pub readonly rations: List<Ration>,
+  wear: List<Wear>,
+}
+  // Every ration obeys the rules, given the ones that came before it.
+  claim is_sound(@fields, @rations)
+
+  // `wear` is only a summary of the record.
+  claim @wear.size == @fields.size
+  claim every at, field in @fields {
+    @wear[at].eaten.units == grams_eaten(at, @rations)
+      and @wear[at].last_grazing == last_grazing(field, at, @rations)
+  }
+
+// What grazing has done to one paddock so far.
+data Wear { eaten: Kg = 0, last_grazing: Grazing?, ran_out: Bool = false }
+
+spec fn is_sound(fields: [Field], rations: [Ration]) -> Bool {
+  ration = rations.last() else return true
+  earlier = rations[..rations.size - 1]
+  if not is_sound(fields, earlier) { return false }
+  :paddock(visit) = ration.place else return ration.eaten == 0
+  field = fields.get(visit.field) else return false
+  respects_recovery(field, last_grazing(field, visit.field, earlier), ration, visit)
+    and forage_adds_up(field, grams_eaten(visit.field, earlier), ration, visit)
+}
+
+// Either the same herd was there the day before, or the paddock has recovered. Both put the last
+// grazing on an earlier day, so two herds can't share a paddock.
+spec fn respects_recovery(field: Field, previous: Grazing?, ration: Ration, visit: Visit) -> Bool {
+  last = previous else return visit.before >= field.regrowth
+  (last.herd == ration.herd and ration.day == last.day + 1)
+    or (ration.day > last.day + field.rest_days and visit.before >= last.left + field.regrowth)
+}
+
+spec fn forage_adds_up(field: Field, eaten_earlier: Int, ration: Ration, visit: Visit) -> Bool {
+  visit.before.units == field.forage.units + field.daily_growth.units * ration.day - eaten_earlier
+    and visit.after == visit.before + field.daily_growth - ration.eaten
+    and ration.eaten >= 0
+    and visit.after >= 0
+}
+
+spec fn last_grazing(field: Field, at: Int, rations: [Ration]) -> Grazing? {
+  ration = rations.last() else return field.last_grazing
+  if ration.place is :paddock(visit) and visit.field == at {
+    return Grazing { day: ration.day, herd: ration.herd, left: visit.after }
+  }
+
+  last_grazing(field, at, rations[..rations.size - 1])
+}
+
+spec fn grams_eaten(at: Int, rations: [Ration]) -> Int {
+  rations.sum(ration => {
+    if ration.place is :paddock(visit) and visit.field == at { ration.eaten.units } else { 0 }
+  })
+}
+
+pub fn Pasture.new(take fields: List<Field>) -> Pasture {
+  claim result.fields == old fields and result.rations.is_empty()
+
+  wear = fields.map(field => Wear { last_grazing: field.last_grazing })
+  Pasture { fields, rations: [], wear }
+}
+
+// The forage on the morning of a day, if the paddock isn't grazed again before then.
+pub fn Pasture.forage(self, at: Size, day: Day) -> Kg {
+  @fields[at].forage + @fields[at].daily_growth * day - @wear[at].eaten
+}
+
+fn Pasture.has_recovered(self, at: Size, day: Day) -> Bool {
+  field = @fields[at]
+  last = @wear[at].last_grazing else return @forage(at, day) >= field.regrowth
+  days_rested = day - last.day - 1
+  days_rested >= field.rest_days and @forage(at, day) - last.left >= field.regrowth
+}
+
+// A herd that has run short has to leave. If it stayed to eat each day's growth, the paddock would
+// never get to rest.
+pub fn Pasture.may_stay(self, at: Size, herd: HerdId, day: Day) -> Bool {
+  last = @wear[at].last_grazing else return false
+  last.herd == herd and last.day == day - 1 and not @wear[at].ran_out
+}
+
+// The most that a herd could eat in a paddock on this day, which is 0 if it's closed to the herd.
+pub fn Pasture.on_offer(self, at: Size, herd: HerdId, day: Day) -> Kg {
+  is_open = @may_stay(at, herd, day) or @has_recovered(at, day)
+  if is_open { @forage(at, day) + @fields[at].daily_growth } else { 0 }
+}
+
+// Records a herd's day in a paddock, or in the yard if `choice` is none.
+pub fn Pasture.feed(edit self, herd: Herd, day: Day, choice: Size?) {
+  proved require if choice is some(at) { at < @fields.size and @on_offer(at, herd.id, day) > 0 }
+
+  claim @fields == old @fields
+  claim @rations.last() is some(ration)
+    and @rations == old @rations + [ration]
+    and accounts_for(ration, herd, day)
+
+  need = herd.animals.daily_need()
+  var place = Place.yard, eaten: Kg = 0
+  if choice is some(at) {
+    offered = @on_offer(at, herd.id, day)
+    eaten = min(need, offered)
+    left = offered - eaten
+    place = :paddock(Visit { field: at, before: @forage(at, day), after: left })
+    @wear[at] = Wear {
+      eaten: @wear[at].eaten + eaten,
+      last_grazing: Grazing { day, herd: herd.id, left },
+      ran_out: eaten < need,
+    }
+  }
+
+  @rations.push(Ration {
+    day,
+    herd: herd.id,
+    herd_name: herd.name,
+    head: herd.animals.head(),
+    place,
+    eaten,
+    short: need - eaten,
+  })
+}
+
+// All that the herd needs is either eaten or reported as short, and it's only short if there's
+// nothing left where it is.
+pub spec fn accounts_for(ration: Ration, herd: Herd, day: Day) -> Bool {
+  ration.day == day
+    and ration.herd == herd.id
+    and ration.herd_name == herd.name
+    and ration.head == herd.animals.exact_head()
+    and ration.eaten.units + ration.short.units == herd.animals.exact_grams()
+    and ration.short >= 0
+    and if ration.short > 0 and ration.place is :paddock(visit) { visit.after == 0 }
+}
