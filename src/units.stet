@@ -13,6 +13,10 @@ pub type Name = Text where not it.is_blank(), "can't be blank"
 pub type Hectares = Decimal(2)
 pub type Area = Hectares where it > 0, "must be more than 0"
 
+// With one decimal place here and two in an area, their product is a whole number of grams.
+pub type KgPerHectare = Decimal(1)
+pub type Cover = KgPerHectare where it >= 0, "can't be negative"
+
 pub type RestDays = Int where it >= 0, "can't be negative"
 
 // A plan's first day is 0, and the days before it are negative.

@@ -1,0 +1,68 @@
+// What the user supplies, and what can be wrong with it. A farm file is a Farm in JSON.
+import json { Json }
+import time { Date }
+import ./herds { HerdError, Regrouping }
+import ./units { Appetite, Area, Cover, Day, Head, Name, RestDays }
+
+// The plan runs from the morning of `start` to the evening of `end`.
+pub data Farm {
+  start: Date,
+  end: Date,
+  paddocks: List<Paddock>,
+  herds: List<StartingHerd>,
+  regroupings: List<Regrouping> = [],
+}
+
+pub Farm is Json
+
+pub data Paddock {
+  name: Name,
+  area: Area,
+  forage: Cover,  // What there is to eat when the plan starts.
+  growth: Cover,  // Each day.
+  rest_days: RestDays,
+  regrowth: Cover,  // What has to grow back after a grazing.
+  last_grazed: Date? = none,
+}
+
+pub data StartingHerd {
+  name: Name,
+  head: Head,
+  appetite: Appetite,
+  paddock: Name? = none,  // Where it's already grazing.
+}
+
+// Unknown names are refused, since a misspelled `last_grazed` would open a resting paddock.
+pub fn Farm.from_json(source: [u8]) -> Farm { json.decode_strict<Farm>(source) }
+
+pub fn Farm.day_of(self, date: Date) -> Day { time.days_between(@start, date) }
+pub fn Farm.day_count(self) -> Int { @day_of(@end) + 1 }
+
+pub type FarmError =
+  | ends_before_start
+  | repeated_paddock(Text)
+  | unknown_paddock(Text)
+  | shared_paddock(Text)
+  | grazed_after_start(Text)
+  | too_much_forage(Text)
+  | too_much_demand
+  | bad_herd(HerdError)
+  | regrouping_before_start(Date)
+  | bad_regrouping(Date, HerdError)
+
+FarmError is Shown {
+  fn text(self) -> Text {
+    match self {
+      :ends_before_start => "the end is before the start"
+      :repeated_paddock(name) => "there's already a paddock named \"{name}\""
+      :unknown_paddock(name) => "no paddock is named \"{name}\""
+      :shared_paddock(name) => "two herds start in \"{name}\""
+      :grazed_after_start(name) => "last_grazed of \"{name}\" has to be before the start"
+      :too_much_forage(name) => "\"{name}\" has more forage than can be counted"
+      :too_much_demand => "the herds eat more than can be counted"
+      :bad_herd(problem) => "{problem}"
+      :regrouping_before_start(date) => "the regrouping on {date} is before the start"
+      :bad_regrouping(date, problem) => "on {date}, {problem}"
+    }
+  }
+}

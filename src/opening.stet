@@ -1,0 +1,130 @@
+// Checks a farm, and works out how things stand on the first morning of its plan.
+import time { Date }
+import ./animals { Animals }
+import ./farm { Farm, FarmError, Paddock, StartingHerd }
+import ./herds { HerdId, Herds }
+import ./pasture { Field, Grazing }
+import ./units { Cover, Kg }
+
+pub data Opening { fields: List<Field>, herds: Herds }
+
+pub fn Opening.new(farm: Farm) -> Opening {
+  claim if succeeds {
+    has_all_animals(result.herds, farm) and has_all_paddocks(result.fields, farm)
+  }
+
+  check_dates(farm)
+  if total_demand(farm) is none { fail FarmError.too_much_demand }
+
+  var occupants = Map<Text, HerdId?>()
+  for paddock in farm.paddocks {
+    if occupants.has(paddock.name) { fail FarmError.repeated_paddock(paddock.name) }
+    occupants[paddock.name] = none
+  }
+
+  var herds = Herds()
+  for at, herd in farm.herds {
+    invariant herds.total_head() == head_of(farm.herds[..at])
+    invariant herds.total_grams() == grams_of(farm.herds[..at])
+
+    animals = Animals(herd.head, herd.appetite)
+    id = herds.add(herd.name, animals) catch problem { fail FarmError.bad_herd(problem) }
+    name = herd.paddock else continue
+    edit occupant = occupants.get(name) else fail FarmError.unknown_paddock(name)
+    if occupant is not none { fail FarmError.shared_paddock(name) }
+    occupant = id
+  }
+
+  fields = farm.paddocks.map(paddock => {
+    opening_field(farm, paddock, occupants[paddock.name])
+      else fail FarmError.too_much_forage(paddock.name)
+  })
+
+  Opening { fields, herds }
+}
+
+pub spec fn head_of(herds: [StartingHerd]) -> Int { herds.sum(herd => herd.head) }
+
+pub spec fn grams_of(herds: [StartingHerd]) -> Int {
+  herds.sum(herd => herd.head * herd.appetite.units)
+}
+
+pub spec fn has_all_animals(herds: Herds, farm: Farm) -> Bool {
+  herds.total_head() == head_of(farm.herds) and herds.total_grams() == grams_of(farm.herds)
+}
+
+pub spec fn has_all_paddocks(fields: [Field], farm: Farm) -> Bool {
+  fields.size == farm.paddocks.size
+    and every at, field in fields { describes(field, farm.paddocks[at], farm.start) }
+}
+
+spec fn describes(field: Field, paddock: Paddock, start: Date) -> Bool {
+  field.name == paddock.name
+    and field.rest_days == paddock.rest_days
+    and field.forage.units == paddock.forage.units * paddock.area.units
+    and field.daily_growth.units == paddock.growth.units * paddock.area.units
+    and field.regrowth.units == paddock.regrowth.units * paddock.area.units
+    and if paddock.last_grazed is some(date) {
+      field.last_grazing is some(last) and last.day >= time.days_between(start, date)
+    }
+}
+
+fn check_dates(farm: Farm) {
+  if farm.end < farm.start { fail FarmError.ends_before_start }
+
+  // There's no telling whether the starting herds already show an earlier regrouping.
+  for regrouping in farm.regroupings {
+    if regrouping.date() < farm.start { fail FarmError.regrouping_before_start(regrouping.date()) }
+  }
+}
+
+// All that the herds need during the plan, or none if that overflows. If it doesn't, nor does any
+// head count, daily need or total of shortfalls.
+fn total_demand(farm: Farm) -> Kg? {
+  var daily: Kg = 0
+  for herd in farm.herds {
+    daily = try daily.checked_add(try times(herd.appetite, herd.head))
+  }
+
+  times(daily, farm.day_count())
+}
+
+// Returns none if the forage could overflow during the plan.
+fn opening_field(farm: Farm, paddock: Paddock, occupant: HerdId?) -> Field? {
+  claim if succeeds and result is some(field) { describes(field, paddock, farm.start) }
+
+  if paddock.last_grazed is some(date) and farm.day_of(date) >= 0 {
+    fail FarmError.grazed_after_start(paddock.name)
+  }
+
+  forage = try over_area(paddock.forage, paddock)
+  daily_growth = try over_area(paddock.growth, paddock)
+  _ = try forage.checked_add(try times(daily_growth, farm.day_count()))
+
+  last_grazing: Grazing? = if occupant is not none {
+    Grazing { day: -1, herd: occupant, left: forage }
+  } else if paddock.last_grazed is some(date) {
+    // No more can have grown back than is standing now, whatever the estimate says.
+    day = farm.day_of(date)
+    regrown = min(forage, try times(daily_growth, -day - 1))
+    Grazing { day, herd: none, left: forage - regrown }
+  } else {
+    none
+  }
+
+  Field {
+    name: paddock.name,
+    area: paddock.area,
+    forage,
+    daily_growth,
+    rest_days: paddock.rest_days,
+    regrowth: try over_area(paddock.regrowth, paddock),
+    last_grazing,
+  }
+}
+
+fn over_area(cover: Cover, paddock: Paddock) -> Kg? {
+  Kg.units(try cover.units.checked_mul(paddock.area.units))
+}
+
+fn times(amount: Kg, count: Int) -> Kg? { Kg.units(try amount.units.checked_mul(count)) }

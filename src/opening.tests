@@ -1,0 +1,46 @@
+import ./herds { Rename }
+import ./samples { april, farm_of, herd, paddock }
+
+fn field_of(only: Paddock) -> Field { Opening(farm_of(10, [only], [])).fields[0] }
+
+test "amounts per hectare are multiplied by the area, exactly" {
+  field = field_of(Paddock { ..paddock("A", 1000.1, growth: 0.1, regrowth: 800), area: 2.25 })
+  expect field.forage == 2250.225 and field.daily_growth == 0.225 and field.regrowth == 1800
+}
+
+test "what an earlier grazing left is worked out from the growth since" {
+  expect field_of(paddock("A", 100, growth: 10, last_grazed: april(0))).last_grazing
+    == Grazing { day: -1, herd: none, left: 100 }
+  expect field_of(paddock("A", 100, growth: 10, last_grazed: april(-3))).last_grazing
+    == Grazing { day: -4, herd: none, left: 70 }
+  expect field_of(paddock("A", 100, growth: 10, last_grazed: april(-50))).last_grazing
+    == Grazing { day: -51, herd: none, left: 0 }
+}
+
+test "a paddock that a herd starts in was grazed the day before" {
+  paddocks: List<Paddock> = [paddock("A", 100, last_grazed: april(-50))]
+  opening = Opening(farm_of(10, paddocks, [herd("ewes", 1), herd("cows", 1, starts_in: "A")]))
+  expect opening.fields[0].last_grazing
+    == Grazing { day: -1, herd: opening.herds.all[1].id, left: 100 }
+}
+
+test "a farm that contradicts itself is refused" {
+  a = paddock("A", 100)
+  expect Opening(farm_of(0, [a], [])) fails :ends_before_start
+  expect Opening(farm_of(1, [a, a], [])) fails :repeated_paddock("A")
+  expect Opening(farm_of(1, [a], [herd("x", 1, "B")])) fails :unknown_paddock("B")
+  expect Opening(farm_of(1, [a], [herd("x", 1, "A"), herd("y", 1, "A")])) fails :shared_paddock("A")
+  expect Opening(farm_of(1, [a], [herd("x", 1), herd("x", 2)])) fails :bad_herd(:name_taken("x"))
+  expect field_of(paddock("A", 100, last_grazed: april(1))) fails :grazed_after_start("A")
+
+  early = Rename { date: april(0), herd: "x", to: "y" }
+  expect Opening(farm_of(1, [a], [herd("x", 1)], [:rename(early)])) fails :regrouping_before_start(
+    _
+  )
+}
+
+test "amounts that would overflow during the plan are refused" {
+  expect field_of(paddock("A", 10_000_000_000_000_000)) fails :too_much_forage("A")
+  expect field_of(paddock("A", 0, growth: 1_000_000_000_000_000)) fails :too_much_forage("A")
+  expect Opening(farm_of(10, [], [herd("x", 100_000_000_000_000)])) fails :too_much_demand
+}
