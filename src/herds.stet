@@ -92,7 +92,8 @@ pub fn Herds.regrouped(self, regrouping: Regrouping) -> Herds {
     every herd in result.all { herd.id >= @next_id or @had(herd) }
   }
 
-  var herds = self
+  // One that's refused may stop halfway, so it works on a copy.
+  var herds = copy self
   match regrouping {
     :split(split) => herds.split(split)
     :merge(merge) => herds.merge(merge)

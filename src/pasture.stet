@@ -125,9 +125,22 @@ pub fn Pasture.on_offer(self, at: Size, herd: HerdId, day: Day) -> Kg {
   if is_open { @forage(at, day) + @fields[at].daily_growth } else { 0 }
 }
 
+// The place is open to the herd, and either feeds it fully or has as much as any that's open.
+pub spec fn Pasture.is_good_choice(self, herd: Herd, day: Day, choice: Size?) -> Bool {
+  at = choice else return @offers_at_most(0, herd.id, day)
+  if at >= @fields.size { return false }
+  offered = @on_offer(at, herd.id, day)
+  offered > 0
+    and (offered.units >= herd.animals.exact_grams() or @offers_at_most(offered, herd.id, day))
+}
+
+spec fn Pasture.offers_at_most(self, amount: Kg, herd: HerdId, day: Day) -> Bool {
+  every at in 0..@fields.size { @on_offer(at, herd, day) <= amount }
+}
+
 // Records a herd's day in a paddock, or in the yard if `choice` is none.
 pub fn Pasture.feed(edit self, herd: Herd, day: Day, choice: Size?) {
-  proved require if choice is some(at) { at < @fields.size and @on_offer(at, herd.id, day) > 0 }
+  proved require @is_good_choice(herd, day, choice)
 
   claim @fields == old @fields
   claim @rations.last() is some(ration)

@@ -1,0 +1,139 @@
+// The library's entry point. It decides where each herd goes, one day at a time.
+import ./farm { Farm, FarmError }
+import ./herds { Herd, Herds }
+import ./opening { Opening, grams_of, has_all_animals, has_all_paddocks, head_of }
+import ./pasture { Pasture, Ration }
+import ./plans { Plan }
+import ./units { Day, Kg }
+
+// A plan in which herds run short is still a plan. This only fails for a mistake in the farm.
+pub fn plan(farm: Farm) -> Plan {
+  // Pasture's rules are about this farm's paddocks.
+  claim if succeeds {
+    has_all_paddocks(result.pasture.fields, farm) and result.start == farm.start
+  }
+
+  // Each day accounts for all of the animals that the farm began with, and all that they eat.
+  claim if succeeds { covers(result.pasture.rations, farm, farm.day_count()) }
+
+  opening = Opening(farm)
+  regroupings = farm.regroupings.group_by(regrouping => farm.day_of(regrouping.date()))
+  var pasture = Pasture(opening.fields), herds = opening.herds
+  for day in 0..farm.day_count() {
+    invariant has_all_paddocks(pasture.fields, farm) and has_all_animals(herds, farm)
+    invariant covers(pasture.rations, farm, day)
+
+    if regroupings.get(day) is some(due) {
+      for regrouping in due {
+        invariant has_all_animals(herds, farm)
+
+        herds = herds.regrouped(regrouping) catch problem {
+          fail FarmError.bad_regrouping(regrouping.date(), problem)
+        }
+      }
+    }
+
+    feed_all(edit pasture, herds, day)
+  }
+
+  Plan { start: farm.start, pasture }
+}
+
+spec fn covers(rations: [Ration], farm: Farm, day_count: Int) -> Bool {
+  every day: Int {
+    if 0 <= day < day_count {
+      head_on(rations, day) == head_of(farm.herds)
+        and grams_on(rations, day) == grams_of(farm.herds)
+    } else {
+      head_on(rations, day) == 0 and grams_on(rations, day) == 0
+    }
+  }
+}
+
+spec fn head_on(rations: [Ration], day: Int) -> Int {
+  rations.sum(ration => if ration.day == day { ration.head } else { 0 })
+}
+
+spec fn grams_on(rations: [Ration], day: Int) -> Int {
+  rations.sum(ration => if ration.day == day { ration.eaten.units + ration.short.units } else { 0 })
+}
+
+fn feed_all(edit pasture: Pasture, herds: Herds, today: Day) {
+  claim pasture.fields == old pasture.fields
+  claim adds_herds(old pasture.rations, pasture.rations, herds.all, today)
+
+  // Herds that needn't move go first, so that nobody takes their paddock. Then the hungriest
+  // choose, since fewer paddocks can feed them.
+  var turns = herds.all.map(herd => (herd, settled_in(pasture, herd, today) is none))
+  turns.sort_by(((herd, must_move)) => (must_move, -herd.animals.daily_need()))
+  in_order = turns.map(((herd, _)) => herd)
+  for at, herd in in_order {
+    invariant pasture.fields == old pasture.fields
+    invariant adds_herds(old pasture.rations, pasture.rations, in_order[..at], today)
+
+    choice = settled_in(pasture, herd, today) else best_paddock(pasture, herd, today)
+    pasture.feed(herd, today, choice)
+  }
+}
+
+spec fn adds_herds(before: [Ration], after: [Ration], herds: [Herd], today: Day) -> Bool {
+  head = herds.sum(herd => herd.animals.exact_head())
+  grams = herds.sum(herd => herd.animals.exact_grams())
+  every day: Int {
+    head_on(after, day) == head_on(before, day) + (if day == today { head } else { 0 })
+      and grams_on(after, day) == grams_on(before, day) + (if day == today { grams } else { 0 })
+  }
+}
+
+// The paddock that the herd is in, if that can feed it for another whole day.
+fn settled_in(pasture: Pasture, herd: Herd, day: Day) -> Size? {
+  claim if result is not none { pasture.is_good_choice(herd, day, result) }
+
+  for at in 0..pasture.fields.size {
+    if pasture.may_stay(at, herd.id, day) {
+      offered = pasture.on_offer(at, herd.id, day)
+      return if offered > 0 and offered >= herd.animals.daily_need() { at } else { none }
+    }
+  }
+
+  none
+}
+
+// Returns none if no paddock that's open to the herd has anything to eat.
+fn best_paddock(pasture: Pasture, herd: Herd, day: Day) -> Size? {
+  claim pasture.is_good_choice(herd, day, result)
+
+  need = herd.animals.daily_need()
+  var best: (Size, Rank)? = none
+  for at, field in pasture.fields {
+    invariant if best is some((chosen, leader)) {
+      chosen < at
+        and pasture.on_offer(chosen, herd.id, day) > 0
+        and leader.eaten == min(need, pasture.on_offer(chosen, herd.id, day))
+    }
+
+    invariant every other in 0..at {
+      rival = pasture.on_offer(other, herd.id, day)
+      if best is some((_, leader)) { min(need, rival) <= leader.eaten } else { rival <= 0 }
+    }
+
+    offered = pasture.on_offer(at, herd.id, day)
+    if offered <= 0 { continue }
+    rank = Rank {
+      eaten: min(need, offered),
+      avoids_move: pasture.may_stay(at, herd.id, day),
+      cover: pasture.forage(at, day).units / field.area.units,
+    }
+
+    if best is some((_, leader)) and rank <= leader { continue }
+    best = (at, rank)
+  }
+
+  best.map(((at, _)) => at)
+}
+
+// The highest rank wins, and earlier fields count first. `cover` is the forage per hectare, so the
+// tallest grass is grazed first and the rest gets longer to grow.
+data Rank { eaten: Kg, avoids_move: Bool, cover: Int }
+
+Rank is Ordered

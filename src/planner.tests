@@ -1,0 +1,94 @@
+import ./farm { Paddock }
+import ./herds { Merge, Regrouping, Rename, Split }
+import ./samples { april, farm_of, herd, paddock }
+
+// One item for each day, such as "cows A, ewes yard -20", where the ewes are 20 kg short.
+fn diary(farm: Farm) -> List<Text> {
+  pasture = plan(farm).pasture
+  pasture.rations.group_by(ration => ration.day).map((_, rations) => {
+    rations.map(ration => entry(pasture, ration)).sorted().join(", ")
+  })
+}
+
+fn entry(pasture: Pasture, ration: Ration) -> Text {
+  place: Str = if ration.place is :paddock(visit) {
+    pasture.fields[visit.field].name
+  } else {
+    "yard"
+  }
+
+  short = if ration.short > 0 { " -{ration.short.text().without_trailing_zeros()}" } else { "" }
+  "{ration.herd_name} {place}{short}"
+}
+
+test "a herd stays while there's a whole day's feed, and then takes the tallest grass" {
+  wide = Paddock { ..paddock("Wide", 15), area: 100 }
+  expect diary(farm_of(5, [wide, paddock("A", 20), paddock("B", 25)], [herd("cows", 1)]))
+    == ["cows B", "cows B", "cows A", "cows A", "cows Wide"]
+}
+
+test "a paddock that feeds the herd beats a taller one that doesn't" {
+  tiny = Paddock { ..paddock("Tiny", 900), area: 0.01 }
+  expect diary(farm_of(2, [tiny, paddock("A", 10)], [herd("cows", 1)]))
+    == ["cows A", "cows Tiny -1"]
+}
+
+test "the hungriest herd chooses first, and ties go by the order in the farm" {
+  paddocks: List<Paddock> = [paddock("A", 10), paddock("B", 10), paddock("C", 50)]
+  expect diary(farm_of(1, paddocks, [herd("y", 1), herd("x", 1), herd("z", 5)]))
+    == ["x B, y A, z C"]
+}
+
+test "a hungrier herd doesn't push one out of a paddock that needs no rest" {
+  farm = farm_of(1, [paddock("A", 100, rest_days: 0)], [herd("big", 5), herd("small", 1, "A")])
+  expect diary(farm) == ["big yard -50, small A"]
+}
+
+test "with nothing ready, a herd finishes its paddock and waits in the yard" {
+  farm = farm_of(5, [paddock("A", 12, growth: 2, rest_days: 2)], [herd("cows", 1)])
+  expect diary(farm) == ["cows A", "cows A -4", "cows yard -10", "cows yard -10", "cows A -4"]
+}
+
+test "a farm may have no paddocks, or no herds" {
+  expect diary(farm_of(1, [], [herd("cows", 1)])) == ["cows yard -10"]
+  expect diary(farm_of(9, [paddock("A", 10)], [])).is_empty()
+}
+
+test "a new name doesn't open a resting paddock" {
+  rename = Rename { date: april(3), herd: "cows", to: "fresh" }
+  only = paddock("A", 4, growth: 5, rest_days: 2)
+  expect diary(farm_of(4, [only], [herd("cows", 1)], [:rename(rename)]))
+    == ["cows A -1", "cows yard -10", "fresh yard -10", "fresh A"]
+}
+
+test "herds that swap names stay where they are" {
+  swap = [("x", "spare"), ("y", "x"), ("spare", "y")].map(((from, to)) => {
+    Regrouping.rename(Rename { date: april(2), herd: from, to })
+  })
+
+  farm = farm_of(2, [paddock("A", 99), paddock("B", 99)], [herd("x", 1), herd("y", 1)], swap)
+  expect diary(farm) == ["x A, y B", "x B, y A"]
+}
+
+test "animals that are split off can't go back for what their herd left" {
+  split = Split { date: april(3), herd: "cows", head: 1, into: "few" }
+  paddocks: List<Paddock> = [paddock("A", 90), paddock("B", 90)]
+  expect diary(farm_of(3, paddocks, [herd("cows", 5)], [:split(split)]))
+    == ["cows A", "cows B", "cows B, few yard -10"]
+}
+
+test "a merged herd needs a ready paddock, and both of the old ones rest" {
+  merge = Merge { date: april(2), herds: ["x", "y"], into: "x" }
+  paddocks: List<Paddock> = [paddock("A", 99, rest_days: 2), paddock("B", 99), paddock("C", 20)]
+  expect diary(farm_of(4, paddocks, [herd("x", 1), herd("y", 1)], [:merge(merge)]))
+    == ["x A, y B", "x C", "x yard -20", "x A"]
+}
+
+test "regroupings go by date, and those after the end have no effect" {
+  renames = [(9, "c", "d"), (3, "b", "c"), (1, "a", "b")].map(((day, from, to)) => {
+    Regrouping.rename(Rename { date: april(day), herd: from, to })
+  })
+
+  expect diary(farm_of(3, [paddock("P", 99)], [herd("a", 1)], renames)) == ["b P", "b P", "c P"]
+  expect plan(farm_of(3, [], [herd("z", 1)], renames)) fails :bad_regrouping(_, :unknown_herd("a"))
+}

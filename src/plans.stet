@@ -1,0 +1,5 @@
+// A finished plan.
+import time { Date }
+import ./pasture { Pasture }
+
+pub data Plan { start: Date, pasture: Pasture }
