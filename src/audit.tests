@@ -1,0 +1,191 @@
+// Walks random farms through their plans an animal at a time, and checks the rules in NOTES.md.
+// It reads only the stays and shortfalls, as a rancher would, and shares no logic with the planner.
+import random { Rng }
+import ./farm { Farm, Paddock, StartingHerd }
+import ./herds { Merge, Regrouping, Rename, Split }
+import ./planner { plan }
+import ./plans { Shortfall, Stay }
+import ./samples { april, farm_of }
+import ./units { Hectares, Kg, KgPerHectare, Name }
+
+const day_count = 25
+
+data Animal { herd: Name, appetite: Kg }
+
+// `rolls` lists the animals on each day, always in the same order. Item 0 is before the start.
+data Story { farm: Farm, rolls: List<List<Animal>> }
+
+fn random_story(seed: u64) -> Story {
+  var rng = random.new(seed), farm = farm_of(day_count, [], []), animals = List<Animal>()
+  for at in 0..rng.below(9) { farm.paddocks.push(random_paddock(edit rng, "P{at}")) }
+  for at in 0..1 + rng.below(3) {
+    herd = StartingHerd {
+      name: "H{at}",
+      head: 1 + rng.below(6),
+      appetite: Kg.units(500 * (1 + rng.below(4))),
+      paddock: if rng.below(2) == 0 { farm.paddocks.get(at)?.name } else { none },
+    }
+
+    animals.grow_by(herd.head, Animal { herd: herd.name, appetite: herd.appetite })
+    farm.herds.push(herd)
+  }
+
+  var rolls: List<List<Animal>> = [animals]
+  for day in 1..=day_count {
+    while rng.below(3) == 0 {
+      farm.regroupings.push(random_regrouping(edit rng, edit animals, day) else continue)
+    }
+
+    rolls.push(animals)
+  }
+
+  Story { farm, rolls }
+}
+
+// The numbers are small and round, so that amounts often tie or just reach a limit.
+fn random_paddock(edit rng: Rng, name: Name) -> Paddock {
+  Paddock {
+    name,
+    area: Hectares.units(50 * (1 + rng.below(4))),
+    forage: KgPerHectare(rng.below(30)),
+    growth: KgPerHectare(rng.below(4)),
+    rest_days: rng.below(7),
+    regrowth: KgPerHectare(3 * rng.below(4)),
+    last_grazed: if rng.below(3) == 0 { april(-rng.below(8)) } else { none },
+  }
+}
+
+// There are few names, so they often pass from one herd to another.
+fn random_regrouping(edit rng: Rng, edit animals: List<Animal>, day: Int) -> Regrouping? {
+  date = april(day)
+  one = copy animals[rng.below(animals.size)]
+  other = copy animals[rng.below(animals.size)]
+  name: Name = "H{rng.below(6)}"
+  is_free = animals.all(animal => animal.herd != name)
+  match rng.below(3) {
+    0 if is_free => {
+      for edit animal in animals {
+        if animal.herd == one.herd { animal.herd = name }
+      }
+
+      :rename(Rename { date, herd: one.herd, to: name })
+    }
+    1 if one.herd != other.herd and (is_free or name == one.herd or name == other.herd) => {
+      for edit animal in animals {
+        if animal.herd == one.herd or animal.herd == other.herd { animal.herd = name }
+      }
+
+      :merge(Merge { date, herds: [one.herd, other.herd], into: name })
+    }
+    2 if is_free => {
+      head = 1 + rng.below(animals.count(animal => animal == one))
+      if head == animals.count(animal => animal.herd == one.herd) { return none }
+      for _ in 0..head {
+        at = animals.find(one) else panic("they were just counted")
+        animals[at].herd = name
+      }
+
+      :split(Split { date, herd: one.herd, head, appetite: one.appetite, into: name })
+    }
+    else => none
+  }
+}
+
+// A paddock, as someone who walked it every day would know it.
+data Ground { paddock: Paddock, grass: Kg, days_rested: Int, regrown: Kg }
+
+fn Ground.new(paddock: Paddock, farm: Farm) -> Ground {
+  grass = in_all(paddock.forage, paddock)
+  var ground = Ground { paddock, grass, days_rested: 0, regrown: 0 }
+  if farm.herds.any(herd => herd.paddock == paddock.name) { return ground }
+  date = paddock.last_grazed else return Ground { ..ground, days_rested: 999, regrown: grass }
+  ground.days_rested = date.through(farm.start).size - 2
+  ground.regrown = min(grass, ground.growth() * ground.days_rested)
+  ground
+}
+
+fn in_all(amount: KgPerHectare, paddock: Paddock) -> Kg {
+  Kg.units(amount.units * paddock.area.units)
+}
+
+fn Ground.growth(self) -> Kg { in_all(@paddock.growth, @paddock) }
+
+fn Ground.is_ready(self) -> Bool {
+  @days_rested >= @paddock.rest_days and @regrown >= in_all(@paddock.regrowth, @paddock)
+}
+
+// `places` has each animal's paddock.
+data Walk { grounds: List<Ground>, places: List<Name?>, shortfalls: List<Shortfall> = [] }
+
+fn Walk.ground(self, name: Str) -> edit Ground {
+  @grounds.first_where(ground => ground.paddock.name == name) else panic("no such paddock")
+}
+
+fn Walk.move_animals(edit self, animals: [Animal], stays: [Stay]) {
+  expect stays.sum(stay => stay.head) == animals.size
+  for at, animal in animals {
+    [stay] = stays.filter(other => other.herd == animal.herd) else panic("not in just one place")
+    expect stay.head == animals.count(other => other.herd == animal.herd)
+    if stay.paddock is some(grazed) {
+      expect @places[at] == grazed.name or @ground(grazed.name).is_ready()
+      expect stays.count(other => other.paddock?.name == grazed.name) == 1
+    }
+
+    @places[at] = stay.paddock?.name
+  }
+}
+
+fn Walk.graze(edit self, day: Int, stay: Stay, need: Kg, idle: [Ground]) {
+  var eaten: Kg = 0
+  if stay.paddock is some(grazed) {
+    edit ground = @ground(grazed.name)
+    if stay.first_day == april(day) { expect grazed.before == ground.grass }
+    ground.grass += ground.growth()
+    eaten = min(need, ground.grass)
+    ground.grass -= eaten
+    ground.days_rested = 0
+    ground.regrown = 0
+    if stay.last_day == april(day) { expect grazed.after == ground.grass }
+  }
+
+  if eaten < need {
+    @shortfalls.push(Shortfall { date: april(day), herd: stay.herd, need, short: need - eaten })
+    expect not idle.any(ground => ground.is_ready() and ground.grass + ground.growth() > eaten)
+  }
+}
+
+fn is_idle(ground: Ground, stays: [Stay]) -> Bool {
+  stays.all(stay => stay.paddock?.name != ground.paddock.name)
+}
+
+test "a rancher who follows the plan finds that it keeps every rule" (seed: u64) {
+  Story { farm, rolls } = random_story(seed)
+  result = plan(farm)
+  all_stays = result.stays()
+  var walk = Walk {
+    grounds: farm.paddocks.map(paddock => Ground(paddock, farm)),
+    places: farm.herds.flat_map(herd => List.filled(herd.head, herd.paddock)),
+  }
+
+  for day in 1..=day_count {
+    stays = all_stays.filter(stay => stay.first_day <= april(day) <= stay.last_day)
+    walk.move_animals(rolls[day], stays)
+
+    idle = walk.grounds.filter(ground => is_idle(ground, stays))
+    for stay in stays.sorted_by(other => other.herd[..]) {
+      need = rolls[day].filter(animal => animal.herd == stay.herd).sum(animal => animal.appetite)
+      walk.graze(day, stay, need, idle)
+    }
+
+    for edit ground in walk.grounds {
+      if not is_idle(ground, stays) { continue }
+      ground.days_rested += 1
+      ground.regrown += ground.growth()
+      ground.grass += ground.growth()
+    }
+  }
+
+  expect result.shortfalls() == walk.shortfalls
+  expect all_stays.sum(stay => stay.eaten) + walk.shortfalls.sum(shortfall => shortfall.short)
+    == rolls[0].sum(animal => animal.appetite) * day_count
+}
