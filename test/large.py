@@ -1,0 +1,51 @@
+#!/usr/bin/env python3
+"""Plans ten years for a farm that's far larger than a real one, with a regrouping on most days."""
+import json
+import os
+import subprocess
+from datetime import date, timedelta
+
+START, DAYS, PADDOCKS, HERDS, HEAD, REST_DAYS = date(2027, 1, 1), 3650, 1000, 50, 400, 60
+
+
+def day(number):
+    return (START + timedelta(number)).isoformat()
+
+
+regroupings = []
+for number in range(0, DAYS - 2, 3):
+    herd = f"H{number % HERDS}"
+    regroupings += [
+        {"date": day(number), "type": "split", "herd": herd, "head": 90, "into": "Spare"},
+        {"date": day(number + 2), "type": "merge", "herds": [herd, "Spare"], "into": herd},
+    ]
+
+with open("farm.json", "w") as file:
+    json.dump({
+        "start": day(0),
+        "end": day(DAYS - 1),
+        "paddocks": [
+            {"name": f"P{n}", "area": 2 + n % 17, "forage": 600 + n % 900, "growth": 10 + n % 29,
+             "rest_days": REST_DAYS, "regrowth": 900}
+            for n in range(PADDOCKS)
+        ],
+        "herds": [{"name": f"H{n}", "head": HEAD, "appetite": 12.5} for n in range(HERDS)],
+        "regroupings": regroupings,
+    }, file)
+
+run = subprocess.run([os.environ["PROGRAM"], "farm.json"], capture_output=True, text=True, timeout=60)
+assert run.returncode == 1, f"the farm is overstocked, so it should run short: {run.stderr}"
+
+animal_days, last_grazed = 0, {}
+for row in run.stdout.split("\n\n")[1].splitlines()[1:]:
+    first, last, days, _, head, *move = row.split()
+    animal_days += int(days) * int(head)
+    if move[-1] == "yard":
+        continue
+    paddock = move[-3]
+    if paddock in last_grazed:
+        rested = (date.fromisoformat(first) - last_grazed[paddock]).days - 1
+        assert rested >= REST_DAYS if move[0] == "to" else rested == 0, row
+    last_grazed[paddock] = date.fromisoformat(last)
+
+assert animal_days == DAYS * HERDS * HEAD
