@@ -66,9 +66,13 @@ spec fn is_sound(fields: [Field], rations: [Ration]) -> Bool {
 // Either the same herd was there the day before, or the paddock has recovered. Both put the last
 // grazing on an earlier day, so two herds can't share a paddock.
 spec fn respects_recovery(field: Field, previous: Grazing?, ration: Ration, visit: Visit) -> Bool {
-  last = previous else return visit.before >= field.regrowth
-  (last.herd == ration.herd and ration.day == last.day + 1)
-    or (ration.day > last.day + field.rest_days and visit.before >= last.left + field.regrowth)
+  (previous is some(last) and last.herd == ration.herd and ration.day == last.day + 1)
+    or is_ready(field, previous, ration.day, visit.before)
+}
+
+spec fn is_ready(field: Field, previous: Grazing?, day: Day, forage: Kg) -> Bool {
+  last = previous else return forage >= field.regrowth
+  day > last.day + field.rest_days and forage >= last.left + field.regrowth
 }
 
 spec fn forage_adds_up(field: Field, eaten_earlier: Int, ration: Ration, visit: Visit) -> Bool {
@@ -121,6 +125,11 @@ pub fn Pasture.may_stay(self, at: Size, herd: HerdId, day: Day) -> Bool {
 
 // The most that a herd could eat in a paddock on this day, which is 0 if it's closed to the herd.
 pub fn Pasture.on_offer(self, at: Size, herd: HerdId, day: Day) -> Kg {
+  // A paddock that's ready is never held back.
+  claim if is_ready(@fields[at], last_grazing(@fields[at], at, @rations), day, @forage(at, day)) {
+    result == @forage(at, day) + @fields[at].daily_growth
+  }
+
   is_open = @may_stay(at, herd, day) or @has_recovered(at, day)
   if is_open { @forage(at, day) + @fields[at].daily_growth } else { 0 }
 }
