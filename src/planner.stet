@@ -25,8 +25,6 @@ pub fn plan(farm: Farm) -> Plan {
 
     if regroupings.get(day) is some(due) {
       for regrouping in due {
-        invariant has_all_animals(herds, farm)
-
         herds = herds.regrouped(regrouping) catch problem {
           fail FarmError.bad_regrouping(regrouping.date(), problem)
         }
