@@ -129,7 +129,7 @@ fn main() {
 
 ## What's proved, and what's tested
 
-These are proved of the daily record of every plan that's returned:
+These are proved of every plan that's returned, as far as its daily record:
 
 - A herd only grazes a paddock that it was in the day before, or one that has had its rest days and
   its regrowth. No two herds share a paddock on one day.

@@ -155,6 +155,7 @@ pub fn Pasture.feed(edit self, herd: Herd, day: Day, choice: Size?) {
   claim @rations.last() is some(ration)
     and @rations == old @rations + [ration]
     and accounts_for(ration, herd, day)
+    and if ration.place is :paddock(visit) { choice == visit.field } else { choice is none }
 
   need = herd.animals.daily_need()
   var place = Place.yard, eaten: Kg = 0
