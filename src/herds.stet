@@ -50,14 +50,14 @@ HerdError is Shown {
   }
 }
 
-pub type Herds { pub readonly all: List<Herd> = [], next_id: HerdId = 0 }
+pub type Herds { pub readonly all: List<Herd> = [], pub readonly next_id: HerdId = 0 }
   claim every herd in @all { herd.id < @next_id }
   claim every i in 0..@all.size {
     every j in 0..i { @all[i].id != @all[j].id }
   }
 
 pub fn Herds.new() -> Herds {
-  claim result.all.is_empty()
+  claim result.all.is_empty() and result.next_id == 0
 
   Herds {}
 }

@@ -4,7 +4,7 @@ import ./animals { Animals }
 import ./farm { Farm, FarmError, Paddock, StartingHerd }
 import ./herds { HerdId, Herds }
 import ./pasture { Field, Grazing }
-import ./units { Cover, Kg }
+import ./units { Cover, Kg, Name }
 
 pub data Opening { fields: List<Field>, herds: Herds }
 
@@ -18,6 +18,8 @@ pub fn Opening.new(farm: Farm) -> Opening {
 
   var occupants = Map<Text, HerdId?>()
   for paddock in farm.paddocks {
+    invariant every _, occupant in occupants { occupant is none }
+
     if occupants.has(paddock.name) { fail FarmError.repeated_paddock(paddock.name) }
     occupants[paddock.name] = none
   }
@@ -26,6 +28,10 @@ pub fn Opening.new(farm: Farm) -> Opening {
   for at, herd in farm.herds {
     invariant herds.total_head() == head_of(farm.herds[..at])
     invariant herds.total_grams() == grams_of(farm.herds[..at])
+    invariant Int(herds.next_id) == at
+    invariant every name: Name {
+      if occupants.get(name) is some(occupant) { occupant == occupant_of(farm.herds[..at], name) }
+    }
 
     animals = Animals(herd.head, herd.appetite)
     id = herds.add(herd.name, animals) catch problem { fail FarmError.bad_herd(problem) }
@@ -54,19 +60,39 @@ pub spec fn has_all_animals(herds: Herds, farm: Farm) -> Bool {
 }
 
 pub spec fn has_all_paddocks(fields: [Field], farm: Farm) -> Bool {
-  fields.size == farm.paddocks.size
-    and every at, field in fields { describes(field, farm.paddocks[at], farm.start) }
+  fields.size == farm.paddocks.size and every at, field in fields {
+    paddock = farm.paddocks[at]
+    describes(field, paddock)
+      and starts_as(field, paddock, occupant_of(farm.herds, paddock.name), farm.start)
+  }
 }
 
-spec fn describes(field: Field, paddock: Paddock, start: Date) -> Bool {
+spec fn describes(field: Field, paddock: Paddock) -> Bool {
   field.name == paddock.name
+    and field.area == paddock.area
     and field.rest_days == paddock.rest_days
     and field.forage.units == paddock.forage.units * paddock.area.units
     and field.daily_growth.units == paddock.growth.units * paddock.area.units
     and field.regrowth.units == paddock.regrowth.units * paddock.area.units
-    and if paddock.last_grazed is some(date) {
-      field.last_grazing is some(last) and last.day >= time.days_between(start, date)
-    }
+}
+
+// Where a paddock's recovery stands on the first morning. With a herd in it, it has had no rest and
+// no regrowth. Otherwise it's nobody's, and has regrown on each whole day since `last_grazed`.
+spec fn starts_as(field: Field, paddock: Paddock, occupant: HerdId?, start: Date) -> Bool {
+  last = field.last_grazing else return occupant is none and paddock.last_grazed is none
+  if last.herd != occupant { return false }
+  if occupant is not none { return last.day == -1 and last.left == field.forage }
+  date = paddock.last_grazed else return false
+  days_rested = time.days_between(date, start) - 1
+  days_rested >= 0
+    and last.day == -1 - days_rested
+    and last.left.units == max(0, field.forage.units - field.daily_growth.units * days_rested)
+}
+
+// A starting herd's id is its position in the farm's list.
+spec fn occupant_of(herds: [StartingHerd], paddock: Name) -> HerdId? {
+  at = try herds.find_where(herd => herd.paddock == paddock)
+  HerdId(at)
 }
 
 fn check_dates(farm: Farm) {
@@ -91,7 +117,9 @@ fn total_demand(farm: Farm) -> Kg? {
 
 // Returns none if the forage could overflow during the plan.
 fn opening_field(farm: Farm, paddock: Paddock, occupant: HerdId?) -> Field? {
-  claim if succeeds and result is some(field) { describes(field, paddock, farm.start) }
+  claim if succeeds and result is some(field) {
+    describes(field, paddock) and starts_as(field, paddock, occupant, farm.start)
+  }
 
   if paddock.last_grazed is some(date) and farm.day_of(date) >= 0 {
     fail FarmError.grazed_after_start(paddock.name)

@@ -44,6 +44,13 @@ test "a hungrier herd doesn't push one out of a paddock that needs no rest" {
   expect diary(farm) == ["big yard -50, small A"]
 }
 
+test "a paddock that a herd starts in has to regrow on top of its starting forage" {
+  merge = Merge { date: april(1), herds: ["x", "y"], into: "x" }
+  only = paddock("A", 500, growth: 10, rest_days: 0, regrowth: 20, last_grazed: april(-90))
+  expect diary(farm_of(3, [only], [herd("x", 1, "A"), herd("y", 1)], [:merge(merge)]))
+    == ["x yard -20", "x yard -20", "x A"]
+}
+
 test "with nothing ready, a herd finishes its paddock and waits in the yard" {
   farm = farm_of(5, [paddock("A", 12, growth: 2, rest_days: 2)], [herd("cows", 1)])
   expect diary(farm) == ["cows A", "cows A -4", "cows yard -10", "cows yard -10", "cows A -4"]
