@@ -13,11 +13,22 @@ pub fn Opening.new(farm: Farm) -> Opening {
     has_all_animals(result.herds, farm) and has_all_paddocks(result.fields, farm)
   }
 
+  // A farm that contradicts itself is refused, and any other only for an amount that's too large.
+  claim if succeeds { is_consistent(farm) }
+  claim if is_consistent(farm) {
+    succeeds or fails FarmError.too_much_demand or fails FarmError.too_much_forage(_)
+  }
+
   check_dates(farm)
   if total_demand(farm) is none { fail FarmError.too_much_demand }
 
   var occupants = Map<Text, HerdId?>()
-  for paddock in farm.paddocks {
+  for at, paddock in farm.paddocks {
+    invariant farm.paddocks[..at].all_distinct(each => each.name)
+    invariant every name: Name {
+      occupants.has(name) == farm.paddocks[..at].any(each => each.name == name)
+    }
+
     invariant every _, occupant in occupants { occupant is none }
 
     if occupants.has(paddock.name) { fail FarmError.repeated_paddock(paddock.name) }
@@ -29,6 +40,12 @@ pub fn Opening.new(farm: Farm) -> Opening {
     invariant herds.total_head() == head_of(farm.herds[..at])
     invariant herds.total_grams() == grams_of(farm.herds[..at])
     invariant Int(herds.next_id) == at
+    invariant herds.all.size == at and every i in 0..at { herds.all[i].name == farm.herds[i].name }
+    invariant herds_have_room(farm.herds[..at], farm.paddocks)
+    invariant every name: Name {
+      occupants.has(name) == farm.paddocks.any(each => each.name == name)
+    }
+
     invariant every name: Name {
       if occupants.get(name) is some(occupant) { occupant == occupant_of(farm.herds[..at], name) }
     }
@@ -47,6 +64,30 @@ pub fn Opening.new(farm: Farm) -> Opening {
   })
 
   Opening { fields, herds }
+}
+
+pub spec fn is_consistent(farm: Farm) -> Bool {
+  has_dates_in_order(farm)
+    and farm.paddocks.all_distinct(paddock => paddock.name)
+    and herds_have_room(farm.herds, farm.paddocks)
+    and every paddock in farm.paddocks {
+      if paddock.last_grazed is some(date) { time.days_between(date, farm.start) > 0 }
+    }
+}
+
+spec fn has_dates_in_order(farm: Farm) -> Bool {
+  farm.start <= farm.end
+    and every regrouping in farm.regroupings { regrouping.date() >= farm.start }
+}
+
+// Each has a name of its own, and any that starts in a paddock has a real one to itself.
+spec fn herds_have_room(herds: [StartingHerd], paddocks: [Paddock]) -> Bool {
+  herds.all_distinct(herd => herd.name) and every at, herd in herds {
+    if herd.paddock is some(name) {
+      paddocks.any(paddock => paddock.name == name)
+        and every other in herds[..at] { other.paddock != name }
+    }
+  }
 }
 
 pub spec fn head_of(herds: [StartingHerd]) -> Int { herds.sum(herd => herd.head) }
@@ -96,6 +137,8 @@ spec fn occupant_of(herds: [StartingHerd], paddock: Name) -> HerdId? {
 }
 
 fn check_dates(farm: Farm) {
+  claim succeeds == has_dates_in_order(farm)
+
   if farm.end < farm.start { fail FarmError.ends_before_start }
 
   // There's no telling whether the starting herds already show an earlier regrouping.
