@@ -52,9 +52,7 @@ HerdError is Shown {
 
 pub type Herds { pub readonly all: List<Herd> = [], pub readonly next_id: HerdId = 0 }
   claim every herd in @all { herd.id < @next_id }
-  claim every i in 0..@all.size {
-    every j in 0..i { @all[i].id != @all[j].id }
-  }
+  claim @all.all_distinct(herd => herd.id) and @all.all_distinct(herd => herd.name)
 
 pub fn Herds.new() -> Herds {
   claim result.all.is_empty() and result.next_id == 0
@@ -87,7 +85,12 @@ pub fn Herds.regrouped(self, regrouping: Regrouping) -> Herds {
   claim if succeeds { result.total_head() == @total_head() }
   claim if succeeds { result.total_grams() == @total_grams() }
 
-  // A herd either has an id that was never used, or is no larger than it was.
+  // It's refused only if it can't be done, and each herd ends up with just the animals that it
+  // should.
+  claim succeeds == @allows(regrouping)
+  claim if succeeds { result.follows(self, regrouping) }
+
+  // A herd either has an id that was never used, or has gained no animals of any kind.
   claim if succeeds {
     every herd in result.all { herd.id >= @next_id or @had(herd) }
   }
@@ -105,11 +108,85 @@ pub fn Herds.regrouped(self, regrouping: Regrouping) -> Herds {
 
 spec fn Herds.had(self, herd: Herd) -> Bool {
   any earlier in @all {
-    earlier.id == herd.id and earlier.animals.exact_head() >= herd.animals.exact_head()
+    earlier.id == herd.id
+      and earlier.animals.exact_head() >= herd.animals.exact_head()
+      and every appetite: Appetite {
+        earlier.animals.head_eating(appetite) >= herd.animals.head_eating(appetite)
+      }
+  }
+}
+
+spec fn Herds.has(self, name: Name) -> Bool {
+  any herd in @all { herd.name == name }
+}
+
+// How many animals with this appetite the named herd has, which is 0 if there's no such herd.
+spec fn Herds.head_in(self, name: Name, appetite: Appetite) -> Int {
+  @all.sum(herd => if herd.name == name { herd.animals.head_eating(appetite) } else { 0 })
+}
+
+spec fn Herds.allows(self, regrouping: Regrouping) -> Bool {
+  match regrouping {
+    :split(split) => not @has(split.into)
+      and any herd in @all { herd.name == split.herd and can_spare(herd.animals, split) }
+    :merge(merge) =>
+      merge.herds.all(name => @has(name)) and (merge.herds.has(merge.into) or not @has(merge.into))
+    :rename(rename) => @has(rename.herd) and not @has(rename.to)
+  }
+}
+
+spec fn can_spare(animals: Animals, split: Split) -> Bool {
+  if split.head >= animals.exact_head() { return false }
+  if split.appetite is some(appetite) { return split.head <= animals.head_eating(appetite) }
+  any appetite: Appetite { animals.head_eating(appetite) == animals.exact_head() }
+}
+
+spec fn Herds.follows(self, before: Herds, regrouping: Regrouping) -> Bool {
+  every name: Name {
+    every appetite: Appetite {
+      @head_in(name, appetite) == before.head_after(regrouping, name, appetite)
+    }
+  }
+}
+
+spec fn Herds.head_after(self, regrouping: Regrouping, name: Name, appetite: Appetite) -> Int {
+  before = @head_in(name, appetite)
+  match regrouping {
+    :split(split) => {
+      is_chosen = if split.appetite is some(chosen) {
+        appetite == chosen
+      } else {
+        @head_in(split.herd, appetite) > 0
+      }
+
+      moved = if is_chosen { split.head } else { 0 }
+      if name == split.into { moved } else if name == split.herd { before - moved } else { before }
+    }
+    :merge(merge) => {
+      if name == merge.into {
+        merge.herds.sum(part => @head_in(part, appetite))
+      } else if merge.herds.has(name) {
+        0
+      } else {
+        before
+      }
+    }
+    :rename(rename) => {
+      if name == rename.to {
+        @head_in(rename.herd, appetite)
+      } else if name == rename.herd {
+        0
+      } else {
+        before
+      }
+    }
   }
 }
 
 fn Herds.split(edit self, split: Split) {
+  claim succeeds == (old self).allows(:split(split))
+  claim if succeeds { @follows(old self, :split(split)) }
+
   at = @find(split.herd)
   edit animals = @all[at].animals
   if split.head >= animals.head() { fail HerdError.nobody_left(split.herd) }
@@ -120,26 +197,81 @@ fn Herds.split(edit self, split: Split) {
 }
 
 fn Herds.merge(edit self, merge: Merge) {
+  claim succeeds == (old self).allows(:merge(merge))
+  claim if succeeds { @follows(old self, :merge(merge)) }
+
+  prove merge.herds.all_distinct(name => name)
   var animals = @remove(merge.herds[0])
-  for name in merge.herds[1..] { animals.add(@remove(name)) }
+  for at in 1..merge.herds.size {
+    spec taken = merge.herds[..at]
+
+    invariant every name in taken { (old self).has(name) }
+    invariant every name: Name { @has(name) == ((old self).has(name) and not taken.has(name)) }
+    invariant every name: Name {
+      every appetite: Appetite {
+        @head_in(name, appetite)
+          == if taken.has(name) { 0 } else { (old self).head_in(name, appetite) }
+      }
+    }
+
+    invariant every appetite: Appetite {
+      animals.head_eating(appetite) == taken.sum(name => (old self).head_in(name, appetite))
+    }
+
+    animals.add(@remove(merge.herds[at]))
+  }
+
   _ = @add(merge.into, animals)
 }
 
 fn Herds.rename(edit self, rename: Rename) {
+  claim succeeds == (old self).allows(:rename(rename))
+  claim if succeeds { @follows(old self, :rename(rename)) }
+
   at = @find(rename.herd)
   @check_name_is_free(rename.to)
   @all[at].name = rename.to
 }
 
-fn Herds.remove(edit self, name: Str) -> Animals {
+fn Herds.remove(edit self, name: Name) -> Animals {
+  claim succeeds == (old self).has(name)
+  claim if succeeds {
+    every other: Name { @has(other) == ((old self).has(other) and other != name) }
+  }
+
+  claim if succeeds {
+    every appetite: Appetite {
+      result.head_eating(appetite) == (old self).head_in(name, appetite)
+    }
+  }
+
+  claim if succeeds {
+    every other: Name {
+      every appetite: Appetite {
+        @head_in(other, appetite)
+          == if other == name { 0 } else { (old self).head_in(other, appetite) }
+      }
+    }
+  }
+
   at = @find(name)
   @all.remove(at).animals
 }
 
-fn Herds.find(self, name: Str) -> Int {
+fn Herds.find(self, name: Name) -> Int {
+  claim if succeeds {
+    0 <= result < @all.size and every appetite: Appetite {
+      @head_in(name, appetite) == @all[result].animals.head_eating(appetite)
+    }
+  }
+
   @all.find_where(herd => herd.name == name) else fail HerdError.unknown_herd(name)
 }
 
-fn Herds.check_name_is_free(self, name: Str) {
+fn Herds.check_name_is_free(self, name: Name) {
+  claim if succeeds {
+    every appetite: Appetite { @head_in(name, appetite) == 0 }
+  }
+
   if @all.any(herd => herd.name == name) { fail HerdError.name_taken(name) }
 }

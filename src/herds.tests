@@ -35,6 +35,14 @@ test "a merged herd gets a new id, even under an old name" {
     == "#2 cows 18 152.000"
 }
 
+test "three herds can be merged at once, and like animals are then split off together" {
+  three = cows_and_calves().regrouped(split("cows", 3, "dry"))
+  merged = three.regrouped(merge(["dry", "calves", "cows"], "all"))
+  expect merged.summary() == "#3 all 18 152.000"
+  expect merged.regrouped(split("all", 10, "cows", appetite: 12)).summary()
+    == "#3 all 8 32.000, #4 cows 10 120.000"
+}
+
 test "a renamed herd keeps its id" {
   expect cows_and_calves().regrouped(rename("calves", "weaners")).summary()
     == "#0 cows 10 120.000, #1 weaners 8 32.000"
