@@ -2,6 +2,7 @@
 import json { Json }
 import time { Date }
 import ./animals { Animals }
+import ./rolls { Roll, Tally, all_but, grams_among, head_among, one_more_name }
 import ./units { Appetite, Head, Name }
 
 // A paddock knows the herd that's in it by its id, since a name can pass to other animals. A herd
@@ -63,6 +64,14 @@ pub fn Herds.new() -> Herds {
 pub spec fn Herds.total_head(self) -> Int { @all.sum(herd => herd.animals.exact_head()) }
 pub spec fn Herds.total_grams(self) -> Int { @all.sum(herd => herd.animals.exact_grams()) }
 
+pub spec fn Herds.roll(self) -> Roll {
+  Roll { herds: @all.map(herd => herd.tally()), next_id: Int(@next_id) }
+}
+
+pub spec fn Herd.tally(self) -> Tally {
+  Tally { id: Int(@id), name: @name, head: @animals.exact_head(), grams: @animals.exact_grams() }
+}
+
 pub fn Herds.add(edit self, name: Name, take animals: Animals) -> HerdId {
   claim if succeeds {
     @total_head() == old @total_head() + (old animals).exact_head()
@@ -70,6 +79,11 @@ pub fn Herds.add(edit self, name: Name, take animals: Animals) -> HerdId {
 
   claim if succeeds {
     @total_grams() == old @total_grams() + (old animals).exact_grams()
+  }
+
+  claim if succeeds {
+    @roll()
+      == (old self).roll().with_new(name, (old animals).exact_head(), (old animals).exact_grams())
   }
 
   @check_name_is_free(name)
@@ -89,6 +103,7 @@ pub fn Herds.regrouped(self, regrouping: Regrouping) -> Herds {
   // should.
   claim succeeds == @allows(regrouping)
   claim if succeeds { result.follows(self, regrouping) }
+  claim if succeeds { result.roll() == @roll().after(regrouping) }
 
   // A herd either has an id that was never used, or has gained no animals of any kind.
   claim if succeeds {
@@ -186,20 +201,33 @@ spec fn Herds.head_after(self, regrouping: Regrouping, name: Name, appetite: App
 fn Herds.split(edit self, split: Split) {
   claim succeeds == (old self).allows(:split(split))
   claim if succeeds { @follows(old self, :split(split)) }
+  claim if succeeds { @roll() == (old self).roll().after(:split(split)) }
 
   at = @find(split.herd)
+  spec before = @roll().herds
+  prove before.find_where(herd => herd.name == split.herd) == at
   edit animals = @all[at].animals
   if split.head >= animals.head() { fail HerdError.nobody_left(split.herd) }
   appetite =
     split.appetite else animals.only_appetite() else fail HerdError.appetite_needed(split.herd)
   taken = animals.split_off(split.head, appetite) else fail HerdError.too_few_animals(split.herd)
+  spec whole = before[at]
+  prove appetite.units == (split.appetite?.units else (whole.grams / max(whole.head, 1)))
+  prove @roll().herds == before.with_item_at(at, Tally {
+    ..whole,
+    head: whole.head - split.head,
+    grams: whole.grams - split.head * appetite.units,
+  })
+
   _ = @add(split.into, taken)
 }
 
 fn Herds.merge(edit self, merge: Merge) {
   claim succeeds == (old self).allows(:merge(merge))
   claim if succeeds { @follows(old self, :merge(merge)) }
+  claim if succeeds { @roll() == (old self).roll().after(:merge(merge)) }
 
+  spec before = @roll().herds
   prove merge.herds.all_distinct(name => name)
   var animals = @remove(merge.herds[0])
   for at in 1..merge.herds.size {
@@ -218,6 +246,12 @@ fn Herds.merge(edit self, merge: Merge) {
       animals.head_eating(appetite) == taken.sum(name => (old self).head_in(name, appetite))
     }
 
+    invariant @next_id == old @next_id and @roll().herds == all_but(before, taken)
+    invariant animals.exact_head() == head_among(before, taken)
+    invariant animals.exact_grams() == grams_among(before, taken)
+
+    proof one_more_name(before, taken, merge.herds[at])
+    prove merge.herds[..at + 1] == taken + [merge.herds[at]]
     animals.add(@remove(merge.herds[at]))
   }
 
@@ -227,6 +261,7 @@ fn Herds.merge(edit self, merge: Merge) {
 fn Herds.rename(edit self, rename: Rename) {
   claim succeeds == (old self).allows(:rename(rename))
   claim if succeeds { @follows(old self, :rename(rename)) }
+  claim if succeeds { @roll() == (old self).roll().after(:rename(rename)) }
 
   at = @find(rename.herd)
   @check_name_is_free(rename.to)
@@ -235,6 +270,15 @@ fn Herds.rename(edit self, rename: Rename) {
 
 fn Herds.remove(edit self, name: Name) -> Animals {
   claim succeeds == (old self).has(name)
+  claim if succeeds { @roll().herds == all_but((old self).roll().herds, [name]) }
+  claim if succeeds {
+    result.exact_head() == head_among((old self).roll().herds, [name])
+  }
+
+  claim if succeeds {
+    result.exact_grams() == grams_among((old self).roll().herds, [name])
+  }
+
   claim if succeeds {
     every other: Name { @has(other) == ((old self).has(other) and other != name) }
   }

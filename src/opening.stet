@@ -4,6 +4,7 @@ import ./animals { Animals }
 import ./farm { Farm, FarmError, Paddock, StartingHerd }
 import ./herds { HerdId, Herds }
 import ./pasture { Field, Grazing }
+import ./rolls { starting_roll }
 import ./units { Cover, Kg, Name }
 
 pub data Opening { fields: List<Field>, herds: Herds }
@@ -12,6 +13,8 @@ pub fn Opening.new(farm: Farm) -> Opening {
   claim if succeeds {
     has_all_animals(result.herds, farm) and has_all_paddocks(result.fields, farm)
   }
+
+  claim if succeeds { result.herds.roll() == starting_roll(farm.herds) }
 
   // A farm that contradicts itself is refused, and any other only for an amount that's too large.
   claim if succeeds { is_consistent(farm) }
@@ -39,7 +42,7 @@ pub fn Opening.new(farm: Farm) -> Opening {
   for at, herd in farm.herds {
     invariant herds.total_head() == head_of(farm.herds[..at])
     invariant herds.total_grams() == grams_of(farm.herds[..at])
-    invariant Int(herds.next_id) == at
+    invariant Int(herds.next_id) == at and herds.roll() == starting_roll(farm.herds[..at])
     invariant herds.all.size == at and every i in 0..at { herds.all[i].name == farm.herds[i].name }
     invariant herds_have_room(farm.herds[..at], farm.paddocks)
     invariant every name: Name {
