@@ -4,6 +4,7 @@ import ./herds { Herd, Herds }
 import ./opening { Opening, grams_of, has_all_animals, has_all_paddocks, head_of }
 import ./pasture { Pasture, Ration }
 import ./plans { Plan }
+import ./rolls { Tally, due_on, roll_on }
 import ./units { Day, Kg }
 
 // A plan in which herds run short is still a plan. This only fails for a mistake in the farm.
@@ -16,25 +17,54 @@ pub fn plan(farm: Farm) -> Plan {
   // Each day accounts for all of the animals that the farm began with, and all that they eat.
   claim if succeeds { covers(result.pasture.rations, farm, farm.day_count()) }
 
+  // Each day has one ration for each herd that the farm should have by then, and no others.
+  claim if succeeds {
+    follows_rolls(result.pasture.rations, farm, farm.day_count())
+  }
+
   opening = Opening(farm)
   regroupings = farm.regroupings.group_by(regrouping => farm.day_of(regrouping.date()))
   var pasture = Pasture(opening.fields), herds = opening.herds
   for day in 0..farm.day_count() {
     invariant has_all_paddocks(pasture.fields, farm) and has_all_animals(herds, farm)
     invariant covers(pasture.rations, farm, day)
+    invariant herds.roll() == roll_on(farm, day - 1)
+    invariant follows_rolls(pasture.rations, farm, day)
 
     if regroupings.get(day) is some(due) {
-      for regrouping in due {
+      prove due == due_on(farm, day)
+      for at, regrouping in due {
+        invariant herds.roll() == roll_on(farm, day - 1).after_all(due[..at])
+
         herds = herds.regrouped(regrouping) catch problem {
           fail FarmError.bad_regrouping(regrouping.date(), problem)
         }
       }
     }
 
+    prove herds.roll() == roll_on(farm, day)
     feed_all(edit pasture, herds, day)
   }
 
   Plan { start: farm.start, pasture }
+}
+
+spec fn follows_rolls(rations: [Ration], farm: Farm, day_count: Int) -> Bool {
+  every day: Int {
+    fed = fed_on(rations, day)
+    if 0 <= day < day_count { is_permutation(fed, roll_on(farm, day).herds) } else { fed.size == 0 }
+  }
+}
+
+spec fn fed_on(rations: [Ration], day: Int) -> [Tally] {
+  rations.filter(ration => ration.day == day).map(ration => {
+    Tally {
+      id: Int(ration.herd),
+      name: ration.herd_name,
+      head: ration.head,
+      grams: ration.eaten.units + ration.short.units,
+    }
+  })
 }
 
 spec fn covers(rations: [Ration], farm: Farm, day_count: Int) -> Bool {
@@ -59,15 +89,27 @@ spec fn grams_on(rations: [Ration], day: Int) -> Int {
 fn feed_all(edit pasture: Pasture, herds: Herds, today: Day) {
   claim pasture.fields == old pasture.fields
   claim adds_herds(old pasture.rations, pasture.rations, herds.all, today)
+  claim every day: Int {
+    before = fed_on(old pasture.rations, day)
+    after = fed_on(pasture.rations, day)
+    if day == today { is_permutation(after, before + herds.roll().herds) } else { after == before }
+  }
 
   // Herds that needn't move go first, so that nobody takes their paddock. Then the hungriest
   // choose, since fewer paddocks can feed them.
   var turns = herds.all.map(herd => (herd, settled_in(pasture, herd, today) is none))
   turns.sort_by(((herd, must_move)) => (must_move, -herd.animals.daily_need()))
   in_order = turns.map(((herd, _)) => herd)
+  prove is_permutation(in_order, herds.all)
+  proof permutation_map(in_order, herds.all, herd => herd.tally())
   for at, herd in in_order {
     invariant pasture.fields == old pasture.fields
     invariant adds_herds(old pasture.rations, pasture.rations, in_order[..at], today)
+    invariant every day: Int {
+      fed_on(pasture.rations, day)
+        == fed_on(old pasture.rations, day)
+          + if day == today { in_order[..at].map(each => each.tally()) } else { [] }
+    }
 
     choice = settled_in(pasture, herd, today) else best_paddock(pasture, herd, today)
     pasture.feed(herd, today, choice)
