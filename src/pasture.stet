@@ -48,6 +48,7 @@ pub type Pasture {
   claim every at, field in @fields {
     @wear[at].eaten.units == grams_eaten(at, @rations)
       and @wear[at].last_grazing == last_grazing(field, at, @rations)
+      and @wear[at].ran_out == ran_out(at, @rations)
   }
 
 // What grazing has done to one paddock so far.
@@ -56,27 +57,50 @@ data Wear { eaten: Kg = 0, last_grazing: Grazing?, ran_out: Bool = false }
 spec fn is_sound(fields: [Field], rations: [Ration]) -> Bool {
   ration = rations.last() else return true
   earlier = rations[..rations.size - 1]
-  if not is_sound(fields, earlier) { return false }
+  if not is_sound(fields, earlier) or not is_best_open(fields, earlier, ration) { return false }
   :paddock(visit) = ration.place else return ration.eaten == 0
   field = fields.get(visit.field) else return false
-  respects_recovery(field, last_grazing(field, visit.field, earlier), ration, visit)
-    and forage_adds_up(field, grams_eaten(visit.field, earlier), ration, visit)
+
+  // Both put the last grazing on an earlier day, so two herds can't share a paddock.
+  (keeps_place(field, visit.field, earlier, ration.herd, ration.day)
+      or is_ready(field, visit.field, earlier, ration.day))
+    and forage_adds_up(field, earlier, ration, visit)
 }
 
-// Either the same herd was there the day before, or the paddock has recovered. Both put the last
-// grazing on an earlier day, so two herds can't share a paddock.
-spec fn respects_recovery(field: Field, previous: Grazing?, ration: Ration, visit: Visit) -> Bool {
-  (previous is some(last) and last.herd == ration.herd and ration.day == last.day + 1)
-    or is_ready(field, previous, ration.day, visit.before)
+// The herd was the last one there, the day before, and didn't run short.
+spec fn keeps_place(field: Field, at: Int, rations: [Ration], herd: HerdId, day: Int) -> Bool {
+  last = last_grazing(field, at, rations) else return false
+  last.herd == herd and day == last.day + 1 and not ran_out(at, rations)
 }
 
-spec fn is_ready(field: Field, previous: Grazing?, day: Day, forage: Kg) -> Bool {
-  last = previous else return forage >= field.regrowth
-  day > last.day + field.rest_days and forage >= last.left + field.regrowth
+spec fn is_ready(field: Field, at: Int, rations: [Ration], day: Int) -> Bool {
+  forage = grams_standing(field, at, rations, day)
+  last = last_grazing(field, at, rations) else return forage >= field.regrowth.units
+  day > last.day + field.rest_days and forage >= last.left.units + field.regrowth.units
 }
 
-spec fn forage_adds_up(field: Field, eaten_earlier: Int, ration: Ration, visit: Visit) -> Bool {
-  visit.before.units == field.forage.units + field.daily_growth.units * ration.day - eaten_earlier
+// A herd is only short if no paddock that was open to it had more, whether its own or a ready one.
+spec fn is_best_open(fields: [Field], earlier: [Ration], ration: Ration) -> Bool {
+  ration.short <= 0 or every at, field in fields {
+    grams_open(field, at, earlier, ration.herd, ration.day) <= ration.eaten.units
+  }
+}
+
+spec fn grams_open(field: Field, at: Int, rations: [Ration], herd: HerdId, day: Int) -> Int {
+  is_open = keeps_place(field, at, rations, herd, day) or is_ready(field, at, rations, day)
+  if is_open {
+    grams_standing(field, at, rations, day) + field.daily_growth.units
+  } else {
+    0
+  }
+}
+
+spec fn grams_standing(field: Field, at: Int, rations: [Ration], day: Int) -> Int {
+  field.forage.units + field.daily_growth.units * day - grams_eaten(at, rations)
+}
+
+spec fn forage_adds_up(field: Field, earlier: [Ration], ration: Ration, visit: Visit) -> Bool {
+  visit.before.units == grams_standing(field, visit.field, earlier, ration.day)
     and visit.after == visit.before + field.daily_growth - ration.eaten
     and ration.eaten >= 0
     and visit.after >= 0
@@ -89,6 +113,13 @@ spec fn last_grazing(field: Field, at: Int, rations: [Ration]) -> Grazing? {
   }
 
   last_grazing(field, at, rations[..rations.size - 1])
+}
+
+// The last herd to graze the paddock ran short there.
+spec fn ran_out(at: Int, rations: [Ration]) -> Bool {
+  ration = rations.last() else return false
+  if ration.place is :paddock(visit) and visit.field == at { return ration.short > 0 }
+  ran_out(at, rations[..rations.size - 1])
 }
 
 spec fn grams_eaten(at: Int, rations: [Ration]) -> Int {
@@ -119,16 +150,21 @@ fn Pasture.has_recovered(self, at: Size, day: Day) -> Bool {
 // A herd that has run short has to leave. If it stayed to eat each day's growth, the paddock would
 // never get to rest.
 pub fn Pasture.may_stay(self, at: Size, herd: HerdId, day: Day) -> Bool {
+  claim result == @keeps_place(at, herd, day)
+
   last = @wear[at].last_grazing else return false
   last.herd == herd and last.day == day - 1 and not @wear[at].ran_out
 }
 
+pub spec fn Pasture.keeps_place(self, at: Int, herd: HerdId, day: Day) -> Bool {
+  field = @fields.get(at) else return false
+  keeps_place(field, at, @rations, herd, day)
+}
+
 // The most that a herd could eat in a paddock on this day, which is 0 if it's closed to the herd.
 pub fn Pasture.on_offer(self, at: Size, herd: HerdId, day: Day) -> Kg {
-  // A paddock that's ready is never held back.
-  claim if is_ready(@fields[at], last_grazing(@fields[at], at, @rations), day, @forage(at, day)) {
-    result == @forage(at, day) + @fields[at].daily_growth
-  }
+  // Neither the herd's own paddock nor a ready one is ever held back, and no other is offered.
+  claim result.units == @grams_offered(at, herd, day)
 
   is_open = @may_stay(at, herd, day) or @has_recovered(at, day)
   if is_open { @forage(at, day) + @fields[at].daily_growth } else { 0 }
@@ -138,18 +174,30 @@ pub fn Pasture.on_offer(self, at: Size, herd: HerdId, day: Day) -> Kg {
 pub spec fn Pasture.is_good_choice(self, herd: Herd, day: Day, choice: Size?) -> Bool {
   at = choice else return @offers_at_most(0, herd.id, day)
   if at >= @fields.size { return false }
-  offered = @on_offer(at, herd.id, day)
-  offered > 0
-    and (offered.units >= herd.animals.exact_grams() or @offers_at_most(offered, herd.id, day))
+  offered = @grams_offered(at, herd.id, day)
+  offered > 0 and (offered >= herd.animals.exact_grams() or @offers_at_most(offered, herd.id, day))
 }
 
-spec fn Pasture.offers_at_most(self, amount: Kg, herd: HerdId, day: Day) -> Bool {
-  every at in 0..@fields.size { @on_offer(at, herd, day) <= amount }
+spec fn Pasture.offers_at_most(self, grams: Int, herd: HerdId, day: Day) -> Bool {
+  every at in 0..@fields.size { @grams_offered(at, herd, day) <= grams }
+}
+
+pub spec fn Pasture.grams_offered(self, at: Int, herd: HerdId, day: Day) -> Int {
+  field = @fields.get(at) else return 0
+  grams_open(field, at, @rations, herd, day)
+}
+
+// A herd doesn't move while its own paddock has a whole day's feed.
+pub spec fn Pasture.avoids_needless_move(self, herd: Herd, day: Day, choice: Size?) -> Bool {
+  (choice is some(at) and @keeps_place(at, herd.id, day)) or every at in 0..@fields.size {
+    not @keeps_place(at, herd.id, day)
+      or @grams_offered(at, herd.id, day) < max(1, herd.animals.exact_grams())
+  }
 }
 
 // Records a herd's day in a paddock, or in the yard if `choice` is none.
 pub fn Pasture.feed(edit self, herd: Herd, day: Day, choice: Size?) {
-  proved require @is_good_choice(herd, day, choice)
+  proved require @is_good_choice(herd, day, choice) and @avoids_needless_move(herd, day, choice)
 
   claim @fields == old @fields
   claim @rations.last() is some(ration)

@@ -128,6 +128,7 @@ spec fn adds_herds(before: [Ration], after: [Ration], herds: [Herd], today: Day)
 // The paddock that the herd is in, if that can feed it for another whole day.
 fn settled_in(pasture: Pasture, herd: Herd, day: Day) -> Size? {
   claim if result is not none { pasture.is_good_choice(herd, day, result) }
+  claim if result is some(at) { pasture.keeps_place(at, herd.id, day) }
 
   for at in 0..pasture.fields.size {
     if pasture.may_stay(at, herd.id, day) {
@@ -142,19 +143,32 @@ fn settled_in(pasture: Pasture, herd: Herd, day: Day) -> Size? {
 // Returns none if no paddock that's open to the herd has anything to eat.
 fn best_paddock(pasture: Pasture, herd: Herd, day: Day) -> Size? {
   claim pasture.is_good_choice(herd, day, result)
+  claim pasture.avoids_needless_move(herd, day, result)
 
   need = herd.animals.daily_need()
   var best: (Size, Rank)? = none
   for at, field in pasture.fields {
     invariant if best is some((chosen, leader)) {
       chosen < at
-        and pasture.on_offer(chosen, herd.id, day) > 0
-        and leader.eaten == min(need, pasture.on_offer(chosen, herd.id, day))
+        and pasture.grams_offered(chosen, herd.id, day) > 0
+        and leader.eaten.units == min(need.units, pasture.grams_offered(chosen, herd.id, day))
+        and leader.avoids_move == pasture.keeps_place(chosen, herd.id, day)
     }
 
     invariant every other in 0..at {
-      rival = pasture.on_offer(other, herd.id, day)
-      if best is some((_, leader)) { min(need, rival) <= leader.eaten } else { rival <= 0 }
+      rival = pasture.grams_offered(other, herd.id, day)
+      if best is some((_, leader)) {
+        min(need.units, rival) <= leader.eaten.units
+      } else {
+        rival <= 0
+      }
+    }
+
+    invariant every other in 0..at {
+      if pasture.keeps_place(other, herd.id, day)
+          and pasture.grams_offered(other, herd.id, day) >= max(1, need.units) {
+        best is some((_, leader)) and leader.avoids_move
+      }
     }
 
     offered = pasture.on_offer(at, herd.id, day)
