@@ -110,6 +110,8 @@ pub fn Herds.regrouped(self, regrouping: Regrouping) -> Herds {
     every herd in result.all { herd.id >= @next_id or @had(herd) }
   }
 
+  claim if succeeds { result.next_id >= @next_id }
+
   // One that's refused may stop halfway, so it works on a copy.
   var herds = copy self
   match regrouping {
@@ -121,7 +123,7 @@ pub fn Herds.regrouped(self, regrouping: Regrouping) -> Herds {
   herds
 }
 
-spec fn Herds.had(self, herd: Herd) -> Bool {
+pub spec fn Herds.had(self, herd: Herd) -> Bool {
   any earlier in @all {
     earlier.id == herd.id
       and earlier.animals.exact_head() >= herd.animals.exact_head()

@@ -43,6 +43,10 @@ pub type Pasture {
   // Every ration obeys the rules, given the ones that came before it.
   claim is_sound(@fields, @rations)
 
+  // A name stands for one paddock, and on any day for one herd.
+  claim @fields.all_distinct(field => field.name)
+  claim is_daily(@rations)
+
   // `wear` is only a summary of the record.
   claim @wear.size == @fields.size
   claim every at, field in @fields {
@@ -53,6 +57,26 @@ pub type Pasture {
 
 // What grazing has done to one paddock so far.
 data Wear { eaten: Kg = 0, last_grazing: Grazing?, ran_out: Bool = false }
+
+pub spec fn is_daily(rations: [Ration]) -> Bool {
+  ration = rations.last() else return true
+  earlier = rations[..rations.size - 1]
+  is_daily(earlier) and is_due(earlier, ration.herd, ration.herd_name, ration.day)
+}
+
+// Days go in order, and a herd has one ration on each, with no gap from its first to its last.
+pub spec fn is_due(rations: [Ration], herd: HerdId, name: Name, day: Int) -> Bool {
+  day >= 0
+    and (every ration in rations {
+      ration.day < day or (ration.day == day and ration.herd_name != name)
+    })
+    and (last_day_of(herd, rations) else (day - 1)) == day - 1
+}
+
+pub spec fn last_day_of(herd: HerdId, rations: [Ration]) -> Int? {
+  ration = rations.last() else return none
+  if ration.herd == herd { ration.day } else { last_day_of(herd, rations[..rations.size - 1]) }
+}
 
 spec fn is_sound(fields: [Field], rations: [Ration]) -> Bool {
   ration = rations.last() else return true
@@ -129,6 +153,8 @@ spec fn grams_eaten(at: Int, rations: [Ration]) -> Int {
 }
 
 pub fn Pasture.new(take fields: List<Field>) -> Pasture {
+  proved require fields.all_distinct(field => field.name)
+
   claim result.fields == old fields and result.rations.is_empty()
 
   wear = fields.map(field => Wear { last_grazing: field.last_grazing })
@@ -197,6 +223,7 @@ pub spec fn Pasture.avoids_needless_move(self, herd: Herd, day: Day, choice: Siz
 
 // Records a herd's day in a paddock, or in the yard if `choice` is none.
 pub fn Pasture.feed(edit self, herd: Herd, day: Day, choice: Size?) {
+  proved require is_due(@rations, herd.id, herd.name, day)
   proved require @is_good_choice(herd, day, choice) and @avoids_needless_move(herd, day, choice)
 
   claim @fields == old @fields

@@ -1,8 +1,8 @@
 // The library's entry point. It decides where each herd goes, one day at a time.
 import ./farm { Farm, FarmError }
-import ./herds { Herd, Herds }
+import ./herds { Herd, HerdId, Herds }
 import ./opening { Opening, grams_of, has_all_animals, has_all_paddocks, head_of }
-import ./pasture { Pasture, Ration }
+import ./pasture { Pasture, Ration, is_due, last_day_of }
 import ./plans { Plan }
 import ./rolls { Tally, due_on, roll_on }
 import ./units { Day, Kg }
@@ -30,11 +30,13 @@ pub fn plan(farm: Farm) -> Plan {
     invariant covers(pasture.rations, farm, day)
     invariant herds.roll() == roll_on(farm, day - 1)
     invariant follows_rolls(pasture.rations, farm, day)
+    invariant is_up_to_date(pasture.rations, herds, day)
 
     if regroupings.get(day) is some(due) {
       prove due == due_on(farm, day)
       for at, regrouping in due {
         invariant herds.roll() == roll_on(farm, day - 1).after_all(due[..at])
+        invariant is_up_to_date(pasture.rations, herds, day)
 
         herds = herds.regrouped(regrouping) catch problem {
           fail FarmError.bad_regrouping(regrouping.date(), problem)
@@ -86,7 +88,20 @@ spec fn grams_on(rations: [Ration], day: Int) -> Int {
   rations.sum(ration => if ration.day == day { ration.eaten.units + ration.short.units } else { 0 })
 }
 
+// The record ends before today, and each herd was either fed yesterday or is new to it.
+spec fn is_up_to_date(rations: [Ration], herds: Herds, today: Int) -> Bool {
+  today >= 0
+    and (every ration in rations { ration.day < today })
+    and (every herd in herds.all {
+      (last_day_of(herd.id, rations) else (today - 1)) == today - 1
+    })
+    and every id: HerdId { id < herds.next_id or last_day_of(id, rations) is none }
+}
+
 fn feed_all(edit pasture: Pasture, herds: Herds, today: Day) {
+  proved require is_up_to_date(pasture.rations, herds, today)
+
+  claim is_up_to_date(pasture.rations, herds, today + 1)
   claim pasture.fields == old pasture.fields
   claim adds_herds(old pasture.rations, pasture.rations, herds.all, today)
   claim every day: Int {
@@ -102,7 +117,22 @@ fn feed_all(edit pasture: Pasture, herds: Herds, today: Day) {
   in_order = turns.map(((herd, _)) => herd)
   prove is_permutation(in_order, herds.all)
   proof permutation_map(in_order, herds.all, herd => herd.tally())
+  prove in_order.all_distinct(herd => herd.id) and in_order.all_distinct(herd => herd.name)
   for at, herd in in_order {
+    invariant every ration in pasture.rations {
+      ration.day < today
+        or (ration.day == today and in_order[..at].any(each => each.name == ration.herd_name))
+    }
+
+    invariant every id: HerdId {
+      last_day_of(id, pasture.rations)
+        == if in_order[..at].any(each => each.id == id) {
+          today
+        } else {
+          last_day_of(id, old pasture.rations)
+        }
+    }
+
     invariant pasture.fields == old pasture.fields
     invariant adds_herds(old pasture.rations, pasture.rations, in_order[..at], today)
     invariant every day: Int {
