@@ -53,8 +53,20 @@ pub fn Plan.shortfalls(self) -> List<Shortfall> {
   claim result.sum(shortfall => shortfall.short.units)
     == @pasture.rations.sum(ration => max(ration.short.units, 0))
 
+  // Each has the day, the herd, the need and the amount of a ration that was short.
+  claim is_permutation(
+    result.map(shortfall => @as_listed(shortfall)),
+    as_recorded(@pasture.rations),
+  )
+  claim every at in 1..result.size {
+    (result[at - 1].date, result[at - 1].herd) <= (result[at].date, result[at].herd)
+  }
+
   var shortfalls = List<Shortfall>()
-  for ration in @pasture.rations {
+  for at, ration in @pasture.rations {
+    invariant shortfalls.map(shortfall => @as_listed(shortfall))
+      == as_recorded(@pasture.rations[..at])
+
     if ration.short > 0 {
       shortfalls.push(Shortfall {
         date: @date_of(ration.day),
@@ -65,8 +77,32 @@ pub fn Plan.shortfalls(self) -> List<Shortfall> {
     }
   }
 
+  spec unsorted = shortfalls
   shortfalls.sort_by(shortfall => (shortfall.date, shortfall.herd[..]))
+  proof permutation_map(shortfalls, unsorted, shortfall => @as_listed(shortfall))
   shortfalls
+}
+
+spec data Want { day: Int, herd: Name, need: Int, short: Int }
+
+spec fn Plan.as_listed(self, shortfall: Shortfall) -> Want {
+  Want {
+    day: time.days_between(@start, shortfall.date),
+    herd: shortfall.herd,
+    need: shortfall.need.units,
+    short: shortfall.short.units,
+  }
+}
+
+spec fn as_recorded(rations: [Ration]) -> [Want] {
+  rations.filter(ration => ration.short > 0).map(ration => {
+    Want {
+      day: ration.day,
+      herd: ration.herd_name,
+      need: ration.eaten.units + ration.short.units,
+      short: ration.short.units,
+    }
+  })
 }
 
 fn Plan.one_day_stay(self, ration: Ration) -> Stay {
@@ -97,5 +133,8 @@ fn Stay.extend(edit self, next: Stay) {
 }
 
 fn Plan.date_of(self, day: Day) -> Date {
+  claim time.days_between(@start, result) == day
+
+  proof time.date_round_trip_from_day(time.epoch_day(@start) + day)
   @start.plus_days(day) else panic("a plan's days lie between two valid dates")
 }
