@@ -1,7 +1,9 @@
 // A finished plan, and its day-by-day record read as stays and shortfalls.
+part proofs/plans
+
 import time { Date }
 import ./herds { HerdId }
-import ./pasture { Pasture, Ration }
+import ./pasture { Pasture, Ration, Visit, is_daily, is_due, last_day_of }
 import ./units { Day, Kg, Name }
 
 pub data Plan { start: Date, pasture: Pasture }
@@ -26,18 +28,36 @@ pub fn Stay.days(self) -> Int { time.days_between(@first_day, @last_day) + 1 }
 
 // In order of their first days, and then of the herds' names.
 pub fn Plan.stays(self) -> List<Stay> {
+  // Every day of every herd is in just one stay, and a stay says only what the record does.
+  claim every ration in @pasture.rations { result.count(stay => @includes(stay, ration)) == 1 }
+  claim every stay in result { @sums_up(stay, @pasture.rations) }
+  claim every at in 1..result.size {
+    (result[at - 1].first_day, result[at - 1].herd) <= (result[at].first_day, result[at].herd)
+  }
+
   var stays = List<Stay>(), latest = Map<HerdId, Size>()
-  for ration in @pasture.rations {
+  for count, ration in @pasture.rations {
+    spec done = @pasture.rations[..count]
+
+    invariant @lists(stays, done)
+    invariant every herd: HerdId { @is_latest(latest.get(herd), herd, stays, done) }
+
+    proof is_due_at(@pasture.rations, count)
+    prove @pasture.rations[..count + 1] == done + [ration]
+    spec before = stays
     var next = @one_day_stay(ration)
     if latest.get(ration.herd) is some(at) and stays[at].paddock?.name == next.paddock?.name {
       if stays[at].herd == next.herd and stays[at].head == next.head {
         stays[at].extend(next)
+        proof extending(self, before, done, ration, at, next, stays[at])
+        prove stays == before.with_item_at(at, stays[at])
         continue
       }
 
       next.is_move = false
     }
 
+    proof starting(self, before, done, ration, latest.get(ration.herd), next)
     latest[ration.herd] = stays.size
     stays.push(next)
   }
@@ -45,6 +65,64 @@ pub fn Plan.stays(self) -> List<Stay> {
   stays.sort_by(stay => (stay.first_day, stay.herd[..]))
   stays
 }
+
+spec fn Plan.includes(self, stay: Stay, ration: Ration) -> Bool {
+  stay.herd == ration.herd_name and @day_of(stay.first_day) <= ration.day <= @day_of(stay.last_day)
+}
+
+spec fn Plan.rations_in(self, stay: Stay, rations: [Ration]) -> [Ration] {
+  rations.filter(ration => @includes(stay, ration))
+}
+
+// On each of its days, one and the same herd was recorded in its place, with its head count. The
+// day before differs from them, so a stay is never cut in two.
+spec fn Plan.sums_up(self, stay: Stay, rations: [Ration]) -> Bool {
+  days = @rations_in(stay, rations)
+  first = days.first() else return false
+  last = days[days.size - 1]
+  @day_of(stay.last_day) == @day_of(stay.first_day) + days.size - 1
+    and (every at, ration in days {
+      ration.day == @day_of(stay.first_day) + at
+        and ration.herd == first.herd
+        and ration.head == stay.head
+        and @paddock_of(ration) == stay.paddock?.name
+    })
+    and stay.paddock?.before == visit_of(first)?.before
+    and stay.paddock?.after == visit_of(last)?.after
+    and stay.eaten.units == days.sum(ration => ration.eaten.units)
+    and stay.is_move == not (@starts_there(first) or @was_there(first, rations))
+    and every other in rations {
+      if @leads_to(other, first) { other.herd_name != stay.herd or other.head != stay.head }
+    }
+}
+
+spec fn Plan.starts_there(self, ration: Ration) -> Bool {
+  visit = visit_of(ration) else return false
+  field = @pasture.fields.get(visit.field) else return false
+  ration.day == 0 and field.last_grazing?.herd == ration.herd
+}
+
+spec fn Plan.was_there(self, ration: Ration, rations: [Ration]) -> Bool {
+  any other in rations { @leads_to(other, ration) }
+}
+
+// The same herd was in the same place on the day before.
+spec fn Plan.leads_to(self, earlier: Ration, later: Ration) -> Bool {
+  earlier.herd == later.herd
+    and earlier.day == later.day - 1
+    and @paddock_of(earlier) == @paddock_of(later)
+}
+
+spec fn Plan.paddock_of(self, ration: Ration) -> Name? {
+  visit = try visit_of(ration)
+  @pasture.fields.get(visit.field)?.name
+}
+
+spec fn visit_of(ration: Ration) -> Visit? {
+  if ration.place is :paddock(visit) { visit } else { none }
+}
+
+spec fn Plan.day_of(self, date: Date) -> Int { time.days_between(@start, date) }
 
 // One for each day that a herd runs short, in order of date, and then of the herds' names.
 pub fn Plan.shortfalls(self) -> List<Shortfall> {
@@ -87,7 +165,7 @@ spec data Want { day: Int, herd: Name, need: Int, short: Int }
 
 spec fn Plan.as_listed(self, shortfall: Shortfall) -> Want {
   Want {
-    day: time.days_between(@start, shortfall.date),
+    day: @day_of(shortfall.date),
     herd: shortfall.herd,
     need: shortfall.need.units,
     short: shortfall.short.units,
@@ -106,6 +184,9 @@ spec fn as_recorded(rations: [Ration]) -> [Want] {
 }
 
 fn Plan.one_day_stay(self, ration: Ration) -> Stay {
+  claim @is_day_of(result, ration)
+  claim if ration.day >= 0 { result.is_move == not @starts_there(ration) }
+
   date = @date_of(ration.day)
   var stay = Stay {
     herd: ration.herd_name,
@@ -133,7 +214,7 @@ fn Stay.extend(edit self, next: Stay) {
 }
 
 fn Plan.date_of(self, day: Day) -> Date {
-  claim time.days_between(@start, result) == day
+  claim @day_of(result) == day
 
   proof time.date_round_trip_from_day(time.epoch_day(@start) + day)
   @start.plus_days(day) else panic("a plan's days lie between two valid dates")
