@@ -1,6 +1,8 @@
 // The paddocks, and a record of what every herd has eaten from them. Recovery is a paddock's own
 // state, so no regrouping can reset it. The planner chooses where herds go, but it can only add to
 // the record through `Pasture.feed`.
+part proofs/pasture
+
 import ./herds { Herd, HerdId }
 import ./units { Area, Day, Kg, Name, RestDays }
 
@@ -13,7 +15,7 @@ pub data Field {
   rest_days: RestDays,
   regrowth: Kg,
   last_grazing: Grazing?,
-}
+} where daily_growth >= 0
 
 // The last day that a paddock was grazed, and the forage that was left that evening.
 pub data Grazing { day: Day, herd: HerdId?, left: Kg }

@@ -3,7 +3,7 @@ part proofs/plans
 
 import time { Date }
 import ./herds { HerdId }
-import ./pasture { Pasture, Ration, Visit, is_daily, is_due, last_day_of }
+import ./pasture { Pasture, Ration, Visit, is_daily, is_due, is_spaced, last_day_of }
 import ./units { Day, Kg, Name }
 
 pub data Plan { start: Date, pasture: Pasture }
@@ -35,6 +35,13 @@ pub fn Plan.stays(self) -> List<Stay> {
     (result[at - 1].first_day, result[at - 1].herd) <= (result[at].first_day, result[at].herd)
   }
 
+  // Following them never puts two herds in a paddock, or sends one in before it has recovered.
+  claim every one in result {
+    every other in result { @does_no_harm(one, other) }
+  } by {
+    harmless(self, one, other)
+  }
+
   var stays = List<Stay>(), latest = Map<HerdId, Size>()
   for count, ration in @pasture.rations {
     spec done = @pasture.rations[..count]
@@ -64,6 +71,24 @@ pub fn Plan.stays(self) -> List<Stay> {
 
   stays.sort_by(stay => (stay.first_day, stay.herd[..]))
   stays
+}
+
+spec fn Plan.does_no_harm(self, earlier: Stay, later: Stay) -> Bool {
+  every field in @pasture.fields {
+    if earlier.paddock?.name == field.name
+        and later.paddock?.name == field.name
+        and @day_of(earlier.first_day) <= @day_of(later.first_day) {
+      idle_days = @day_of(later.first_day) - @day_of(earlier.last_day) - 1
+      if idle_days < 0 {
+        earlier.herd == later.herd
+      } else if later.is_move {
+        idle_days >= field.rest_days
+          and field.daily_growth.units * idle_days >= field.regrowth.units
+      } else {
+        true
+      }
+    }
+  }
 }
 
 spec fn Plan.includes(self, stay: Stay, ration: Ration) -> Bool {

@@ -198,3 +198,24 @@ proof fn starting(
   prove stays.count(stay => plan.includes(stay, ration)) == 0
   prove every other in done + [ration] { after.count(stay => plan.includes(stay, other)) == 1 }
 }
+
+proof fn harmless(plan: Plan, earlier: Stay, later: Stay) {
+  spec rations = plan.pasture.rations
+
+  require plan.sums_up(earlier, rations), plan.sums_up(later, rations)
+
+  claim plan.does_no_harm(earlier, later)
+
+  days = plan.rations_in(earlier, rations)
+  entering = plan.rations_in(later, rations)[0]
+  offset = entering.day - plan.day_of(earlier.first_day)
+  if offset < 0 { return }
+
+  // This is the earlier stay's last day, or else a day that the two have in common.
+  nearest = days[min(offset, days.size - 1)]
+  prove rations.has(nearest) and rations.has(entering)
+  prove nearest.herd_name == earlier.herd and entering.herd_name == later.herd
+  prove plan.paddock_of(nearest) == earlier.paddock?.name
+    and plan.paddock_of(entering) == later.paddock?.name
+  plan.pasture.spaces_grazings(nearest, entering)
+}

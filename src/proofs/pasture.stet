@@ -1,0 +1,80 @@
+// What Pasture's claim means for any two grazings of one paddock, however far apart they are.
+part of pasture
+
+pub proof fn Pasture.spaces_grazings(self, earlier: Ration, later: Ration) {
+  require @rations.has(earlier), @rations.has(later)
+
+  claim is_spaced(@fields, @rations, earlier, later)
+
+  spaces_all(@fields, @rations)
+}
+
+pub spec fn is_spaced(fields: [Field], rations: [Ration], earlier: Ration, later: Ration) -> Bool {
+  :paddock(left) = earlier.place else return true
+  :paddock(entered) = later.place else return true
+  if left.field != entered.field or earlier.day > later.day { return true }
+  if earlier.day == later.day { return earlier == later }
+  field = fields.get(entered.field) else return false
+  idle_days = later.day - earlier.day - 1
+  (idle_days >= field.rest_days and field.daily_growth.units * idle_days >= field.regrowth.units)
+    or any other in rations {
+      other.herd == later.herd
+        and other.day == later.day - 1
+        and other.place is :paddock(visit)
+        and visit.field == entered.field
+    }
+}
+
+proof fn spaces_all(fields: [Field], rations: [Ration]) {
+  require is_sound(fields, rations)
+
+  claim every earlier in rations {
+    every later in rations { is_spaced(fields, rations, earlier, later) }
+  }
+
+  ration = rations.last() else return
+  done = rations[..rations.size - 1]
+  spaces_all(fields, done)
+  prove every a in done {
+    every b in done { is_spaced(fields, rations, a, b) }
+  }
+
+  if ration.place is :paddock(visit) {
+    field = fields[visit.field]
+    last_grazing_is_latest(fields, done, visit.field)
+    prove every a in done { is_spaced(fields, rations, ration, a) }
+    prove every a in done { is_spaced(fields, rations, a, ration) } by {
+      if a.place is :paddock(other)
+          and other.field == visit.field
+          and last_grazing(field, visit.field, done) is some(last) {
+        prove field.daily_growth.units * (ration.day - a.day - 1)
+          >= field.daily_growth.units * (ration.day - last.day - 1)
+        prove grams_standing(field, visit.field, done, ration.day) - last.left.units
+          == field.daily_growth.units * (ration.day - last.day - 1)
+      }
+    }
+  }
+}
+
+// Once a paddock has been grazed in the plan, its last grazing is a ration in the record.
+proof fn last_grazing_is_latest(fields: [Field], rations: [Ration], at: Int) {
+  require is_sound(fields, rations), 0 <= at < fields.size
+
+  claim every ration in rations {
+    if ration.place is :paddock(visit) and visit.field == at {
+      last_grazing(fields[at], at, rations) is some(last)
+        and ration.day <= last.day
+        and last.left.units == grams_standing(fields[at], at, rations, last.day + 1)
+        and any other in rations {
+          other.herd == last.herd
+            and other.day == last.day
+            and other.place is :paddock(its)
+            and its.field == at
+        }
+    }
+  }
+
+  if rations.size > 0 {
+    last_grazing_is_latest(fields, rations[..rations.size - 1], at)
+  }
+}
