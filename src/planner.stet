@@ -1,7 +1,8 @@
 // The library's entry point. It decides where each herd goes, one day at a time.
+import time
 import ./farm { Farm, FarmError }
 import ./herds { Herd, HerdId, Herds }
-import ./opening { Opening, grams_of, has_all_animals, has_all_paddocks, head_of }
+import ./opening { Opening, grams_of, has_all_animals, has_all_paddocks, head_of, is_consistent }
 import ./pasture { Pasture, Ration, is_due, last_day_of }
 import ./plans { Plan }
 import ./rolls { Tally, due_on, roll_on }
@@ -9,18 +10,25 @@ import ./units { Day, Kg }
 
 // A plan in which herds run short is still a plan. This only fails for a mistake in the farm.
 pub fn plan(farm: Farm) -> Plan {
+  spec day_count = time.days_between(farm.start, farm.end) + 1
+
+  claim if succeeds { is_consistent(farm) }
+  claim if fails and is_consistent(farm) {
+    fails FarmError.bad_regrouping(_, _)
+      or fails FarmError.too_much_demand
+      or fails FarmError.too_much_forage(_)
+  }
+
   // Pasture's rules are about this farm's paddocks.
   claim if succeeds {
     has_all_paddocks(result.pasture.fields, farm) and result.start == farm.start
   }
 
   // Each day accounts for all of the animals that the farm began with, and all that they eat.
-  claim if succeeds { covers(result.pasture.rations, farm, farm.day_count()) }
+  claim if succeeds { covers(result.pasture.rations, farm, day_count) }
 
   // Each day has one ration for each herd that the farm should have by then, and no others.
-  claim if succeeds {
-    follows_rolls(result.pasture.rations, farm, farm.day_count())
-  }
+  claim if succeeds { follows_rolls(result.pasture.rations, farm, day_count) }
 
   opening = Opening(farm)
   regroupings = farm.regroupings.group_by(regrouping => farm.day_of(regrouping.date()))
