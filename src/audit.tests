@@ -6,11 +6,12 @@ import ./herds { Merge, Regrouping, Rename, Split }
 import ./planner { plan }
 import ./plans { Shortfall, Stay }
 import ./samples { april, farm_of }
-import ./units { Hectares, Kg, KgPerHectare, Name }
+import ./units { Appetite, Hectares, Kg, KgPerHectare, Name }
 
 const day_count = 25
 
-data Animal { herd: Name, appetite: Kg }
+// `joined_on` is the day that it was last split off or merged, when it has no paddock of its own.
+data Animal { herd: Name, appetite: Kg, joined_on: Int = 0 }
 
 // `rolls` lists the animals on each day, always in the same order. Item 0 is before the start.
 data Story { farm: Farm, rolls: List<List<Animal>> }
@@ -37,6 +38,11 @@ fn random_story(seed: u64) -> Story {
     }
 
     rolls.push(animals)
+  }
+
+  // Only those with the same date have to be listed in order.
+  if rng.below(2) == 0 {
+    farm.regroupings.sort_by(regrouping => -regrouping.date().day)
   }
 
   Story { farm, rolls }
@@ -71,21 +77,26 @@ fn random_regrouping(edit rng: Rng, edit animals: List<Animal>, day: Int) -> Reg
       :rename(Rename { date, herd: one.herd, to: name })
     }
     1 if one.herd != other.herd and (is_free or name == one.herd or name == other.herd) => {
+      var herds: List<Name> = [one.herd, other.herd]
+      herds.push_unique(animals[rng.below(animals.size)].herd)
       for edit animal in animals {
-        if animal.herd == one.herd or animal.herd == other.herd { animal.herd = name }
+        if herds.has(animal.herd) { animal = Animal { ..animal, herd: name, joined_on: day } }
       }
 
-      :merge(Merge { date, herds: [one.herd, other.herd], into: name })
+      :merge(Merge { date, herds, into: name })
     }
     2 if is_free => {
       head = 1 + rng.below(animals.count(animal => animal == one))
       if head == animals.count(animal => animal.herd == one.herd) { return none }
+      is_mixed = animals.any(animal => animal.herd == one.herd and animal != one)
       for _ in 0..head {
         at = animals.find(one) else panic("they were just counted")
         animals[at].herd = name
+        animals[at].joined_on = day
       }
 
-      :split(Split { date, herd: one.herd, head, appetite: one.appetite, into: name })
+      appetite: Appetite? = if is_mixed or rng.below(2) == 0 { one.appetite } else { none }
+      :split(Split { date, herd: one.herd, head, appetite, into: name })
     }
     else => none
   }
@@ -114,8 +125,57 @@ fn Ground.is_ready(self) -> Bool {
   @days_rested >= @paddock.rest_days and @regrown >= in_all(@paddock.regrowth, @paddock)
 }
 
-// `places` has each animal's paddock.
-data Walk { grounds: List<Ground>, places: List<Name?>, shortfalls: List<Shortfall> = [] }
+fn Ground.feed(self) -> Kg { @grass + @growth() }
+fn Ground.cover(self) -> Int { @grass.units / @paddock.area.units }
+
+// `places` has each animal's paddock, and `homes` has it too unless the animal ran short there.
+data Walk {
+  grounds: List<Ground>,
+  places: List<Name?>,
+  homes: List<Name?>,
+  shortfalls: List<Shortfall> = [],
+}
+
+// A herd on one morning. `home` is the paddock that it may stay in.
+data Turn { stay: Stay, need: Kg, home: Name? }
+
+fn Walk.turn_of(self, day: Int, stay: Stay, animals: [Animal]) -> Turn {
+  at = animals.find_where(animal => animal.herd == stay.herd) else panic("a herd with no animals")
+  Turn {
+    stay,
+    need: animals.filter(animal => animal.herd == stay.herd).sum(animal => animal.appetite),
+    home: if animals[at].joined_on == day { none } else { @homes[at] },
+  }
+}
+
+fn Walk.is_settled(self, turn: Turn) -> Bool {
+  turn.home is some(name) and @ground(name).feed() >= turn.need
+}
+
+// Checks the choice against README.md's "How paddocks are chosen".
+fn Walk.check_choice(self, turn: Turn, turns: [Turn]) {
+  place = turn.stay.paddock?.name
+  if @is_settled(turn) {
+    expect place == turn.home
+    return
+  }
+
+  eaten: Kg = if place is some(name) { min(turn.need, @ground(name).feed()) } else { 0 }
+  expect (eaten > 0) == (place is not none)
+  for ground in @grounds {
+    is_home = turn.home == ground.paddock.name
+    is_taken = turns.any(other => {
+      other.stay.paddock?.name == ground.paddock.name
+        and (@is_settled(other) or other.need >= turn.need)
+    })
+
+    if is_taken or not (is_home or ground.is_ready()) { continue }
+    expect min(turn.need, ground.feed()) <= eaten
+    if min(turn.need, ground.feed()) == eaten and place is some(name) and place != turn.home {
+      expect not is_home and ground.cover() <= @ground(name).cover()
+    }
+  }
+}
 
 fn Walk.ground(self, name: Str) -> edit Ground {
   @grounds.first_where(ground => ground.paddock.name == name) else panic("no such paddock")
@@ -162,19 +222,29 @@ test "a rancher who follows the plan finds that it keeps every rule" (seed: u64)
   Story { farm, rolls } = random_story(seed)
   result = plan(farm)
   all_stays = result.stays()
+  places = farm.herds.flat_map(herd => List.filled(herd.head, herd.paddock))
   var walk = Walk {
     grounds: farm.paddocks.map(paddock => Ground(paddock, farm)),
-    places: farm.herds.flat_map(herd => List.filled(herd.head, herd.paddock)),
+    places,
+    homes: places,
   }
 
   for day in 1..=day_count {
     stays = all_stays.filter(stay => stay.first_day <= april(day) <= stay.last_day)
     walk.move_animals(rolls[day], stays)
 
+    turns = stays.map(stay => walk.turn_of(day, stay, rolls[day]))
+    for turn in turns { walk.check_choice(turn, turns) }
+
     idle = walk.grounds.filter(ground => is_idle(ground, stays))
-    for stay in stays.sorted_by(other => other.herd[..]) {
-      need = rolls[day].filter(animal => animal.herd == stay.herd).sum(animal => animal.appetite)
-      walk.graze(day, stay, need, idle)
+    for turn in turns.sorted_by(other => other.stay.herd[..]) {
+      walk.graze(day, turn.stay, turn.need, idle)
+    }
+
+    for at, animal in rolls[day] {
+      is_short =
+        walk.shortfalls.any(short => short.date == april(day) and short.herd == animal.herd)
+      walk.homes[at] = if is_short { none } else { walk.places[at] }
     }
 
     for edit ground in walk.grounds {
