@@ -11,12 +11,12 @@ import ./units { Appetite, Hectares, Kg, KgPerHectare, Name }
 const day_count = 25
 
 // `joined_on` is the day that it was last split off or merged, when it has no paddock of its own.
-data Animal { herd: Name, appetite: Kg, joined_on: Int = 0 }
+pub data Animal { herd: Name, appetite: Kg, joined_on: Int = 0 }
 
 // `rolls` lists the animals on each day, always in the same order. Item 0 is before the start.
-data Story { farm: Farm, rolls: List<List<Animal>> }
+pub data Story { farm: Farm, rolls: List<List<Animal>> }
 
-fn random_story(seed: u64) -> Story {
+pub fn random_story(seed: u64) -> Story {
   var rng = random.new(seed), farm = farm_of(day_count, [], []), animals = List<Animal>()
   for at in 0..rng.below(9) { farm.paddocks.push(random_paddock(edit rng, "P{at}")) }
   for at in 0..1 + rng.below(3) {
