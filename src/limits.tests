@@ -1,0 +1,60 @@
+// The proofs only cover calls that return, so these look for a farm that overflows instead.
+import random { Rng }
+import ./farm { Paddock, StartingHerd }
+import ./herds { Merge }
+import ./planner { plan }
+import ./report
+import ./samples { april, farm_of, herd, paddock }
+import ./units { Hectares, Kg, KgPerHectare, Name }
+
+// Either a small number, or one that's close to overflowing when it's multiplied by a small one.
+fn amount(edit rng: Rng) -> Int {
+  if rng.below(4) > 0 { 1 + rng.below(3) } else { Int.max_value() / (1 + rng.below(16)) }
+}
+
+test "a farm with huge amounts is planned and printed, or refused as too large" (seed: u64) {
+  var rng = random.new(seed), farm = farm_of(1 + rng.below(4), [], [])
+  names: List<Name> = ["x", "y"]
+  for name in names {
+    farm.paddocks.push(Paddock {
+      name,
+      area: Hectares.units(amount(edit rng)),
+      forage: KgPerHectare.units(amount(edit rng) - 1),
+      growth: KgPerHectare.units(amount(edit rng) - 1),
+      rest_days: amount(edit rng) - 1,
+      regrowth: KgPerHectare.units(amount(edit rng) - 1),
+      last_grazed: if rng.below(2) == 0 { april(-rng.below(9)) } else { none },
+    })
+
+    farm.herds.push(StartingHerd {
+      name,
+      head: amount(edit rng),
+      appetite: Kg.units(amount(edit rng)),
+      paddock: if rng.below(2) == 0 { name } else { none },
+    })
+  }
+
+  farm.regroupings.push(:merge(Merge { date: april(1 + rng.below(5)), herds: names, into: "z" }))
+  result = plan(farm) catch problem {
+    expect problem is :too_much_demand | :too_much_forage(_)
+    return
+  }
+
+  expect report.render(result).starts_with("Moves")
+}
+
+test "the most forage that can be counted is planned, and any more is refused" {
+  most = Paddock {
+    ..paddock("A", KgPerHectare.units(Int.max_value() - 3), growth: 0.1),
+    area: 0.01,
+  }
+
+  expect plan(farm_of(3, [most], [herd("x", 1)])).shortfalls().is_empty()
+  expect plan(farm_of(4, [most], [herd("x", 1)])) fails :too_much_forage("A")
+}
+
+test "the most demand that can be counted is planned, and any more is refused" {
+  most = StartingHerd { name: "x", head: Int.max_value() / 7, appetite: 0.001 }
+  expect plan(farm_of(7, [], [most])).shortfalls().sum(day => day.short.units) == Int.max_value()
+  expect plan(farm_of(8, [], [most])) fails :too_much_demand
+}
