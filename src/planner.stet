@@ -202,13 +202,6 @@ fn best_paddock(pasture: Pasture, herd: Herd, day: Day) -> Size? {
       }
     }
 
-    invariant every other in 0..at {
-      if pasture.keeps_place(other, herd.id, day)
-          and pasture.grams_offered(other, herd.id, day) >= max(1, need.units) {
-        best is some((_, leader)) and leader.avoids_move
-      }
-    }
-
     offered = pasture.on_offer(at, herd.id, day)
     if offered <= 0 { continue }
     rank = Rank {

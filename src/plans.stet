@@ -241,6 +241,5 @@ fn Stay.extend(edit self, next: Stay) {
 fn Plan.date_of(self, day: Day) -> Date {
   claim @day_of(result) == day
 
-  proof time.date_round_trip_from_day(time.epoch_day(@start) + day)
   @start.plus_days(day) else panic("a plan's days lie between two valid dates")
 }

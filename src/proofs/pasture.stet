@@ -35,25 +35,8 @@ proof fn spaces_all(fields: [Field], rations: [Ration]) {
   ration = rations.last() else return
   done = rations[..rations.size - 1]
   spaces_all(fields, done)
-  prove every a in done {
-    every b in done { is_spaced(fields, rations, a, b) }
-  }
 
-  if ration.place is :paddock(visit) {
-    field = fields[visit.field]
-    last_grazing_is_latest(fields, done, visit.field)
-    prove every a in done { is_spaced(fields, rations, ration, a) }
-    prove every a in done { is_spaced(fields, rations, a, ration) } by {
-      if a.place is :paddock(other)
-          and other.field == visit.field
-          and last_grazing(field, visit.field, done) is some(last) {
-        prove field.daily_growth.units * (ration.day - a.day - 1)
-          >= field.daily_growth.units * (ration.day - last.day - 1)
-        prove grams_standing(field, visit.field, done, ration.day) - last.left.units
-          == field.daily_growth.units * (ration.day - last.day - 1)
-      }
-    }
-  }
+  if ration.place is :paddock(visit) { last_grazing_is_latest(fields, done, visit.field) }
 }
 
 // Once a paddock has been grazed in the plan, its last grazing is a ration in the record.

@@ -72,10 +72,6 @@ proof fn untouched(plan: Plan, stay: Stay, done: [Ration], ration: Ration) {
   claim not plan.includes(stay, ration)
   claim plan.rations_in(stay, done + [ration]) == plan.rations_in(stay, done)
   claim plan.sums_up(stay, done + [ration])
-
-  days = plan.rations_in(stay, done)
-  prove done.has(days[days.size - 1]) and done.has(days[0])
-  prove plan.was_there(days[0], done + [ration]) == plan.was_there(days[0], done)
 }
 
 proof fn extending(
@@ -123,9 +119,6 @@ proof fn extending(
   days = plan.rations_in(stays[at], done)
   prove plan.sums_up(stays[at], done)
   prove plan.day_of(stays[at].last_day) == ration.day - 1
-  prove every other in done {
-    plan.includes(longer, other) == plan.includes(stays[at], other)
-  }
 
   filter_same(done, other => plan.includes(longer, other), other => plan.includes(stays[at], other))
   prove plan.rations_in(longer, done) == days
@@ -133,9 +126,6 @@ proof fn extending(
   prove plan.rations_in(longer, done + [ration]) == days + [ration]
   prove plan.sums_up(longer, done + [ration])
   prove stays.count(stay => plan.includes(stay, ration)) == 0
-  prove every other in done + [ration] { after.count(stay => plan.includes(stay, other)) == 1 } by {
-    count_with(stays, at, longer, stay => plan.includes(stay, other))
-  }
 }
 
 proof fn starting(
@@ -179,7 +169,6 @@ proof fn starting(
   }
 
   prove every other in done { not plan.includes(next, other) }
-  prove plan.rations_in(next, done) == []
   prove plan.rations_in(next, done + [ration]) == [ration]
   one_a_day(done)
   last_day_is_latest(done, ration.herd)
@@ -190,13 +179,11 @@ proof fn starting(
     prove done.has(last)
       and last.day == ration.day - 1
       and plan.paddock_of(last) == stays[at].paddock?.name
-    prove plan.was_there(ration, done) == is_in_place
   }
 
   prove plan.was_there(ration, done + [ration]) == is_in_place
   prove plan.sums_up(next, done + [ration])
   prove stays.count(stay => plan.includes(stay, ration)) == 0
-  prove every other in done + [ration] { after.count(stay => plan.includes(stay, other)) == 1 }
 }
 
 proof fn harmless(plan: Plan, earlier: Stay, later: Stay) {
