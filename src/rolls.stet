@@ -1,6 +1,6 @@
 // Which herds a farm should have on each day, worked out from the farm alone. Only claims use this,
 // to judge the planner, so it must not call the code that regroups the real herds.
-import time
+import time { Date }
 import ./farm { Farm, StartingHerd }
 import ./herds { Merge, Regrouping, Rename, Split }
 import ./units { Name }
@@ -26,7 +26,15 @@ pub spec fn starting_roll(herds: [StartingHerd]) -> Roll {
 }
 
 pub spec fn due_on(farm: Farm, day: Int) -> [Regrouping] {
-  farm.regroupings.filter(regrouping => time.days_between(farm.start, regrouping.date()) == day)
+  farm.regroupings.filter(regrouping => time.days_between(farm.start, date_of(regrouping)) == day)
+}
+
+spec fn date_of(regrouping: Regrouping) -> Date {
+  match regrouping {
+    :split(split) => split.date
+    :merge(merge) => merge.date
+    :rename(rename) => rename.date
+  }
 }
 
 pub spec fn Roll.after_all(self, regroupings: [Regrouping]) -> Roll {
