@@ -73,6 +73,7 @@ pub spec fn Herd.tally(self) -> Tally {
 }
 
 pub fn Herds.add(edit self, name: Name, take animals: Animals) -> HerdId {
+  claim fails == (old self).has(name)
   claim if succeeds {
     @total_head() == old @total_head() + (old animals).exact_head()
   }
@@ -123,7 +124,7 @@ pub fn Herds.regrouped(self, regrouping: Regrouping) -> Herds {
   herds
 }
 
-pub spec fn Herds.had(self, herd: Herd) -> Bool {
+spec fn Herds.had(self, herd: Herd) -> Bool {
   any earlier in @all {
     earlier.id == herd.id
       and earlier.animals.exact_head() >= herd.animals.exact_head()
@@ -133,7 +134,7 @@ pub spec fn Herds.had(self, herd: Herd) -> Bool {
   }
 }
 
-spec fn Herds.has(self, name: Name) -> Bool {
+pub spec fn Herds.has(self, name: Name) -> Bool {
   any herd in @all { herd.name == name }
 }
 
@@ -202,6 +203,10 @@ spec fn Herds.head_after(self, regrouping: Regrouping, name: Name, appetite: App
 
 fn Herds.split(edit self, split: Split) {
   claim succeeds == (old self).allows(:split(split))
+  claim if succeeds {
+    @total_head() == old @total_head() and @total_grams() == old @total_grams()
+  }
+
   claim if succeeds { @follows(old self, :split(split)) }
   claim if succeeds { @roll() == (old self).roll().after(:split(split)) }
 
@@ -226,6 +231,10 @@ fn Herds.split(edit self, split: Split) {
 
 fn Herds.merge(edit self, merge: Merge) {
   claim succeeds == (old self).allows(:merge(merge))
+  claim if succeeds {
+    @total_head() == old @total_head() and @total_grams() == old @total_grams()
+  }
+
   claim if succeeds { @follows(old self, :merge(merge)) }
   claim if succeeds { @roll() == (old self).roll().after(:merge(merge)) }
 
@@ -235,6 +244,8 @@ fn Herds.merge(edit self, merge: Merge) {
   for at in 1..merge.herds.size {
     spec taken = merge.herds[..at]
 
+    invariant @total_head() + animals.exact_head() == old @total_head()
+    invariant @total_grams() + animals.exact_grams() == old @total_grams()
     invariant every name in taken { (old self).has(name) }
     invariant every name: Name { @has(name) == ((old self).has(name) and not taken.has(name)) }
     invariant every name: Name {
@@ -252,11 +263,14 @@ fn Herds.merge(edit self, merge: Merge) {
     invariant animals.exact_head() == head_among(before, taken)
     invariant animals.exact_grams() == grams_among(before, taken)
 
+    prove @has(merge.herds[at]) == (old self).has(merge.herds[at])
     proof one_more_name(before, taken, merge.herds[at])
     prove merge.herds[..at + 1] == taken + [merge.herds[at]]
     animals.add(@remove(merge.herds[at]))
   }
 
+  prove merge.herds[..merge.herds.size] == merge.herds
+  prove @has(merge.into) == ((old self).has(merge.into) and not merge.herds.has(merge.into))
   _ = @add(merge.into, animals)
 }
 

@@ -53,9 +53,14 @@ pub fn Opening.new(farm: Farm) -> Opening {
       if occupants.get(name) is some(occupant) { occupant == occupant_of(farm.herds[..at], name) }
     }
 
+    prove if farm.herds.all_distinct(each => each.name) { not herds.has(herd.name) }
     animals = Animals(herd.head, herd.appetite)
     id = herds.add(herd.name, animals) catch problem { fail FarmError.bad_herd(problem) }
     name = herd.paddock else continue
+    prove if herds_have_room(farm.herds, farm.paddocks) {
+      occupants.has(name) and occupant_of(farm.herds[..at], name) is none
+    }
+
     edit occupant = occupants.get(name) else fail FarmError.unknown_paddock(name)
     if occupant is not none { fail FarmError.shared_paddock(name) }
     occupant = id
@@ -163,6 +168,7 @@ fn total_demand(farm: Farm) -> Kg? {
 
 // Returns none if the forage could overflow during the plan.
 fn opening_field(farm: Farm, paddock: Paddock, occupant: HerdId?) -> Field? {
+  claim fails == (paddock.last_grazed is some(date) and time.days_between(date, farm.start) <= 0)
   claim if succeeds and result is some(field) {
     describes(field, paddock) and starts_as(field, paddock, occupant, farm.start)
   }

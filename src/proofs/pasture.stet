@@ -9,6 +9,8 @@ pub proof fn Pasture.spaces_grazings(self, earlier: Ration, later: Ration) {
   spaces_all(@fields, @rations)
 }
 
+// They're on different days, and the paddock has recovered between them, unless the later herd was
+// already there the day before.
 pub spec fn is_spaced(fields: [Field], rations: [Ration], earlier: Ration, later: Ration) -> Bool {
   :paddock(left) = earlier.place else return true
   :paddock(entered) = later.place else return true

@@ -50,6 +50,7 @@ proof fn last_day_is_latest(rations: [Ration], herd: HerdId) {
   }
 }
 
+// No herd has two rations on one day.
 proof fn one_a_day(rations: [Ration]) {
   require is_daily(rations)
 
@@ -74,6 +75,8 @@ proof fn untouched(plan: Plan, stay: Stay, done: [Ration], ration: Ration) {
   claim plan.sums_up(stay, done + [ration])
 }
 
+// `longer` is the herd's latest stay with one more day. The other herds' latest stays are
+// unchanged.
 proof fn extending(
   plan: Plan,
   stays: [Stay],
@@ -128,6 +131,7 @@ proof fn extending(
   prove stays.count(stay => plan.includes(stay, ration)) == 0
 }
 
+// `next` is a new stay. It's a move unless the herd began there, or its latest stay was there too.
 proof fn starting(
   plan: Plan,
   stays: [Stay],
@@ -186,6 +190,7 @@ proof fn starting(
   prove stays.count(stay => plan.includes(stay, ration)) == 0
 }
 
+// What the record guarantees of two rations carries over to the stays that they're in.
 proof fn harmless(plan: Plan, earlier: Stay, later: Stay) {
   spec rations = plan.pasture.rations
 
