@@ -35,16 +35,17 @@ pub fn plan(farm: Farm) -> Plan {
   var pasture = Pasture(opening.fields), herds = opening.herds
   for day in 0..farm.day_count() {
     invariant has_all_paddocks(pasture.fields, farm) and has_all_animals(herds, farm)
-    invariant covers(pasture.rations, farm, day)
     invariant herds.roll() == roll_on(farm, day - 1)
-    invariant follows_rolls(pasture.rations, farm, day)
-    invariant is_up_to_date(pasture.rations, herds, day)
+
+    // The record is complete up to last night.
+    invariant covers(pasture.rations, farm, day)
+      and follows_rolls(pasture.rations, farm, day)
+      and is_up_to_date(pasture.rations, herds, day)
 
     if regroupings.get(day) is some(due) {
       prove due == due_on(farm, day)
       for at, regrouping in due {
         invariant herds.roll() == roll_on(farm, day - 1).after_all(due[..at])
-        invariant is_up_to_date(pasture.rations, herds, day)
 
         herds = herds.regrouped(regrouping) catch problem {
           fail FarmError.bad_regrouping(regrouping.date(), problem)
