@@ -129,29 +129,64 @@ fn main() {
 
 ## What's proved, and what's tested
 
-These are proved of every plan that's returned, as far as its daily record:
+These are proved of every plan that's returned, from the `Farm` through to `stays()` and
+`shortfalls()`.
 
-- A herd only grazes a paddock that it was in the day before, or one that has had its rest days and
-  its regrowth. No two herds share a paddock on one day.
-- After a regrouping, a herd only counts as the same one if it's no larger than it was.
+**Recovery**
+
+- On the first morning, a paddock with a herd in it belongs to that herd, and has had no rest and no
+  regrowth. One with `last_grazed` belongs to no herd, and has rested and regrown since that date.
+- A herd only grazes a paddock that has had its rest days and its regrowth, or the one that it was in
+  the day before without running short. No two herds share a paddock on one day.
+- A renamed herd is the same herd, and so is what's left after a split. A merged herd, and the
+  animals that are split off, are new ones with no paddock. No animal ever joins an existing herd.
+- In the stays, a move into a paddock comes after its rest days, and after enough growth to make its
+  regrowth, counting from any earlier stay there.
+
+**Animals**
+
+- Each day has each herd that the farm should have by then exactly once, with the right name, head
+  count and daily need, and no other herd. So each regrouping takes effect on its date, in the order
+  listed.
+- A split, merge or rename leaves each herd with the right number of animals of each appetite.
 - Each day's head counts add up to the farm's starting total, and what's eaten plus what's short adds
   up to its starting daily need.
+
+**Feed**
+
 - A paddock's forage is what it began with, plus growth, less what was eaten, and no grazing takes it
   below 0.
-- A herd is only short if nothing is left where it is, and no ready paddock had more when its turn
-  came.
+- A herd is only short if nothing is left where it is, and when its turn came, neither a ready
+  paddock nor the one that it could stay in had more.
+- A herd doesn't move if, when its turn comes, it can stay in a paddock that has a whole day's feed.
 
-It's also proved that the list of shortfalls has the same count and total as the record's.
+**What you read**
 
-These are only tested:
+- Each day of each herd is in exactly one stay. A stay has the right dates, herd, head count, paddock,
+  amount eaten, and forage before and after. It's a move just when the herd wasn't already there, and
+  it lasts until the herd's place, name or animals change.
+- There's one shortfall for each day that a herd is short, with that date, herd, need and amount, and
+  there are no others. Both lists are in order of date, and then of name.
 
-- That each particular animal is in the right herd, and so in exactly one place.
-- Where a paddock's recovery stands at the start, given `last_grazed` or a herd that's in it.
-- The order of turns, and the ranking of paddocks that could all feed a herd.
-- Reading the farm file, turning the record into dated stays and shortfalls, and printing them.
-- That a valid farm always gets a plan. Amounts too large to count are refused before planning, and
-  arithmetic is also checked at run time.
+**Refusals**
 
-One test follows the plans of random farms an animal at a time, and checks every rule against its own
-model of the grass. Another plans ten years for 1,000 paddocks and 50 herds, which takes about half a
-second.
+- A farm whose dates, names or starting paddocks contradict each other is refused. Any other is only
+  refused for a regrouping, or as too large to count.
+- A single regrouping is refused just when it can't be done to the herds that it's applied to.
+
+The proofs say nothing of a call that panics. Arithmetic is checked at run time, so an overflow would
+stop the program and not give a wrong plan. These are only tested:
+
+- That a valid farm always gets a plan: that nothing overflows, that amounts are only called too
+  large when they are, and that `plan` only blames a regrouping that was refused.
+- The order of turns, and the ranking of paddocks that would feed a herd equally well. It's that order
+  which keeps another herd from taking a paddock that's in use, if it needs no rest and no regrowth.
+- Reading the farm file, printing the plan with its day counts and rounding, and the exit codes.
+
+One test follows the plans of random farms an animal at a time, and checks every rule and each choice
+of paddock against its own model of the grass. Others read those plans back from the printed tables,
+and try amounts that are close to overflowing. A script plans ten years for 1,000 paddocks and 50
+herds, which takes about half a second.
+
+The claims stand beside the code. src/rolls.stet says which herds a farm should have on each day, and
+src/proofs/ has the longer arguments.
