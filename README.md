@@ -6,8 +6,8 @@ When no paddock is ready, it says which herd runs short, on what day and by how 
 
 ## The command
 
-    stet build
-    tmp/main examples/farm.json
+    stet build src/paddocks/main.stet -o tmp/paddocks
+    tmp/paddocks examples/farm.json
 
 ```
 Moves, with the kg of forage in the paddock before and after each stay:
@@ -99,19 +99,21 @@ every day and has no ceiling, so plan a season at a time.
 
 ## The library
 
-Import the modules in src/, and call `planner.plan` with a `Farm` that you build, or read with
-`Farm.from_json`. It fails with a `FarmError` if the farm has a mistake. The plan has `stays()` and
-`shortfalls()`, in exact kg, and `plan.pasture.rations` is the daily record that they come from. This
-is examples/ewes.stet.
+Add this folder to your project with `stet add DIR ranch/paddocks`, and write `import ranch/paddocks`.
+Then call `paddocks.plan` with a `Farm` that you build, or read with `Farm.from_json`. It fails with a
+`FarmError` if the farm has a mistake. The plan has `stays()` and `shortfalls()`, in exact kg, and
+`plan.pasture.rations` is the daily record that they come from. `paddocks.render` gives the tables
+that the command prints. paddocks.stet lists all that you can use.
+
+This is examples/ewes.stet. It's inside the library, so its import has no `ranch/`.
 
 ```stet
+import paddocks { Farm, Paddock, StartingHerd }
 import time { Date }
-import /src/farm { Farm, Paddock, StartingHerd }
-import /src/planner
 
 fn main() {
   north = Paddock { name: "North", area: 2, forage: 900, growth: 30, rest_days: 21, regrowth: 600 }
-  plan = planner.plan(Farm {
+  plan = paddocks.plan(Farm {
     start: Date { year: 2027, month: 5, day: 1 },
     end: Date { year: 2027, month: 5, day: 15 },
     paddocks: [north, Paddock { ..north, name: "South", area: 1.5 }],

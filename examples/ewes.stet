@@ -1,10 +1,9 @@
+import paddocks { Farm, Paddock, StartingHerd }
 import time { Date }
-import /src/farm { Farm, Paddock, StartingHerd }
-import /src/planner
 
 fn main() {
   north = Paddock { name: "North", area: 2, forage: 900, growth: 30, rest_days: 21, regrowth: 600 }
-  plan = planner.plan(Farm {
+  plan = paddocks.plan(Farm {
     start: Date { year: 2027, month: 5, day: 1 },
     end: Date { year: 2027, month: 5, day: 15 },
     paddocks: [north, Paddock { ..north, name: "South", area: 1.5 }],

@@ -33,10 +33,10 @@ pub data StartingHerd {
 }
 
 // Unknown names are refused, since a misspelled `last_grazed` would open a resting paddock.
-pub fn Farm.from_json(source: [u8]) -> Farm { json.decode_strict<Farm>(source) }
+pub fn Farm.from_json(source: [u8]) -> Farm fails json.Error { json.decode_strict<Farm>(source) }
 
-pub fn Farm.day_of(self, date: Date) -> Day { time.days_between(@start, date) }
-pub fn Farm.day_count(self) -> Int { @day_of(@end) + 1 }
+internal fn Farm.day_of(self, date: Date) -> Day { time.days_between(@start, date) }
+internal fn Farm.day_count(self) -> Int { @day_of(@end) + 1 }
 
 pub type FarmError =
   | ends_before_start

@@ -154,7 +154,7 @@ spec fn grams_eaten(at: Int, rations: [Ration]) -> Int {
   })
 }
 
-pub fn Pasture.new(take fields: List<Field>) -> Pasture {
+internal fn Pasture.new(take fields: List<Field>) -> Pasture {
   proved require fields.all_distinct(field => field.name)
 
   claim result.fields == old fields and result.rations.is_empty()
@@ -164,7 +164,7 @@ pub fn Pasture.new(take fields: List<Field>) -> Pasture {
 }
 
 // The forage on the morning of a day, if the paddock isn't grazed again before then.
-pub fn Pasture.forage(self, at: Size, day: Day) -> Kg {
+internal fn Pasture.forage(self, at: Size, day: Day) -> Kg {
   @fields[at].forage + @fields[at].daily_growth * day - @wear[at].eaten
 }
 
@@ -177,20 +177,20 @@ fn Pasture.has_recovered(self, at: Size, day: Day) -> Bool {
 
 // A herd that has run short has to leave. If it stayed to eat each day's growth, the paddock would
 // never get to rest.
-pub fn Pasture.may_stay(self, at: Size, herd: HerdId, day: Day) -> Bool {
+internal fn Pasture.may_stay(self, at: Size, herd: HerdId, day: Day) -> Bool {
   claim result == @keeps_place(at, herd, day)
 
   last = @wear[at].last_grazing else return false
   last.herd == herd and last.day == day - 1 and not @wear[at].ran_out
 }
 
-pub spec fn Pasture.keeps_place(self, at: Int, herd: HerdId, day: Day) -> Bool {
+internal spec fn Pasture.keeps_place(self, at: Int, herd: HerdId, day: Day) -> Bool {
   field = @fields.get(at) else return false
   keeps_place(field, at, @rations, herd, day)
 }
 
 // The most that a herd could eat in a paddock on this day, which is 0 if it's closed to the herd.
-pub fn Pasture.on_offer(self, at: Size, herd: HerdId, day: Day) -> Kg {
+internal fn Pasture.on_offer(self, at: Size, herd: HerdId, day: Day) -> Kg {
   // Neither the herd's own paddock nor a ready one is ever held back, and no other is offered.
   claim result.units == @grams_offered(at, herd, day)
 
@@ -199,7 +199,7 @@ pub fn Pasture.on_offer(self, at: Size, herd: HerdId, day: Day) -> Kg {
 }
 
 // The place is open to the herd, and either feeds it fully or has as much as any that's open.
-pub spec fn Pasture.is_good_choice(self, herd: Herd, day: Day, choice: Size?) -> Bool {
+internal spec fn Pasture.is_good_choice(self, herd: Herd, day: Day, choice: Size?) -> Bool {
   at = choice else return @offers_at_most(0, herd.id, day)
   if at >= @fields.size { return false }
   offered = @grams_offered(at, herd.id, day)
@@ -210,13 +210,13 @@ spec fn Pasture.offers_at_most(self, grams: Int, herd: HerdId, day: Day) -> Bool
   every at in 0..@fields.size { @grams_offered(at, herd, day) <= grams }
 }
 
-pub spec fn Pasture.grams_offered(self, at: Int, herd: HerdId, day: Day) -> Int {
+internal spec fn Pasture.grams_offered(self, at: Int, herd: HerdId, day: Day) -> Int {
   field = @fields.get(at) else return 0
   grams_open(field, at, @rations, herd, day)
 }
 
 // A herd doesn't move while its own paddock has a whole day's feed.
-pub spec fn Pasture.avoids_needless_move(self, herd: Herd, day: Day, choice: Size?) -> Bool {
+internal spec fn Pasture.avoids_needless_move(self, herd: Herd, day: Day, choice: Size?) -> Bool {
   (choice is some(at) and @keeps_place(at, herd.id, day)) or every at in 0..@fields.size {
     not @keeps_place(at, herd.id, day)
       or @grams_offered(at, herd.id, day) < max(1, herd.animals.exact_grams())
@@ -224,7 +224,7 @@ pub spec fn Pasture.avoids_needless_move(self, herd: Herd, day: Day, choice: Siz
 }
 
 // Records a herd's day in a paddock, or in the yard if `choice` is none.
-pub fn Pasture.feed(edit self, herd: Herd, day: Day, choice: Size?) {
+internal fn Pasture.feed(edit self, herd: Herd, day: Day, choice: Size?) {
   proved require is_due(@rations, herd.id, herd.name, day)
   proved require @is_good_choice(herd, day, choice) and @avoids_needless_move(herd, day, choice)
 

@@ -1,4 +1,4 @@
-// The library's entry point. It decides where each herd goes, one day at a time.
+// Decides where each herd goes, one day at a time.
 import time
 import ./farm { Farm, FarmError }
 import ./herds { Herd, HerdId, Herds }

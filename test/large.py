@@ -3,6 +3,7 @@
 import json
 import os
 import subprocess
+import tempfile
 from datetime import date, timedelta
 
 START, DAYS, PADDOCKS, HERDS, HEAD, REST_DAYS = date(2027, 1, 1), 3650, 1000, 50, 400, 60
@@ -20,7 +21,7 @@ for number in range(0, DAYS - 2, 3):
         {"date": day(number + 2), "type": "merge", "herds": [herd, "Spare"], "into": herd},
     ]
 
-with open("farm.json", "w") as file:
+with tempfile.NamedTemporaryFile("w", suffix=".json") as file:
     json.dump({
         "start": day(0),
         "end": day(DAYS - 1),
@@ -32,8 +33,9 @@ with open("farm.json", "w") as file:
         "herds": [{"name": f"H{n}", "head": HEAD, "appetite": 12.5} for n in range(HERDS)],
         "regroupings": regroupings,
     }, file)
+    file.flush()
+    run = subprocess.run([os.environ["PROGRAM"], file.name], capture_output=True, text=True, timeout=60)
 
-run = subprocess.run([os.environ["PROGRAM"], "farm.json"], capture_output=True, text=True, timeout=60)
 assert run.returncode == 1, f"the farm is overstocked, so it should run short: {run.stderr}"
 
 animal_days, last_grazed = 0, {}

@@ -1,7 +1,7 @@
 // What Pasture's claim means for any two grazings of one paddock, however far apart they are.
 part of pasture
 
-pub proof fn Pasture.spaces_grazings(self, earlier: Ration, later: Ration) {
+internal proof fn Pasture.spaces_grazings(self, earlier: Ration, later: Ration) {
   require @rations.has(earlier), @rations.has(later)
 
   claim is_spaced(@fields, @rations, earlier, later)

@@ -1,10 +1,8 @@
 // The command, which reads a farm file and prints its plan.
 import cli
 import io
+import paddocks { Farm }
 import system
-import ./farm { Farm }
-import ./planner
-import ./report
 
 // Plans herd moves that let every paddock recover. Exits with 1 if a herd runs short.
 data Options {
@@ -20,11 +18,11 @@ const output_lost: u8 = 3
 
 fn main() -> u8 {
   options = cli.read<Options>("paddocks") catch e { return cli.report(e) }
-  plan = planner.plan(Farm.from_json(io.read(options.farm.path()))) catch e {
+  plan = paddocks.plan(Farm.from_json(io.read(options.farm.path()))) catch e {
     return complain(bad_input, "{e}")
   }
 
-  io.write_stdout(report.render(plan)) catch e {
+  io.write_stdout(paddocks.render(plan)) catch e {
     return complain(output_lost, "the plan wasn't all written: {e}")
   }
 

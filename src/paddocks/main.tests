@@ -1,8 +1,8 @@
 // These tests run the real main on a simulated machine.
 import server/scenarios { CommandResult, run_command }
 
-const example_farm: Str = embed "../examples/farm.json"
-const example_plan: Str = embed "../examples/plan.txt"
+const example_farm: Str = embed "../../examples/farm.json"
+const example_plan: Str = embed "../../examples/plan.txt"
 
 fn expect_run(farm_file: Str, expected: CommandResult) {
   scenarios.run(main, autostart: false, files: [("farm.json", farm_file)], () => {
@@ -60,5 +60,5 @@ test "a damaged file is planned or refused, without a panic" (position: u16, new
   var input = copy example_farm.bytes
   index = Int(position) % input.size
   if new_byte is some(byte) { input[index] = byte } else { input.truncate(index) }
-  _ = planner.plan(Farm.from_json(input)) catch _ { return }
+  _ = paddocks.plan(Farm.from_json(input)) catch _ { return }
 }
