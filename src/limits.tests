@@ -53,6 +53,11 @@ test "the most forage that can be counted is planned, and any more is refused" {
   expect plan(farm_of(4, [most], [herd("x", 1)])) fails :too_much_forage("A")
 }
 
+test "a paddock isn't too large for having rested a long time" {
+  rested = paddock("A", 1000, growth: 10_000_000_000_000, last_grazed: april(-2000))
+  expect plan(farm_of(4, [rested], [herd("x", 1)])).shortfalls().is_empty()
+}
+
 test "the most demand that can be counted is planned, and any more is refused" {
   most = StartingHerd { name: "x", head: Int.max_value() / 7, appetite: 0.001 }
   expect plan(farm_of(7, [], [most])).shortfalls().sum(day => day.short.units) == Int.max_value()
