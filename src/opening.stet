@@ -22,6 +22,8 @@ pub fn Opening.new(farm: Farm) -> Opening {
     succeeds or fails FarmError.too_much_demand or fails FarmError.too_much_forage(_)
   }
 
+  claim if is_consistent(farm) and is_countable(farm) { succeeds }
+
   check_dates(farm)
   if total_demand(farm) is none { fail FarmError.too_much_demand }
 
@@ -82,6 +84,20 @@ pub spec fn is_consistent(farm: Farm) -> Bool {
       if paddock.last_grazed is some(date) { time.days_between(date, farm.start) > 0 }
     }
 }
+
+// In grams, an Int can hold all that the herds need during the plan, and each paddock's amounts.
+pub spec fn is_countable(farm: Farm) -> Bool {
+  grams_of(farm.herds) * days_of(farm) <= Int.max_value()
+    and every paddock in farm.paddocks { has_countable_forage(paddock, days_of(farm)) }
+}
+
+spec fn has_countable_forage(paddock: Paddock, days: Int) -> Bool {
+  area = paddock.area.units
+  paddock.forage.units * area + paddock.growth.units * area * days <= Int.max_value()
+    and paddock.regrowth.units * area <= Int.max_value()
+}
+
+spec fn days_of(farm: Farm) -> Int { time.days_between(farm.start, farm.end) + 1 }
 
 spec fn has_dates_in_order(farm: Farm) -> Bool {
   farm.start <= farm.end
@@ -158,6 +174,10 @@ fn check_dates(farm: Farm) {
 // All that the herds need during the plan, or none if that overflows. If it doesn't, nor does any
 // head count, daily need or total of shortfalls.
 fn total_demand(farm: Farm) -> Kg? {
+  claim if days_of(farm) > 0 and result is none {
+    grams_of(farm.herds) * days_of(farm) > Int.max_value()
+  }
+
   var daily: Kg = 0
   for herd in farm.herds {
     daily = try daily.checked_add(try times(herd.appetite, herd.head))
@@ -171,6 +191,10 @@ fn opening_field(farm: Farm, paddock: Paddock, occupant: HerdId?) -> Field? {
   claim fails == (paddock.last_grazed is some(date) and time.days_between(date, farm.start) <= 0)
   claim if succeeds and result is some(field) {
     describes(field, paddock) and starts_as(field, paddock, occupant, farm.start)
+  }
+
+  claim if succeeds and days_of(farm) > 0 {
+    (result is not none) == has_countable_forage(paddock, days_of(farm))
   }
 
   if paddock.last_grazed is some(date) and farm.day_of(date) >= 0 {

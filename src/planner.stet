@@ -2,7 +2,9 @@
 import time
 import ./farm { Farm, FarmError }
 import ./herds { Herd, HerdId, Herds }
-import ./opening { Opening, grams_of, has_all_animals, has_all_paddocks, head_of, is_consistent }
+import ./opening {
+  Opening, grams_of, has_all_animals, has_all_paddocks, head_of, is_consistent, is_countable,
+}
 import ./pasture { Pasture, Ration, is_due, last_day_of }
 import ./plans { Plan }
 import ./rolls { Tally, due_on, roll_on }
@@ -17,6 +19,11 @@ pub fn plan(farm: Farm) -> Plan {
     fails FarmError.bad_regrouping(_, _)
       or fails FarmError.too_much_demand
       or fails FarmError.too_much_forage(_)
+  }
+
+  // A farm is only called too large if it is.
+  claim if fails and is_consistent(farm) and is_countable(farm) {
+    fails FarmError.bad_regrouping(_, _)
   }
 
   // Pasture's rules are about this farm's paddocks.
