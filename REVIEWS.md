@@ -10,6 +10,8 @@ plan that grazes a paddock too soon, loses an animal or misstates a shortfall.
 
 ### Bugs
 
+Both have since been fixed.
+
 1. **No other project can use the library.** In a new project, run
    `stet add ../planner ranch/paddocks`. SPEC.md asks for a library, so this should add it, and
    README.md's example should then run. It fails with "The source has no `paddocks.stet`". Adding

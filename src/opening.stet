@@ -208,9 +208,10 @@ fn opening_field(farm: Farm, paddock: Paddock, occupant: HerdId?) -> Field? {
   last_grazing: Grazing? = if occupant is not none {
     Grazing { day: -1, herd: occupant, left: forage }
   } else if paddock.last_grazed is some(date) {
-    // No more can have grown back than is standing now, whatever the estimate says.
+    // No more can have grown back than is standing now, whatever the estimate says. One that's too
+    // large to count is more than that too.
     day = farm.day_of(date)
-    regrown = min(forage, try times(daily_growth, -day - 1))
+    regrown = if times(daily_growth, -day - 1) is some(grown) { min(forage, grown) } else { forage }
     Grazing { day, herd: none, left: forage - regrown }
   } else {
     none
