@@ -8,6 +8,10 @@
   top of what the last herd left, which is the stricter of the two.
 - **Where is a herd when no paddock is ready?** Here it eats what's left where it is, and then waits
   in the yard, a place off the pasture with no forage and room for every herd.
+- **How much has regrown before the plan starts?** Here it's estimated at the plan's own growth rate,
+  so in a winter plan with little or no growth, a paddock full of summer grass may never be ready.
+
+REVIEWS.md shows what the first and last of these can cost, and has five more choices for the owner.
 
 ## Rules that must always hold
 1. No animal walks into a paddock before it has had both its rest days and its regrowth, however the
@@ -34,5 +38,6 @@
   the herds.
 - A `last_grazed` on or after the start is refused, and so is a field that the farm file doesn't have.
 - A split or a rename starts a new row of the plan, which says "stays in" if the herd doesn't move.
+  The first row of a merged or split-off herd always says "to", even if its animals were there.
 - The command prints whole kg, with forage rounded down, and needs and shortfalls rounded up. The
   total is rounded once, so it can be less than the sum of the rows.

@@ -131,13 +131,13 @@ fn main() {
 
 ## What's proved, and what's tested
 
-These are proved of every plan that's returned, from the `Farm` through to `stays()` and
-`shortfalls()`.
+These are proved, from the `Farm` that you give `plan` through to `stays()` and `shortfalls()`.
 
 **Recovery**
 
 - On the first morning, a paddock with a herd in it belongs to that herd, and has had no rest and no
-  regrowth. One with `last_grazed` belongs to no herd, and has rested and regrown since that date.
+  regrowth. Any other belongs to no herd. Its rest counts from `last_grazed`, and so does its
+  regrowth, which is estimated from the `growth` that you give for the plan.
 - A herd only grazes a paddock that has had its rest days and its regrowth, or the one that it was in
   the day before without running short. No two herds share a paddock on one day.
 - A renamed herd is the same herd, and so is what's left after a split. A merged herd, and the
@@ -165,30 +165,33 @@ These are proved of every plan that's returned, from the `Farm` through to `stay
 **What you read**
 
 - Each day of each herd is in exactly one stay. A stay has the right dates, herd, head count, paddock,
-  amount eaten, and forage before and after. It's a move just when the herd wasn't already there, and
-  it lasts until the herd's place, name or animals change.
+  amount eaten, and forage before and after. It lasts until the herd's place, name or animals change.
+- A stay is a move just when the herd is new, or wasn't there the day before.
 - There's one shortfall for each day that a herd is short, with that date, herd, need and amount, and
   there are no others. Both lists are in order of date, and then of name.
 
 **Refusals**
 
-- A farm whose dates, names or starting paddocks contradict each other is refused. Any other is only
-  refused for a regrouping, or as too large to count.
-- A single regrouping is refused just when it can't be done to the herds that it's applied to.
+- A farm is refused if two paddocks or two starting herds have one name, if a herd starts in an
+  unknown or shared paddock, or if its dates are out of order.
+- Any other farm is only refused for a regrouping, or for an amount that really is too large to count.
+- The check on a regrouping finds fault just when it can't be done to the herds as they stand.
 
 The proofs say nothing of a call that panics. Arithmetic is checked at run time, so an overflow would
 stop the program and not give a wrong plan. These are only tested:
 
-- That a valid farm always gets a plan: that nothing overflows, that amounts are only called too
-  large when they are, and that `plan` only blames a regrouping that was refused.
-- The order of turns, and the ranking of paddocks that would feed a herd equally well. It's that order
-  which keeps another herd from taking a paddock that's in use, if it needs no rest and no regrowth.
+- That a farm is refused when that check finds fault, and isn't refused for a regrouping otherwise.
+  Regroupings after the plan's end aren't checked against the herds at all.
+- That nothing overflows in a farm that's accepted.
+- The order of turns, and the ranking of paddocks that would feed a herd equally well. If a paddock
+  needs no rest and no regrowth, only that order stops one herd from pushing another out of it.
 - Reading the farm file, printing the plan with its day counts and rounding, and the exit codes.
 
 One test follows the plans of random farms an animal at a time, and checks every rule and each choice
 of paddock against its own model of the grass. Others read those plans back from the printed tables,
 and try amounts that are close to overflowing. A script plans ten years for 1,000 paddocks and 50
-herds, which takes about half a second.
+herds, which takes about half a second. Another uses the library from a separate project.
 
-The claims stand beside the code. src/rolls.stet says which herds a farm should have on each day, and
-src/proofs/ has the longer arguments.
+The claims stand beside the code, starting with `plan` in src/planner.stet, which `paddocks.plan` just
+calls. src/rolls.stet says which herds a farm should have on each day, and src/proofs/ has the longer
+arguments.
