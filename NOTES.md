@@ -1,43 +1,46 @@
 # Notes
 
 ## Open questions
-- **May a merged herd stay in a paddock that one of its parts was grazing?** Here it may not, since
-  the other animals would walk into a paddock that hasn't recovered. It needs a ready paddock, and
-  runs short if there's none, even with grass left behind it.
-- **Is "regrowth" what has grown back, or all that's standing?** Here it's what has grown back on
-  top of what the last herd left, which is the stricter of the two.
-- **Where is a herd when no paddock is ready?** Here it eats what's left where it is, and then waits
-  in the yard, a place off the pasture with no forage and room for every herd.
-- **How much has regrown before the plan starts?** Here it's estimated at the plan's own growth rate,
-  so in a winter plan with little or no growth, a paddock full of summer grass may never be ready.
-
-REVIEWS.md shows what the first and last of these can cost, and has five more choices for the owner.
+None.
 
 ## Rules that must always hold
-1. No animal walks into a paddock before it has had both its rest days and its regrowth, however the
-   herds have been split, merged or renamed.
+1. Once a paddock is left, or a herd runs short in it, no animal grazes it until it has had its rest
+   days and its regrowth, however the herds are split, merged or renamed.
 2. Every animal is in exactly one place each day, and no two herds share a paddock.
 3. Splitting, merging and renaming never change how many animals there are, or how much they eat.
 4. The plan never counts on grass that isn't there.
 5. When a herd runs short, the plan says which, on what day and by how much.
 6. No herd runs short while a ready paddock that would feed it better stands empty.
+7. A merge never turns animals out while a paddock that one of its parts was entitled to stay in has a
+   whole day's feed for them all.
 
 ## Other rules
 - Grass grows while it's grazed, and a day's growth can be eaten that day.
 - A herd that runs short loses its place in the paddock, so that the paddock can start to rest.
 - A shortfall isn't carried over. The herd needs the same the next day.
-- A paddock with `last_grazed` has regrown by its growth on each day since, up to the forage that it
-  has now. So with no growth and some `regrowth` to make, it never becomes ready.
-- A herd may go on grazing the paddock that it starts in, whatever its `last_grazed` says. That
-  paddock counts as grazed on the day before the start.
+- Unbroken grazing is one grazing, whoever joins it. A merged herd takes over the paddock with the most
+  kg to eat that day, or the first listed in a tie, of those that its parts were entitled to stay in.
+  The others are left. A part that ran short yesterday, is in the yard or was just split off brings none.
+- A paddock that's taken over is the merged herd's own at once, even for that morning's regroupings.
+- The hungriest herd chooses first, even where another order would lessen the total shortfall.
+- A paddock with `forage_left` has regrown by exactly `forage` less that. It's refused if it's negative,
+  is above `forage` or comes without `last_grazed`.
+- A paddock with only `last_grazed` has regrown by its growth on each day since, up to the forage that
+  it has now. So with no growth and some `regrowth` to make, it never becomes ready.
+- A herd may go on grazing the paddock that it starts in, whose `last_grazed` and `forage_left` are
+  checked but have no effect. That paddock counts as grazed on the day before the start.
 - Paddocks are ranked to 0.1 kg per hectare. In a tie, a herd stays put, or takes the first listed.
   Of two equally hungry herds, the one that was listed or formed first chooses first.
 - A split has to leave at least one animal behind.
-- Names are compared exactly. A herd's name can be used again once no herd has it.
+- A paddock is refused if its name matches an earlier one's, or "the yard", once spaces at either end
+  and the case of A to Z are ignored. Only the plain space counts, and not a tab or a no-break space.
+- Herds' names, and a herd's `paddock`, are compared exactly. A herd's name can be used again once no
+  herd has it.
 - A regrouping before the start is refused. One after the end is neither applied nor checked against
-  the herds.
+  the herds. The command warns of each before it prints the plan, and of none if it refuses the farm.
 - A `last_grazed` on or after the start is refused, and so is a field that the farm file doesn't have.
 - A split or a rename starts a new row of the plan, which says "stays in" if the herd doesn't move.
-  The first row of a merged or split-off herd always says "to", even if its animals were there.
+  So does a merge, if the herd stays in the paddock that it took over. Any other first row of a merged
+  or split-off herd says "to", even if its animals were there, as in "to the yard".
 - The command prints whole kg, with forage rounded down, and needs and shortfalls rounded up. The
   total is rounded once, so it can be less than the sum of the rows.
