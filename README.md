@@ -12,27 +12,26 @@ When no paddock is ready, it says which herd runs short, on what day and by how 
 ```
 Moves, with the kg of forage in the paddock before and after each stay:
 
-From        To          Days  Herd      Head  Move            Before  After
-2027-05-01  2027-05-07     7  Cows        60  stays in Creek   5,400  1,410
-2027-05-01  2027-05-07     7  Heifers     25  to Orchard       2,800  1,872
-2027-05-08  2027-05-19    12  Mob         85  to Ridge        10,540    670
-2027-05-20  2027-05-21     2  Mob         85  to Bottom        2,032    182
-2027-05-22  2027-05-29     8  Mob         85  to Windmill      6,650      0
-2027-05-30  2027-05-30     1  Mob         85  to the yard
-2027-05-31  2027-06-03     4  Mob         85  to Orchard       3,712     62
-2027-06-04  2027-06-06     3  Breeders    65  to Creek         7,080  5,242
-2027-06-04  2027-06-06     3  Sale        20  to the yard
+From        To          Days  Herd      Head  Move              Before  After
+2027-05-01  2027-05-07     7  Cows        60  stays in Creek     5,400  1,410
+2027-05-01  2027-05-07     7  Heifers     25  to Orchard         2,800  1,872
+2027-05-08  2027-05-09     2  Mob         85  stays in Orchard   1,872     47
+2027-05-10  2027-05-22    13  Mob         85  to Ridge          10,880    187
+2027-05-23  2027-05-24     2  Mob         85  to Bottom          2,235    385
+2027-05-25  2027-06-01     8  Mob         85  to Windmill        7,100    360
+2027-06-02  2027-06-03     2  Mob         85  to Creek           6,660  5,095
+2027-06-04  2027-06-12     9  Breeders    65  stays in Creek     5,095      0
+2027-06-04  2027-06-14    11  Sale        20  to Orchard         2,047  1,057
+2027-06-13  2027-06-14     2  Breeders    65  to the yard
 
 Shortfalls, in kg:
 
-Date        Herd  Needs  Short by
-2027-05-29  Mob     993        90
-2027-05-30  Mob     993       993
-2027-06-04  Sale    170       170
-2027-06-05  Sale    170       170
-2027-06-06  Sale    170       170
+Date        Herd      Needs  Short by
+2027-06-12  Breeders    823       418
+2027-06-13  Breeders    823       823
+2027-06-14  Breeders    823       823
 
-The herds are 1,593 kg short in all.
+The herds are 2,063 kg short in all.
 ```
 
 The yard is wherever you hold and feed animals off the pasture, and a shortfall is the feed that
@@ -46,7 +45,7 @@ This is examples/farm.json.
 ```json
 {
   "start": "2027-05-01",
-  "end": "2027-06-06",
+  "end": "2027-06-14",
   "paddocks": [
     {"name": "Creek", "area": 6, "forage": 900, "growth": 35, "rest_days": 25, "regrowth": 800},
     {"name": "Ridge", "area": 8.5, "forage": 1100, "growth": 20, "rest_days": 30, "regrowth": 700},
@@ -84,7 +83,8 @@ that they're listed.
 
 - A **split** takes `head` animals out of `herd`, to form a new one that needs its own paddock. The
   rest may stay where they are. If the herd's appetites differ, `appetite` says which animals go.
-- A **merge** joins two or more `herds`, which move together to a ready paddock.
+- A **merge** joins two or more `herds`. Of the paddocks that they could have stayed in, the new herd
+  takes over the one with the most kg to eat that day, and the others start to rest.
 - A **rename** changes only the name.
 
 ## How paddocks are chosen

@@ -1,6 +1,6 @@
 {
   "start": "2027-05-01",
-  "end": "2027-06-06",
+  "end": "2027-06-14",
   "paddocks": [
     {"name": "Creek", "area": 6, "forage": 900, "growth": 35, "rest_days": 25, "regrowth": 800},
     {"name": "Ridge", "area": 8.5, "forage": 1100, "growth": 20, "rest_days": 30, "regrowth": 700},

@@ -10,7 +10,7 @@ import ./units { Appetite, Hectares, Kg, KgPerHectare, Name }
 
 const day_count = 25
 
-// `joined_on` is the day that it was last split off or merged, when it has no paddock of its own.
+// `joined_on` is the day that it was last split off or merged, when its herd is a new one.
 pub data Animal { herd: Name, appetite: Kg, joined_on: Int = 0 }
 
 // `rolls` lists the animals on each day, always in the same order. Item 0 is before the start.
@@ -128,23 +128,47 @@ fn Ground.is_ready(self) -> Bool {
 fn Ground.feed(self) -> Kg { @grass + @growth() }
 fn Ground.cover(self) -> Int { @grass.units / @paddock.area.units }
 
-// `places` has each animal's paddock, and `homes` has it too unless the animal ran short there.
+// `places` has each animal's paddock, and `fed_in` has it too unless the animal ran short there.
+// `homes` has the paddock that each herd may stay in, by the herd's name.
 data Walk {
   grounds: List<Ground>,
   places: List<Name?>,
-  homes: List<Name?>,
+  fed_in: List<Name?>,
+  homes: Map<Name, Name> = Map(),
   shortfalls: List<Shortfall> = [],
 }
 
 // A herd on one morning. `home` is the paddock that it may stay in.
 data Turn { stay: Stay, need: Kg, home: Name? }
 
-fn Walk.turn_of(self, day: Int, stay: Stay, animals: [Animal]) -> Turn {
-  at = animals.find_where(animal => animal.herd == stay.herd) else panic("a herd with no animals")
+// Passes yesterday's paddocks from name to name, through the morning's regroupings.
+fn Walk.find_homes(edit self, yesterday: [Animal], regroupings: [Regrouping]) {
+  var homes = Map<Name, Name>()
+  for at, animal in yesterday { homes[animal.herd] = @fed_in[at] else continue }
+  for regrouping in regroupings {
+    match regrouping {
+      :split(_) => {}
+      :rename(rename) => {
+        home = homes.swap_remove(rename.herd) else continue
+        homes[rename.to] = home
+      }
+      :merge(merge) => {
+        brought = merge.herds.filter_map(part => homes.swap_remove(part))
+        var choices = @grounds.filter(ground => brought.has(ground.paddock.name))
+        choices.sort_by(ground => -ground.feed())
+        if choices.first() is some(richest) { homes[merge.into] = richest.paddock.name }
+      }
+    }
+  }
+
+  @homes = homes
+}
+
+fn Walk.turn_of(self, stay: Stay, animals: [Animal]) -> Turn {
   Turn {
     stay,
     need: animals.filter(animal => animal.herd == stay.herd).sum(animal => animal.appetite),
-    home: if animals[at].joined_on == day { none } else { @homes[at] },
+    home: @homes.get(stay.herd),
   }
 }
 
@@ -181,13 +205,19 @@ fn Walk.ground(self, name: Str) -> edit Ground {
   @grounds.first_where(ground => ground.paddock.name == name) else panic("no such paddock")
 }
 
-fn Walk.move_animals(edit self, animals: [Animal], stays: [Stay]) {
+fn Walk.move_animals(edit self, day: Int, animals: [Animal], stays: [Stay]) {
   expect stays.sum(stay => stay.head) == animals.size
+  expect stays.all(stay => animals.any(animal => animal.herd == stay.herd))
   for at, animal in animals {
     [stay] = stays.filter(other => other.herd == animal.herd) else panic("not in just one place")
     expect stay.head == animals.count(other => other.herd == animal.herd)
+    is_home = stay.paddock is some(grazed) and @homes.get(stay.herd) == grazed.name
+    if animal.joined_on == day {
+      expect stay.first_day == april(day) and stay.is_move != is_home
+    }
+
     if stay.paddock is some(grazed) {
-      expect @places[at] == grazed.name or @ground(grazed.name).is_ready()
+      expect (is_home and @fed_in.has(grazed.name)) or @ground(grazed.name).is_ready()
       expect stays.count(other => other.paddock?.name == grazed.name) == 1
     }
 
@@ -226,14 +256,15 @@ test "a rancher who follows the plan finds that it keeps every rule" (seed: u64)
   var walk = Walk {
     grounds: farm.paddocks.map(paddock => Ground(paddock, farm)),
     places,
-    homes: places,
+    fed_in: places,
   }
 
   for day in 1..=day_count {
     stays = all_stays.filter(stay => stay.first_day <= april(day) <= stay.last_day)
-    walk.move_animals(rolls[day], stays)
+    walk.find_homes(rolls[day - 1], farm.regroupings.filter(due => due.date() == april(day)))
+    walk.move_animals(day, rolls[day], stays)
 
-    turns = stays.map(stay => walk.turn_of(day, stay, rolls[day]))
+    turns = stays.map(stay => walk.turn_of(stay, rolls[day]))
     for turn in turns { walk.check_choice(turn, turns) }
 
     idle = walk.grounds.filter(ground => is_idle(ground, stays))
@@ -244,7 +275,7 @@ test "a rancher who follows the plan finds that it keeps every rule" (seed: u64)
     for at, animal in rolls[day] {
       is_short =
         walk.shortfalls.any(short => short.date == april(day) and short.herd == animal.herd)
-      walk.homes[at] = if is_short { none } else { walk.places[at] }
+      walk.fed_in[at] = if is_short { none } else { walk.places[at] }
     }
 
     for edit ground in walk.grounds {

@@ -20,10 +20,12 @@ pub data Field {
 // The last day that a paddock was grazed, and the forage that was left that evening.
 pub data Grazing { day: Day, herd: HerdId?, left: Kg }
 
-// One herd's day.
+// One herd's day. It may stay where the herd `stands_for` was the day before. That's the herd
+// itself, unless it was merged that morning and took over the paddock of one of its parts.
 pub data Ration {
   day: Day,
   herd: HerdId,
+  stands_for: HerdId,
   herd_name: Name,
   head: Int,
   place: Place,
@@ -88,7 +90,7 @@ spec fn is_sound(fields: [Field], rations: [Ration]) -> Bool {
   field = fields.get(visit.field) else return false
 
   // Both put the last grazing on an earlier day, so two herds can't share a paddock.
-  (keeps_place(field, visit.field, earlier, ration.herd, ration.day)
+  (keeps_place(field, visit.field, earlier, ration.stands_for, ration.day)
       or is_ready(field, visit.field, earlier, ration.day))
     and forage_adds_up(field, earlier, ration, visit)
 }
@@ -108,7 +110,7 @@ spec fn is_ready(field: Field, at: Int, rations: [Ration], day: Int) -> Bool {
 // A herd is only short if no paddock that was open to it had more, whether its own or a ready one.
 spec fn is_best_open(fields: [Field], earlier: [Ration], ration: Ration) -> Bool {
   ration.short <= 0 or every at, field in fields {
-    grams_open(field, at, earlier, ration.herd, ration.day) <= ration.eaten.units
+    grams_open(field, at, earlier, ration.stands_for, ration.day) <= ration.eaten.units
   }
 }
 
@@ -199,11 +201,18 @@ internal fn Pasture.on_offer(self, at: Size, herd: HerdId, day: Day) -> Kg {
 }
 
 // The place is open to the herd, and either feeds it fully or has as much as any that's open.
-internal spec fn Pasture.is_good_choice(self, herd: Herd, day: Day, choice: Size?) -> Bool {
-  at = choice else return @offers_at_most(0, herd.id, day)
+internal spec fn Pasture.is_good_choice(
+  self,
+  herd: Herd,
+  stands_for: HerdId,
+  day: Day,
+  choice: Size?,
+) -> Bool {
+  at = choice else return @offers_at_most(0, stands_for, day)
   if at >= @fields.size { return false }
-  offered = @grams_offered(at, herd.id, day)
-  offered > 0 and (offered >= herd.animals.exact_grams() or @offers_at_most(offered, herd.id, day))
+  offered = @grams_offered(at, stands_for, day)
+  offered > 0
+    and (offered >= herd.animals.exact_grams() or @offers_at_most(offered, stands_for, day))
 }
 
 spec fn Pasture.offers_at_most(self, grams: Int, herd: HerdId, day: Day) -> Bool {
@@ -216,28 +225,36 @@ internal spec fn Pasture.grams_offered(self, at: Int, herd: HerdId, day: Day) ->
 }
 
 // A herd doesn't move while its own paddock has a whole day's feed.
-internal spec fn Pasture.avoids_needless_move(self, herd: Herd, day: Day, choice: Size?) -> Bool {
-  (choice is some(at) and @keeps_place(at, herd.id, day)) or every at in 0..@fields.size {
-    not @keeps_place(at, herd.id, day)
-      or @grams_offered(at, herd.id, day) < max(1, herd.animals.exact_grams())
+internal spec fn Pasture.avoids_needless_move(
+  self,
+  herd: Herd,
+  stands_for: HerdId,
+  day: Day,
+  choice: Size?,
+) -> Bool {
+  (choice is some(at) and @keeps_place(at, stands_for, day)) or every at in 0..@fields.size {
+    not @keeps_place(at, stands_for, day)
+      or @grams_offered(at, stands_for, day) < max(1, herd.animals.exact_grams())
   }
 }
 
 // Records a herd's day in a paddock, or in the yard if `choice` is none.
-internal fn Pasture.feed(edit self, herd: Herd, day: Day, choice: Size?) {
+internal fn Pasture.feed(edit self, herd: Herd, stands_for: HerdId, day: Day, choice: Size?) {
   proved require is_due(@rations, herd.id, herd.name, day)
-  proved require @is_good_choice(herd, day, choice) and @avoids_needless_move(herd, day, choice)
+  proved require @is_good_choice(herd, stands_for, day, choice)
+    and @avoids_needless_move(herd, stands_for, day, choice)
 
   claim @fields == old @fields
   claim @rations.last() is some(ration)
     and @rations == old @rations + [ration]
     and accounts_for(ration, herd, day)
+    and ration.stands_for == stands_for
     and if ration.place is :paddock(visit) { choice == visit.field } else { choice is none }
 
   need = herd.animals.daily_need()
   var place = Place.yard, eaten: Kg = 0
   if choice is some(at) {
-    offered = @on_offer(at, herd.id, day)
+    offered = @on_offer(at, stands_for, day)
     eaten = min(need, offered)
     left = offered - eaten
     place = :paddock(Visit { field: at, before: @forage(at, day), after: left })
@@ -251,6 +268,7 @@ internal fn Pasture.feed(edit self, herd: Herd, day: Day, choice: Size?) {
   @rations.push(Ration {
     day,
     herd: herd.id,
+    stands_for,
     herd_name: herd.name,
     head: herd.animals.head(),
     place,

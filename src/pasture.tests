@@ -12,7 +12,7 @@ fn pasture(forage: Kg, rest_days: RestDays, regrowth: Kg) -> Pasture {
 
 test "rest days are the whole days between two grazings" {
   var grazed = pasture(500, rest_days: 3, regrowth: 0)
-  grazed.feed(cows, 0, 0)
+  grazed.feed(cows, cows.id, 0, 0)
   herd = each(cows, ewes)
   expect grazed.on_offer(0, herd.id, 3) == 0
   expect grazed.on_offer(0, herd.id, 4) == 450
@@ -20,7 +20,7 @@ test "rest days are the whole days between two grazings" {
 
 test "regrowth is counted on top of what was left" {
   var grazed = pasture(500, rest_days: 1, regrowth: 50)
-  grazed.feed(cows, 0, 0)
+  grazed.feed(cows, cows.id, 0, 0)
   expect grazed.on_offer(0, ewes.id, 5) == 0
   expect grazed.on_offer(0, ewes.id, 6) == 470
 }
@@ -33,24 +33,24 @@ test "a paddock with no known grazing only needs its regrowth" {
 
 test "only the herd that's in a paddock may go on grazing it" {
   var grazed = pasture(500, rest_days: 3, regrowth: 0)
-  grazed.feed(cows, 0, 0)
+  grazed.feed(cows, cows.id, 0, 0)
   expect grazed.on_offer(0, cows.id, 1) == 420
   expect grazed.on_offer(0, ewes.id, 1) == 0
 }
 
 test "a paddock that needs no rest still takes one herd a day" {
   var grazed = pasture(500, rest_days: 0, regrowth: 0)
-  grazed.feed(cows, 0, 0)
+  grazed.feed(cows, cows.id, 0, 0)
   expect grazed.on_offer(0, each(cows, ewes).id, 0) == 0
   expect grazed.on_offer(0, ewes.id, 1) == 420
 }
 
 test "a herd that runs short eats what there is, and has to leave" {
   var grazed = pasture(30, rest_days: 3, regrowth: 0)
-  grazed.feed(cows, 0, 0)
+  grazed.feed(cows, cows.id, 0, 0)
   expect grazed.on_offer(0, cows.id, 1) == 0
 
-  grazed.feed(cows, 1, none)
+  grazed.feed(cows, cows.id, 1, none)
   expect grazed.rations.map(ration => (ration.place, ration.eaten, ration.short))
     == [(:paddock(Visit { field: 0, before: 30, after: 0 }), 40, 60), (:yard, 0, 100)]
 }

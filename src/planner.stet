@@ -8,6 +8,7 @@ import ./opening {
 import ./pasture { Pasture, Ration, is_due, last_day_of }
 import ./plans { Plan }
 import ./rolls { Tally, due_on, roll_on }
+import ./takeovers { Takeovers }
 import ./units { Day, Kg }
 
 // A plan in which herds run short is still a plan. This only fails for a mistake in the farm.
@@ -49,11 +50,13 @@ pub fn plan(farm: Farm) -> Plan {
       and follows_rolls(pasture.rations, farm, day)
       and is_up_to_date(pasture.rations, herds, day)
 
+    var takeovers = Takeovers()
     if regroupings.get(day) is some(due) {
       prove due == due_on(farm, day)
       for at, regrouping in due {
         invariant herds.roll() == roll_on(farm, day - 1).after_all(due[..at])
 
+        if regrouping is :merge(merge) { takeovers.add(merge, herds, pasture, day) }
         herds = herds.regrouped(regrouping) catch problem {
           fail FarmError.bad_regrouping(regrouping.date(), problem)
         }
@@ -61,7 +64,7 @@ pub fn plan(farm: Farm) -> Plan {
     }
 
     prove herds.roll() == roll_on(farm, day)
-    feed_all(edit pasture, herds, day)
+    feed_all(edit pasture, herds, takeovers, day)
   }
 
   Plan { start: farm.start, pasture }
@@ -114,7 +117,7 @@ spec fn is_up_to_date(rations: [Ration], herds: Herds, today: Int) -> Bool {
     and every id: HerdId { id < herds.next_id or last_day_of(id, rations) is none }
 }
 
-fn feed_all(edit pasture: Pasture, herds: Herds, today: Day) {
+fn feed_all(edit pasture: Pasture, herds: Herds, takeovers: Takeovers, today: Day) {
   proved require is_up_to_date(pasture.rations, herds, today)
 
   claim is_up_to_date(pasture.rations, herds, today + 1)
@@ -128,7 +131,10 @@ fn feed_all(edit pasture: Pasture, herds: Herds, today: Day) {
 
   // Herds that needn't move go first, so that nobody takes their paddock. Then the hungriest
   // choose, since fewer paddocks can feed them.
-  var turns = herds.all.map(herd => (herd, settled_in(pasture, herd, today) is none))
+  var turns = herds.all.map(herd => {
+    (herd, settled_in(pasture, herd, takeovers.stands_for(herd.id), today) is none)
+  })
+
   turns.sort_by(((herd, must_move)) => (must_move, -herd.animals.daily_need()))
   in_order = turns.map(((herd, _)) => herd)
   prove is_permutation(in_order, herds.all)
@@ -157,8 +163,10 @@ fn feed_all(edit pasture: Pasture, herds: Herds, today: Day) {
           + if day == today { in_order[..at].map(each => each.tally()) } else { [] }
     }
 
-    choice = settled_in(pasture, herd, today) else best_paddock(pasture, herd, today)
-    pasture.feed(herd, today, choice)
+    stands_for = takeovers.stands_for(herd.id)
+    choice = settled_in(pasture, herd, stands_for, today)
+      else best_paddock(pasture, herd, stands_for, today)
+    pasture.feed(herd, stands_for, today, choice)
   }
 }
 
@@ -172,13 +180,13 @@ spec fn adds_herds(before: [Ration], after: [Ration], herds: [Herd], today: Day)
 }
 
 // The paddock that the herd is in, if that can feed it for another whole day.
-fn settled_in(pasture: Pasture, herd: Herd, day: Day) -> Size? {
-  claim if result is not none { pasture.is_good_choice(herd, day, result) }
-  claim if result is some(at) { pasture.keeps_place(at, herd.id, day) }
+fn settled_in(pasture: Pasture, herd: Herd, stands_for: HerdId, day: Day) -> Size? {
+  claim if result is not none { pasture.is_good_choice(herd, stands_for, day, result) }
+  claim if result is some(at) { pasture.keeps_place(at, stands_for, day) }
 
   for at in 0..pasture.fields.size {
-    if pasture.may_stay(at, herd.id, day) {
-      offered = pasture.on_offer(at, herd.id, day)
+    if pasture.may_stay(at, stands_for, day) {
+      offered = pasture.on_offer(at, stands_for, day)
       return if offered > 0 and offered >= herd.animals.daily_need() { at } else { none }
     }
   }
@@ -187,22 +195,22 @@ fn settled_in(pasture: Pasture, herd: Herd, day: Day) -> Size? {
 }
 
 // Returns none if no paddock that's open to the herd has anything to eat.
-fn best_paddock(pasture: Pasture, herd: Herd, day: Day) -> Size? {
-  claim pasture.is_good_choice(herd, day, result)
-  claim pasture.avoids_needless_move(herd, day, result)
+fn best_paddock(pasture: Pasture, herd: Herd, stands_for: HerdId, day: Day) -> Size? {
+  claim pasture.is_good_choice(herd, stands_for, day, result)
+  claim pasture.avoids_needless_move(herd, stands_for, day, result)
 
   need = herd.animals.daily_need()
   var best: (Size, Rank)? = none
   for at, field in pasture.fields {
     invariant if best is some((chosen, leader)) {
       chosen < at
-        and pasture.grams_offered(chosen, herd.id, day) > 0
-        and leader.eaten.units == min(need.units, pasture.grams_offered(chosen, herd.id, day))
-        and leader.avoids_move == pasture.keeps_place(chosen, herd.id, day)
+        and pasture.grams_offered(chosen, stands_for, day) > 0
+        and leader.eaten.units == min(need.units, pasture.grams_offered(chosen, stands_for, day))
+        and leader.avoids_move == pasture.keeps_place(chosen, stands_for, day)
     }
 
     invariant every other in 0..at {
-      rival = pasture.grams_offered(other, herd.id, day)
+      rival = pasture.grams_offered(other, stands_for, day)
       if best is some((_, leader)) {
         min(need.units, rival) <= leader.eaten.units
       } else {
@@ -210,11 +218,11 @@ fn best_paddock(pasture: Pasture, herd: Herd, day: Day) -> Size? {
       }
     }
 
-    offered = pasture.on_offer(at, herd.id, day)
+    offered = pasture.on_offer(at, stands_for, day)
     if offered <= 0 { continue }
     rank = Rank {
       eaten: min(need, offered),
-      avoids_move: pasture.may_stay(at, herd.id, day),
+      avoids_move: pasture.may_stay(at, stands_for, day),
       cover: pasture.forage(at, day).units / field.area.units,
     }
 

@@ -1,6 +1,6 @@
 import ./farm { Paddock }
-import ./herds { Merge, Regrouping, Rename, Split }
-import ./samples { april, farm_of, herd, paddock }
+import ./herds { Regrouping, Rename, Split }
+import ./samples { april, farm_of, herd, merge_on, paddock, split_on }
 
 // One item for each day, such as "cows A, ewes yard -20", where the ewes are 20 kg short.
 fn diary(farm: Farm) -> List<Text> {
@@ -45,10 +45,15 @@ test "a hungrier herd doesn't push one out of a paddock that needs no rest" {
 }
 
 test "a paddock that a herd starts in has to regrow on top of its starting forage" {
-  merge = Merge { date: april(1), herds: ["x", "y"], into: "x" }
-  only = paddock("A", 500, growth: 10, rest_days: 0, regrowth: 20, last_grazed: april(-90))
-  expect diary(farm_of(3, [only], [herd("x", 1, "A"), herd("y", 1)], [:merge(merge)]))
-    == ["x yard -20", "x yard -20", "x A"]
+  left = paddock("A", 500, growth: 10, rest_days: 0, regrowth: 20, last_grazed: april(-90))
+  farm = farm_of(
+    3,
+    [left, paddock("B", 900)],
+    [herd("x", 1, "A"), herd("y", 1, "B")],
+    [merge_on(1, ["x", "y"], "y"), split_on(1, "y", 1, "x")],
+  )
+
+  expect diary(farm) == ["x yard -10, y B", "x yard -10, y B", "x A, y B"]
 }
 
 test "with nothing ready, a herd finishes its paddock and waits in the yard" {
@@ -84,11 +89,48 @@ test "animals that are split off can't go back for what their herd left" {
     == ["cows A", "cows B", "cows B, few yard -10"]
 }
 
-test "a merged herd needs a ready paddock, and both of the old ones rest" {
-  merge = Merge { date: april(2), herds: ["x", "y"], into: "x" }
-  paddocks: List<Paddock> = [paddock("A", 99, rest_days: 2), paddock("B", 99), paddock("C", 20)]
-  expect diary(farm_of(4, paddocks, [herd("x", 1), herd("y", 1)], [:merge(merge)]))
-    == ["x A, y B", "x C", "x yard -20", "x A"]
+test "a merged herd that no part's paddock can feed moves on, and both of the old ones rest" {
+  paddocks: List<Paddock> = [paddock("A", 29, rest_days: 2), paddock("B", 29), paddock("C", 20)]
+  expect diary(farm_of(4, paddocks, [herd("x", 1), herd("y", 1)], [merge_on(2, ["x", "y"], "x")]))
+    == ["x A, y B", "x C", "x yard -20", "x A -1"]
+}
+
+test "a merged herd keeps the paddock with the most to eat that day, and the other has to rest" {
+  farm = farm_of(
+    4,
+    [paddock("A", 30, rest_days: 3), paddock("B", 28, growth: 3)],
+    [herd("x", 1, "A"), herd("y", 1, "B")],
+    [merge_on(1, ["x", "y"], "z")],
+  )
+
+  expect diary(farm) == ["z B", "z B -6", "z yard -20", "z A"]
+}
+
+test "a paddock that's taken over goes with the herd through that morning's regroupings" {
+  farm = farm_of(
+    2,
+    [paddock("A", 100), paddock("B", 300), paddock("C", 200)],
+    [herd("x", 1, "A"), herd("y", 1, "B"), herd("z", 1, "C")],
+    [
+      merge_on(2, ["x", "y"], "x"),
+      :rename(Rename { date: april(2), herd: "x", to: "pair" }),
+      merge_on(2, ["z", "pair"], "all"),
+      split_on(2, "all", 2, "y"),
+    ],
+  )
+
+  expect diary(farm) == ["x A, y B, z C", "all B, y yard -20"]
+}
+
+test "a hungrier herd doesn't push a merged one out of a paddock that needs no rest" {
+  farm = farm_of(
+    1,
+    [paddock("A", 100, rest_days: 0)],
+    [herd("big", 5), herd("x", 1, "A"), herd("y", 1)],
+    [merge_on(1, ["x", "y"], "z")],
+  )
+
+  expect diary(farm) == ["big yard -50, z A"]
 }
 
 test "regroupings go by date, and those after the end have no effect" {

@@ -15,7 +15,7 @@ pub data Stay {
   first_day: Date,
   last_day: Date,
   paddock: Grazed?,  // None means the yard.
-  is_move: Bool,  // False if the herd was already there, at the start or before a split or rename.
+  is_move: Bool,     // False if the herd was already there, at the start or before a regrouping.
   eaten: Kg,
 }
 
@@ -53,8 +53,10 @@ pub fn Plan.stays(self) -> List<Stay> {
     prove @pasture.rations[..count + 1] == done + [ration]
     spec before = stays
     var next = @one_day_stay(ration)
-    if latest.get(ration.herd) is some(at) and stays[at].paddock?.name == next.paddock?.name {
-      if stays[at].herd == next.herd and stays[at].head == next.head {
+    if latest.get(ration.stands_for) is some(at) and stays[at].paddock?.name == next.paddock?.name {
+      if ration.stands_for == ration.herd
+          and stays[at].herd == next.herd
+          and stays[at].head == next.head {
         stays[at].extend(next)
         proof extending(self, before, done, ration, at, next, stays[at])
         prove stays == before.with_item_at(at, stays[at])
@@ -64,7 +66,7 @@ pub fn Plan.stays(self) -> List<Stay> {
       next.is_move = false
     }
 
-    proof starting(self, before, done, ration, latest.get(ration.herd), next)
+    proof starting(self, before, done, ration, latest.get(ration.stands_for), next)
     latest[ration.herd] = stays.size
     stays.push(next)
   }
@@ -117,23 +119,25 @@ spec fn Plan.sums_up(self, stay: Stay, rations: [Ration]) -> Bool {
     and stay.eaten.units == days.sum(ration => ration.eaten.units)
     and stay.is_move == not (@starts_there(first) or @was_there(first, rations))
     and every other in rations {
-      if @leads_to(other, first) { other.herd_name != stay.herd or other.head != stay.head }
+      if @leads_to(other, first) {
+        other.herd != first.herd or other.herd_name != stay.herd or other.head != stay.head
+      }
     }
 }
 
 spec fn Plan.starts_there(self, ration: Ration) -> Bool {
   visit = visit_of(ration) else return false
   field = @pasture.fields.get(visit.field) else return false
-  ration.day == 0 and field.last_grazing?.herd == ration.herd
+  ration.day == 0 and field.last_grazing?.herd == ration.stands_for
 }
 
 spec fn Plan.was_there(self, ration: Ration, rations: [Ration]) -> Bool {
   any other in rations { @leads_to(other, ration) }
 }
 
-// The same herd was in the same place on the day before.
+// The same herd, or the part whose paddock it took over, was in the same place on the day before.
 spec fn Plan.leads_to(self, earlier: Ration, later: Ration) -> Bool {
-  earlier.herd == later.herd
+  earlier.herd == later.stands_for
     and earlier.day == later.day - 1
     and @paddock_of(earlier) == @paddock_of(later)
 }
@@ -226,7 +230,7 @@ fn Plan.one_day_stay(self, ration: Ration) -> Stay {
   if ration.place is :paddock(visit) {
     field = @pasture.fields[visit.field]
     stay.paddock = Grazed { name: field.name, before: visit.before, after: visit.after }
-    stay.is_move = ration.day > 0 or field.last_grazing?.herd != ration.herd
+    stay.is_move = ration.day > 0 or field.last_grazing?.herd != ration.stands_for
   }
 
   stay

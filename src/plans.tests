@@ -1,6 +1,6 @@
 import ./herds { Rename, Split }
 import ./planner { plan }
-import ./samples { april, farm_of, herd, paddock }
+import ./samples { april, farm_of, herd, merge_on, paddock, split_on }
 
 test "a stay has the forage before and after it, and a shortfall has its herd, day and amount" {
   result = plan(farm_of(5, [paddock("A", 21, growth: 2)], [herd("cows", 1)]))
@@ -35,6 +35,17 @@ test "a split or a rename starts a new stay, which isn't a move" {
 
   expect plan(farm).stays().map(stay => (stay.herd, stay.head, stay.days(), stay.is_move))
     == [("cows", 3, 2, false), ("bull", 1, 4, true), ("cows", 2, 1, false), ("dry", 2, 3, false)]
+}
+
+test "a merge starts a new stay, which isn't a move, even with the same name and animals" {
+  farm = farm_of(
+    3,
+    [paddock("A", 500)],
+    [herd("cows", 3)],
+    [split_on(2, "cows", 1, "bull"), merge_on(2, ["bull", "cows"], "cows")],
+  )
+
+  expect plan(farm).stays().map(stay => (stay.days(), stay.is_move)) == [(1, true), (2, false)]
 }
 
 test "coming back to the starting paddock is a move" {

@@ -1,7 +1,7 @@
 // Small farms for tests. Their plans start on 1 April 2027.
 import time { Date }
 import ./farm { Farm, Paddock, StartingHerd }
-import ./herds { Regrouping }
+import ./herds { Merge, MergedNames, Regrouping, Split }
 import ./units { Cover, Head, Name, RestDays }
 
 pub fn april(day: Int) -> Date {
@@ -23,6 +23,14 @@ pub fn paddock(
 // Each animal eats 10 kg a day.
 pub fn herd(name: Name, head: Head, starts_in: Name? = none) -> StartingHerd {
   StartingHerd { name, head, appetite: 10, paddock: starts_in }
+}
+
+pub fn merge_on(day: Int, herds: MergedNames, into: Name) -> Regrouping {
+  :merge(Merge { date: april(day), herds, into })
+}
+
+pub fn split_on(day: Int, from: Name, head: Head, into: Name) -> Regrouping {
+  :split(Split { date: april(day), herd: from, head, into })
 }
 
 pub fn farm_of(

@@ -33,7 +33,7 @@ test "a plan that feeds every herd exits with 0" with scenarios {
     No herd runs short.
 
     """
-  expect_run(example_farm.replace("2027-06-06", "2027-05-01"), CommandResult { stdout })
+  expect_run(example_farm.replace("2027-06-14", "2027-05-01"), CommandResult { stdout })
 }
 
 test "a mistake in the farm is named, and exits with 2" with scenarios {
@@ -41,8 +41,8 @@ test "a mistake in the farm is named, and exits with 2" with scenarios {
     (`"area": 6`, `"area": 0`, `"paddocks[0].area": must be more than 0`),
     (`"growth": 35`, `"growth": -1`, `"paddocks[0].growth": can't be negative`),
     (`"head": 60`, `"head": 0`, `"herds[0].head": must be at least 1`),
-    ("06-06", "06-31", `"end": must be a date, such as 2026-01-02`),
-    ("06-06", "04-30", "the end is before the start"),
+    ("06-14", "06-31", `"end": must be a date, such as 2026-01-02`),
+    ("06-14", "04-30", "the end is before the start"),
     (`"paddock": "Creek"`, `"paddock": "Crick"`, `no paddock is named "Crick"`),
     (`"Heifers"]`, `"Cows"]`, `"regroupings[0].herds": must name two or more herds, each once`),
     (`"head": 20`, `"head": 26`, `on 2027-06-04, "Mob" has too few animals with that appetite`),
@@ -61,4 +61,106 @@ test "a damaged file is planned or refused, without a panic" (position: u16, new
   index = Int(position) % input.size
   if new_byte is some(byte) { input[index] = byte } else { input.truncate(index) }
   _ = paddocks.plan(Farm.from_json(input)) catch _ { return }
+}
+
+// A farm file for 1 to 3 May 2027, from the JSON of its parts.
+fn may_farm(fields: [Text], herds: [Text], regroupings: [Text] = []) -> Text {
+  """
+    \{"start": "2027-05-01", "end": "2027-05-03", "paddocks": [{fields.join(", ")}],
+     "herds": [{herds.join(", ")}], "regroupings": [{regroupings.join(", ")}]}
+    """
+}
+
+fn paddock(name: Str, forage: Int, area: Int = 1, growth: Int = 0) -> Text {
+  """
+    \{"name": "{name}", "area": {area}, "forage": {forage}, "growth": {growth}, "rest_days": 30,
+     "regrowth": 0}
+    """
+}
+
+fn herd(name: Str, head: Int, starts_in: Str? = none) -> Text {
+  place = if starts_in is some(field) { ", \"paddock\": \"{field}\"" } else { "" }
+  "\{\"name\": \"{name}\", \"head\": {head}, \"appetite\": 10{place}}"
+}
+
+fn merge_into_mob(date: Str, one: Str, other: Str) -> Text {
+  """
+    \{"date": "{date}", "type": "merge", "herds": ["{one}", "{other}"], "into": "Mob"}
+    """
+}
+
+fn split_from_cows(date: Str, head: Int, into: Str) -> Text {
+  """
+    \{"date": "{date}", "type": "split", "herd": "Cows", "head": {head}, "into": "{into}"}
+    """
+}
+
+// `rows` are those of both tables, with single spaces and no year, and then the plan's last line.
+fn expect_plan(farm_file: Str, exit_code: u8, rows: List<Text>) {
+  scenarios.run(main, autostart: false, files: [("farm.json", farm_file)], () => {
+    run = run_command("farm.json")
+    lines = run.stdout.lines().filter(line => line.starts_with("2027-") or line.ends_with("."))
+    expect lines.map(line => line.words().list().join(" ").replace("2027-", "")) == rows
+    expect run.exit_code == exit_code and run.stderr == ""
+  })
+}
+
+test "a bull joins the cows where they are" with scenarios {
+  farm = may_farm(
+    [paddock("Creek", 20000), paddock("Pen", 100)],
+    [herd("Cows", 60, "Creek"), herd("Bull", 1, "Pen")],
+    [merge_into_mob("2027-05-02", "Bull", "Cows")],
+  )
+
+  expect_plan(farm, 0, [
+    "05-01 05-01 1 Bull 1 stays in Pen 100 90",
+    "05-01 05-01 1 Cows 60 stays in Creek 20,000 19,400",
+    "05-02 05-03 2 Mob 61 stays in Creek 19,400 18,180",
+    "No herd runs short.",
+  ])
+}
+
+test "a merged herd takes the first listed of two paddocks with as much in all" with scenarios {
+  farm = may_farm(
+    [paddock("North", 500, area: 2), paddock("South", 1000), paddock("Ridge", 5000)],
+    [herd("A", 10, "South"), herd("B", 10, "North")],
+    [merge_into_mob("2027-05-01", "A", "B")],
+  )
+
+  expect_plan(farm, 0, ["05-01 05-03 3 Mob 20 stays in North 1,000 400", "No herd runs short."])
+}
+
+test "a part that ran short, or is in the yard, brings no paddock" with scenarios {
+  farm = may_farm(
+    [paddock("Creek", 0, growth: 60)],
+    [herd("Cows", 10, "Creek"), herd("Bull", 1)],
+    [merge_into_mob("2027-05-02", "Cows", "Bull")],
+  )
+
+  expect_plan(farm, 1, [
+    "05-01 05-01 1 Bull 1 to the yard",
+    "05-01 05-01 1 Cows 10 stays in Creek 0 0",
+    "05-02 05-03 2 Mob 11 to the yard",
+    "05-01 Bull 10 10",
+    "05-01 Cows 100 40",
+    "05-02 Mob 110 110",
+    "05-03 Mob 110 110",
+    "The herds are 270 kg short in all.",
+  ])
+}
+
+test "a part that has just been split off brings no paddock" with scenarios {
+  farm = may_farm(
+    [paddock("Creek", 5000), paddock("Ridge", 1000)],
+    [herd("Cows", 20, "Creek"), herd("Bull", 1, "Ridge")],
+    [split_from_cows("2027-05-02", 5, "Heifers"), merge_into_mob("2027-05-02", "Heifers", "Bull")],
+  )
+
+  expect_plan(farm, 0, [
+    "05-01 05-01 1 Bull 1 stays in Ridge 1,000 990",
+    "05-01 05-01 1 Cows 20 stays in Creek 5,000 4,800",
+    "05-02 05-03 2 Cows 15 stays in Creek 4,800 4,500",
+    "05-02 05-03 2 Mob 6 stays in Ridge 990 870",
+    "No herd runs short.",
+  ])
 }

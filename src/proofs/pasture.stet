@@ -9,8 +9,8 @@ internal proof fn Pasture.spaces_grazings(self, earlier: Ration, later: Ration) 
   spaces_all(@fields, @rations)
 }
 
-// They're on different days, and the paddock has recovered between them, unless the later herd was
-// already there the day before.
+// They're on different days, and the paddock has recovered between them, unless the later herd, or
+// the part whose paddock it took over, was already there the day before.
 pub spec fn is_spaced(fields: [Field], rations: [Ration], earlier: Ration, later: Ration) -> Bool {
   :paddock(left) = earlier.place else return true
   :paddock(entered) = later.place else return true
@@ -20,7 +20,7 @@ pub spec fn is_spaced(fields: [Field], rations: [Ration], earlier: Ration, later
   idle_days = later.day - earlier.day - 1
   (idle_days >= field.rest_days and field.daily_growth.units * idle_days >= field.regrowth.units)
     or any other in rations {
-      other.herd == later.herd
+      other.herd == later.stands_for
         and other.day == later.day - 1
         and other.place is :paddock(visit)
         and visit.field == entered.field

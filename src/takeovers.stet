@@ -1,0 +1,34 @@
+// Which paddock each of one morning's merged herds takes over. A paddock knows only the herd that
+// grazed it yesterday, so for that day the merged herd stands for the part that was there.
+import ./herds { HerdId, Herds, Merge }
+import ./pasture { Pasture }
+import ./units { Day, Kg }
+
+pub type Takeovers { parts: Map<HerdId, HerdId> }
+
+pub fn Takeovers.new() -> Takeovers { Takeovers { parts: Map() } }
+
+// A herd that has taken over no paddock stands for itself.
+pub fn Takeovers.stands_for(self, herd: HerdId) -> HerdId { @parts.get(herd) else herd }
+
+// `herds` are as they stand just before the merge, so the merged herd will get their next id.
+pub fn Takeovers.add(edit self, merge: Merge, herds: Herds, pasture: Pasture, day: Day) {
+  parts = herds.all.filter(herd => merge.herds.has(herd.name)).map(herd => @stands_for(herd.id))
+  if richest_home(pasture, parts, day) is some(home) { @parts[herds.next_id] = home.herd }
+}
+
+// A paddock that a herd may stay in, and all that there is to eat in it that day.
+data Home { field: Size, herd: HerdId, feed: Kg }
+
+// In a tie, it's the paddock that's listed first.
+fn richest_home(pasture: Pasture, parts: [HerdId], day: Day) -> Home? {
+  var best: Home? = none
+  for at in 0..pasture.fields.size {
+    herd = parts.first_where(part => pasture.may_stay(at, part, day)) else continue
+    feed = pasture.on_offer(at, herd, day)
+    if best is some(leader) and feed <= leader.feed { continue }
+    best = Home { field: at, herd, feed }
+  }
+
+  best
+}
