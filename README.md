@@ -75,6 +75,7 @@ This is examples/farm.json.
 | `rest_days` | The whole days without grazing that a paddock needs |
 | `regrowth` | Kg per hectare that also has to grow back, on top of what was left, to 1 place |
 | `last_grazed` | Optional. Without it, a paddock counts as rested, and all its forage as regrowth |
+| `forage_left` | Optional, and only with `last_grazed`. Kg per hectare that remained after that grazing, to 1 place, and no more than `forage`. The rest of `forage` is regrowth. Without it, regrowth since then is estimated from `growth`, which is too little for summer grass in a winter plan |
 | `head`, `appetite` | How many animals, and the kg that each eats in a day, to 3 places |
 | `paddock` | Optional. Where a herd is already grazing |
 

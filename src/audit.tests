@@ -50,7 +50,7 @@ pub fn random_story(seed: u64) -> Story {
 
 // The numbers are small and round, so that amounts often tie or just reach a limit.
 fn random_paddock(edit rng: Rng, name: Name) -> Paddock {
-  Paddock {
+  var paddock = Paddock {
     name,
     area: Hectares.units(50 * (1 + rng.below(4))),
     forage: KgPerHectare(rng.below(30)),
@@ -59,6 +59,12 @@ fn random_paddock(edit rng: Rng, name: Name) -> Paddock {
     regrowth: KgPerHectare(3 * rng.below(4)),
     last_grazed: if rng.below(3) == 0 { april(-rng.below(8)) } else { none },
   }
+
+  if paddock.last_grazed is not none and rng.below(2) == 0 {
+    paddock.forage_left = min(paddock.forage, KgPerHectare(rng.below(20)))
+  }
+
+  paddock
 }
 
 // There are few names, so they often pass from one herd to another.
@@ -112,6 +118,7 @@ fn Ground.new(paddock: Paddock, farm: Farm) -> Ground {
   date = paddock.last_grazed else return Ground { ..ground, days_rested: 999, regrown: grass }
   ground.days_rested = date.through(farm.start).size - 2
   ground.regrown = min(grass, ground.growth() * ground.days_rested)
+  if paddock.forage_left is some(left) { ground.regrown = in_all(paddock.forage - left, paddock) }
   ground
 }
 

@@ -23,6 +23,7 @@ pub data Paddock {
   rest_days: RestDays,
   regrowth: Cover,  // What has to grow back after a grazing.
   last_grazed: Date? = none,
+  forage_left: Cover? = none,  // What remained after `last_grazed`.
 }
 
 pub data StartingHerd {
@@ -44,6 +45,8 @@ pub type FarmError =
   | unknown_paddock(Text)
   | shared_paddock(Text)
   | grazed_after_start(Text)
+  | forage_left_undated(Text)
+  | forage_left_above_forage(Text)
   | too_much_forage(Text)
   | too_much_demand
   | bad_herd(HerdError)
@@ -58,6 +61,8 @@ FarmError is Shown {
       :unknown_paddock(name) => "no paddock is named \"{name}\""
       :shared_paddock(name) => "two herds start in \"{name}\""
       :grazed_after_start(name) => "last_grazed of \"{name}\" has to be before the start"
+      :forage_left_undated(name) => "forage_left of \"{name}\" needs a last_grazed"
+      :forage_left_above_forage(name) => "forage_left of \"{name}\" can't be more than its forage"
       :too_much_forage(name) => "\"{name}\" has more forage than can be counted"
       :too_much_demand => "the herds eat more than can be counted"
       :bad_herd(problem) => "{problem}"

@@ -16,7 +16,7 @@ test "a farm with huge amounts is planned and printed, or refused as too large" 
   var rng = random.new(seed), farm = farm_of(1 + rng.below(4), [], [])
   names: List<Name> = ["x", "y"]
   for name in names {
-    farm.paddocks.push(Paddock {
+    var field = Paddock {
       name,
       area: Hectares.units(amount(edit rng)),
       forage: KgPerHectare.units(amount(edit rng) - 1),
@@ -24,8 +24,13 @@ test "a farm with huge amounts is planned and printed, or refused as too large" 
       rest_days: amount(edit rng) - 1,
       regrowth: KgPerHectare.units(amount(edit rng) - 1),
       last_grazed: if rng.below(2) == 0 { april(-rng.below(9)) } else { none },
-    })
+    }
 
+    if field.last_grazed is not none and rng.below(2) == 0 {
+      field.forage_left = KgPerHectare.units(field.forage.units / amount(edit rng))
+    }
+
+    farm.paddocks.push(field)
     farm.herds.push(StartingHerd {
       name,
       head: amount(edit rng),

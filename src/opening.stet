@@ -80,9 +80,13 @@ pub spec fn is_consistent(farm: Farm) -> Bool {
   has_dates_in_order(farm)
     and farm.paddocks.all_distinct(paddock => paddock.name)
     and herds_have_room(farm.herds, farm.paddocks)
-    and every paddock in farm.paddocks {
-      if paddock.last_grazed is some(date) { time.days_between(date, farm.start) > 0 }
-    }
+    and every paddock in farm.paddocks { has_possible_past(paddock, farm.start) }
+}
+
+spec fn has_possible_past(paddock: Paddock, start: Date) -> Bool {
+  date = paddock.last_grazed else return paddock.forage_left is none
+  time.days_between(date, start) > 0
+    and if paddock.forage_left is some(left) { left <= paddock.forage }
 }
 
 // In grams, an Int can hold all that the herds need during the plan, and each paddock's amounts.
@@ -142,7 +146,8 @@ spec fn describes(field: Field, paddock: Paddock) -> Bool {
 }
 
 // Where a paddock's recovery stands on the first morning. With a herd in it, it has had no rest and
-// no regrowth. Otherwise it's nobody's, and has regrown on each whole day since `last_grazed`.
+// no regrowth. Otherwise it's nobody's, and has regrown by all that's above `forage_left`, or
+// without that, by its growth on each whole day since `last_grazed`.
 spec fn starts_as(field: Field, paddock: Paddock, occupant: HerdId?, start: Date) -> Bool {
   last = field.last_grazing else return occupant is none and paddock.last_grazed is none
   if last.herd != occupant { return false }
@@ -151,7 +156,12 @@ spec fn starts_as(field: Field, paddock: Paddock, occupant: HerdId?, start: Date
   days_rested = time.days_between(date, start) - 1
   days_rested >= 0
     and last.day == -1 - days_rested
-    and last.left.units == max(0, field.forage.units - field.daily_growth.units * days_rested)
+    and last.left.units
+      == if paddock.forage_left is some(left) {
+        left.units * paddock.area.units
+      } else {
+        max(0, field.forage.units - field.daily_growth.units * days_rested)
+      }
 }
 
 // A starting herd's id is its position in the farm's list.
@@ -188,7 +198,7 @@ fn total_demand(farm: Farm) -> Kg? {
 
 // Returns none if the forage could overflow during the plan.
 fn opening_field(farm: Farm, paddock: Paddock, occupant: HerdId?) -> Field? {
-  claim fails == (paddock.last_grazed is some(date) and time.days_between(date, farm.start) <= 0)
+  claim fails == not has_possible_past(paddock, farm.start)
   claim if succeeds and result is some(field) {
     describes(field, paddock) and starts_as(field, paddock, occupant, farm.start)
   }
@@ -201,6 +211,11 @@ fn opening_field(farm: Farm, paddock: Paddock, occupant: HerdId?) -> Field? {
     fail FarmError.grazed_after_start(paddock.name)
   }
 
+  if paddock.forage_left is some(left) {
+    if paddock.last_grazed is none { fail FarmError.forage_left_undated(paddock.name) }
+    if left > paddock.forage { fail FarmError.forage_left_above_forage(paddock.name) }
+  }
+
   forage = try over_area(paddock.forage, paddock)
   daily_growth = try over_area(paddock.growth, paddock)
   _ = try forage.checked_add(try times(daily_growth, farm.day_count()))
@@ -208,11 +223,16 @@ fn opening_field(farm: Farm, paddock: Paddock, occupant: HerdId?) -> Field? {
   last_grazing: Grazing? = if occupant is not none {
     Grazing { day: -1, herd: occupant, left: forage }
   } else if paddock.last_grazed is some(date) {
-    // No more can have grown back than is standing now, whatever the estimate says. One that's too
-    // large to count is more than that too.
     day = farm.day_of(date)
-    regrown = if times(daily_growth, -day - 1) is some(grown) { min(forage, grown) } else { forage }
-    Grazing { day, herd: none, left: forage - regrown }
+    left = if paddock.forage_left is some(cover) {
+      try over_area(cover, paddock)
+    } else {
+      // No more can have grown back than is standing now, whatever the estimate says. One that's
+      // too large to count is more than that too.
+      forage - min(forage, times(daily_growth, -day - 1) else forage)
+    }
+
+    Grazing { day, herd: none, left }
   } else {
     none
   }

@@ -17,6 +17,25 @@ test "what an earlier grazing left is worked out from the growth since" {
     == Grazing { day: -51, herd: none, left: 0 }
 }
 
+test "forage_left replaces the estimate, whether it's more or less" {
+  (cover, left): (Cover, Kg) = each((0, 0), (10.1, 22.725), (100, 225))
+  grazed = paddock("A", 100, growth: 10, last_grazed: april(-3))
+  expect field_of(Paddock { ..grazed, area: 2.25, forage_left: cover }).last_grazing
+    == Grazing { day: -4, herd: none, left }
+}
+
+test "forage_left is checked where a herd starts, and has no other effect" {
+  grazed = Paddock { ..paddock("A", 100, last_grazed: april(-50)), forage_left: 20 }
+  cows: List<StartingHerd> = [herd("cows", 1, starts_in: "A")]
+  expect Opening(farm_of(1, [grazed], cows)).fields
+    == Opening(farm_of(1, [paddock("A", 100)], cows)).fields
+
+  too_much = Paddock { ..grazed, forage_left: 100.1 }
+  undated = Paddock { ..grazed, last_grazed: none }
+  expect Opening(farm_of(1, [too_much], cows)) fails :forage_left_above_forage("A")
+  expect Opening(farm_of(1, [undated], cows)) fails :forage_left_undated("A")
+}
+
 test "a paddock that a herd starts in was grazed the day before" {
   paddocks: List<Paddock> = [paddock("A", 100, last_grazed: april(-50))]
   opening = Opening(farm_of(10, paddocks, [herd("ewes", 1), herd("cows", 1, starts_in: "A")]))

@@ -10,12 +10,8 @@ fn expect_run(farm_file: Str, expected: CommandResult) {
   })
 }
 
-// Makes one edit to the example, and expects the command to refuse it.
-fn expect_refusal(from: Str, to: Str, message: Str) {
-  expect_run(example_farm.replace(from, to), CommandResult {
-    exit_code: 2,
-    stderr: "paddocks: {message}\n",
-  })
+fn expect_refusal(farm_file: Str, message: Str) {
+  expect_run(farm_file, CommandResult { exit_code: 2, stderr: "paddocks: {message}\n" })
 }
 
 test "a plan with a shortfall is printed in full, and exits with 1" with scenarios {
@@ -46,6 +42,7 @@ test "a mistake in the farm is named, and exits with 2" with scenarios {
     (`"paddock": "Creek"`, `"paddock": "Crick"`, `no paddock is named "Crick"`),
     (`"Heifers"]`, `"Cows"]`, `"regroupings[0].herds": must name two or more herds, each once`),
     (`"head": 20`, `"head": 26`, `on 2027-06-04, "Mob" has too few animals with that appetite`),
+    (`04-15"`, `04-15", "forage_left": -0.1`, `"paddocks[4].forage_left": can't be negative`),
     (
       "last_grazed",
       "lastgrazed",
@@ -53,7 +50,7 @@ test "a mistake in the farm is named, and exits with 2" with scenarios {
     ),
   )
 
-  expect_refusal(from, to, message)
+  expect_refusal(example_farm.replace(from, to), message)
 }
 
 test "a damaged file is planned or refused, without a panic" (position: u16, new_byte: u8?) {
@@ -163,4 +160,58 @@ test "a part that has just been split off brings no paddock" with scenarios {
     "05-02 05-03 2 Mob 6 stays in Ridge 990 870",
     "No herd runs short.",
   ])
+}
+
+fn winter_farm(forage_left: Str, growth: Int = 0, last_grazed: Str = "2026-08-15") -> Text {
+  creek = """
+    \{"name": "Creek", "area": 1, "forage": 3000, "growth": {growth}, "rest_days": 30,
+     "regrowth": 800, "last_grazed": "{last_grazed}", "forage_left": {forage_left}}
+    """
+  may_farm([creek], [herd("Cows", 10)])
+}
+
+test "summer grass is ready in winter if enough has grown on top of what was left" with scenarios {
+  expect_plan(winter_farm("2200"), 0, [
+    "05-01 05-03 3 Cows 10 to Creek 3,000 2,700",
+    "No herd runs short.",
+  ])
+}
+
+test "with no growth, a paddock that's 0.1 kg short of its regrowth is never ready" with scenarios {
+  expect_plan(winter_farm("2200.1"), 1, [
+    "05-01 05-03 3 Cows 10 to the yard",
+    "05-01 Cows 100 100",
+    "05-02 Cows 100 100",
+    "05-03 Cows 100 100",
+    "The herds are 300 kg short in all.",
+  ])
+}
+
+test "growth during the plan adds to the regrowth since forage_left" with scenarios {
+  expect_plan(winter_farm("2300", growth: 50), 1, [
+    "05-01 05-02 2 Cows 10 to the yard",
+    "05-03 05-03 1 Cows 10 to Creek 3,100 3,050",
+    "05-01 Cows 100 100",
+    "05-02 Cows 100 100",
+    "The herds are 200 kg short in all.",
+  ])
+}
+
+test "a paddock with forage_left still needs its rest days" with scenarios {
+  expect_plan(winter_farm("0", last_grazed: "2027-04-01"), 1, [
+    "05-01 05-01 1 Cows 10 to the yard",
+    "05-02 05-03 2 Cows 10 to Creek 3,000 2,800",
+    "05-01 Cows 100 100",
+    "The herds are 100 kg short in all.",
+  ])
+}
+
+test "forage_left is refused if it's above forage, or has no date" with scenarios {
+  undated = winter_farm("2200").replace(`"last_grazed": "2026-08-15",`, "")
+  (farm, message) = each(
+    (winter_farm("3000.1"), `forage_left of "Creek" can't be more than its forage`),
+    (undated, `forage_left of "Creek" needs a last_grazed`),
+  )
+
+  expect_refusal(farm, message)
 }
