@@ -38,6 +38,9 @@ The yard is wherever you hold and feed animals off the pasture, and a shortfall 
 you'd have to bring in. The command exits with 0 if every herd is fed, 1 if one runs short, 2 for a
 mistake in the farm file or the arguments, and 3 if the plan couldn't be written.
 
+A regrouping that's dated after the end is left out of the plan. The command warns of each one on
+standard error, which doesn't change its exit code. The library prints nothing.
+
 ## The farm file
 
 This is examples/farm.json.

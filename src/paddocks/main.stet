@@ -18,15 +18,24 @@ const output_lost: u8 = 3
 
 fn main() -> u8 {
   options = cli.read<Options>("paddocks") catch e { return cli.report(e) }
-  plan = paddocks.plan(Farm.from_json(io.read(options.farm.path()))) catch e {
-    return complain(bad_input, "{e}")
-  }
+  farm = Farm.from_json(io.read(options.farm.path())) catch e { return complain(bad_input, "{e}") }
+  plan = paddocks.plan(farm) catch e { return complain(bad_input, "{e}") }
 
+  warn_of_late_regroupings(farm)
   io.write_stdout(paddocks.render(plan)) catch e {
     return complain(output_lost, "the plan wasn't all written: {e}")
   }
 
   if plan.shortfalls().is_empty() { all_fed } else { runs_short }
+}
+
+// Such a date may be a slip, or the plan may just cover a part of a longer file.
+fn warn_of_late_regroupings(farm: Farm) {
+  for regrouping in farm.regroupings {
+    if regrouping.date() <= farm.end { continue }
+    date = system.unquoted_line("{regrouping.date()}")
+    Log.line("paddocks: warning: the regrouping on {date} is after the end, and was left out")
+  }
 }
 
 fn complain(exit_code: u8, message: Str) -> u8 {

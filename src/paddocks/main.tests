@@ -14,6 +14,12 @@ fn expect_refusal(farm_file: Str, message: Str) {
   expect_run(farm_file, CommandResult { exit_code: 2, stderr: "paddocks: {message}\n" })
 }
 
+fn warnings(dates: [Str]) -> Text {
+  dates
+    .map(date => "paddocks: warning: the regrouping on {date} is after the end, and was left out\n")
+    .join("")
+}
+
 test "a plan with a shortfall is printed in full, and exits with 1" with scenarios {
   expect_run(example_farm, CommandResult { exit_code: 1, stdout: example_plan })
 }
@@ -29,7 +35,8 @@ test "a plan that feeds every herd exits with 0" with scenarios {
     No herd runs short.
 
     """
-  expect_run(example_farm.replace("2027-06-14", "2027-05-01"), CommandResult { stdout })
+  stderr = warnings(["2027-05-08", "2027-06-04", "2027-06-04"])
+  expect_run(example_farm.replace("2027-06-14", "2027-05-01"), CommandResult { stdout, stderr })
 }
 
 test "a mistake in the farm is named, and exits with 2" with scenarios {
@@ -93,12 +100,12 @@ fn split_from_cows(date: Str, head: Int, into: Str) -> Text {
 }
 
 // `rows` are those of both tables, with single spaces and no year, and then the plan's last line.
-fn expect_plan(farm_file: Str, exit_code: u8, rows: List<Text>) {
+fn expect_plan(farm_file: Str, exit_code: u8, rows: List<Text>, stderr: Str = "") {
   scenarios.run(main, autostart: false, files: [("farm.json", farm_file)], () => {
     run = run_command("farm.json")
     lines = run.stdout.lines().filter(line => line.starts_with("2027-") or line.ends_with("."))
     expect lines.map(line => line.words().list().join(" ").replace("2027-", "")) == rows
-    expect run.exit_code == exit_code and run.stderr == ""
+    expect run.exit_code == exit_code and run.stderr == stderr
   })
 }
 
@@ -214,4 +221,34 @@ test "forage_left is refused if it's above forage, or has no date" with scenario
   )
 
   expect_refusal(farm, message)
+}
+
+test "a regrouping after the end is left out, with a warning" with scenarios {
+  sale = split_from_cows("2072-05-02", 2, "Sale")
+  expect_plan(
+    may_farm([paddock("Creek", 3000)], [herd("Cows", 10)], [sale]),
+    0,
+    ["05-01 05-03 3 Cows 10 to Creek 3,000 2,700", "No herd runs short."],
+    "paddocks: warning: the regrouping on 2072-05-02 is after the end, and was left out\n",
+  )
+}
+
+test "warnings are in the order listed, and the last day gets none" with scenarios {
+  splits = ["2072-05-02", "2027-05-03", "2027-05-04"].map(date => split_from_cows(date, 2, "Sale"))
+  expect_plan(
+    may_farm([paddock("Creek", 3000), paddock("Pen", 100)], [herd("Cows", 10)], splits),
+    0,
+    [
+      "05-01 05-02 2 Cows 10 to Creek 3,000 2,800",
+      "05-03 05-03 1 Cows 8 stays in Creek 2,800 2,720",
+      "05-03 05-03 1 Sale 2 to Pen 100 80",
+      "No herd runs short.",
+    ],
+    warnings(["2072-05-02", "2027-05-04"]),
+  )
+}
+
+test "a farm that's refused gets no warning" with scenarios {
+  farm = may_farm([], [herd("Cows", 10, "Creek")], [split_from_cows("2072-05-02", 2, "Sale")])
+  expect_refusal(farm, `no paddock is named "Creek"`)
 }
