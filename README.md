@@ -72,6 +72,7 @@ This is examples/farm.json.
 | Field | Meaning |
 |-|-|
 | `start`, `end` | The first and last days of the plan |
+| `name` | A paddock's can't match another's, or "the yard", once spaces at either end and the case of A to Z are ignored |
 | `area` | Hectares, to 2 decimal places |
 | `forage` | Kg per hectare that's available to eat on the first morning, to 1 place. Leave out any stubble that you want to keep, since a herd may eat this down to 0 |
 | `growth` | Kg per hectare each day, to 1 place |

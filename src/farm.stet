@@ -42,6 +42,8 @@ internal fn Farm.day_count(self) -> Int { @day_of(@end) + 1 }
 pub type FarmError =
   | ends_before_start
   | repeated_paddock(Text)
+  | lookalike_paddock(Text)
+  | paddock_named_yard(Text)
   | unknown_paddock(Text)
   | shared_paddock(Text)
   | grazed_after_start(Text)
@@ -58,6 +60,8 @@ FarmError is Shown {
     match self {
       :ends_before_start => "the end is before the start"
       :repeated_paddock(name) => "there's already a paddock named \"{name}\""
+      :lookalike_paddock(name) => "\"{name}\" is an earlier paddock's name, but for case or spaces"
+      :paddock_named_yard(name) => "a paddock named \"{name}\" would be mistaken for the yard"
       :unknown_paddock(name) => "no paddock is named \"{name}\""
       :shared_paddock(name) => "two herds start in \"{name}\""
       :grazed_after_start(name) => "last_grazed of \"{name}\" has to be before the start"

@@ -26,17 +26,16 @@ pub fn Opening.new(farm: Farm) -> Opening {
 
   check_dates(farm)
   if total_demand(farm) is none { fail FarmError.too_much_demand }
+  check_names(farm.paddocks)
 
   var occupants = Map<Text, HerdId?>()
   for at, paddock in farm.paddocks {
-    invariant farm.paddocks[..at].all_distinct(each => each.name)
     invariant every name: Name {
       occupants.has(name) == farm.paddocks[..at].any(each => each.name == name)
     }
 
     invariant every _, occupant in occupants { occupant is none }
 
-    if occupants.has(paddock.name) { fail FarmError.repeated_paddock(paddock.name) }
     occupants[paddock.name] = none
   }
 
@@ -79,8 +78,14 @@ pub fn Opening.new(farm: Farm) -> Opening {
 pub spec fn is_consistent(farm: Farm) -> Bool {
   has_dates_in_order(farm)
     and farm.paddocks.all_distinct(paddock => paddock.name)
+    and have_clear_names(farm.paddocks)
     and herds_have_room(farm.herds, farm.paddocks)
     and every paddock in farm.paddocks { has_possible_past(paddock, farm.start) }
+}
+
+spec fn have_clear_names(paddocks: [Paddock]) -> Bool {
+  paddocks.all_distinct(paddock => paddock.name.trim_chars(" ").lower_ascii())
+    and every paddock in paddocks { paddock.name.trim_chars(" ").lower_ascii() != "the yard" }
 }
 
 spec fn has_possible_past(paddock: Paddock, start: Date) -> Bool {
@@ -178,6 +183,23 @@ fn check_dates(farm: Farm) {
   // There's no telling whether the starting herds already show an earlier regrouping.
   for regrouping in farm.regroupings {
     if regrouping.date() < farm.start { fail FarmError.regrouping_before_start(regrouping.date()) }
+  }
+}
+
+// Two names that look alike may be one piece of ground, which would then be grazed with no rest.
+fn check_names(paddocks: [Paddock]) {
+  claim succeeds == have_clear_names(paddocks)
+
+  var spellings = Map<Text, Name>()
+  for paddock in paddocks {
+    key = paddock.name.trim_chars(" ").lower_ascii()
+    if key == "the yard" { fail FarmError.paddock_named_yard(paddock.name) }
+    if spellings.get(key) is some(earlier) {
+      if earlier == paddock.name { fail FarmError.repeated_paddock(paddock.name) }
+      fail FarmError.lookalike_paddock(paddock.name)
+    }
+
+    spellings[key] = paddock.name
   }
 }
 

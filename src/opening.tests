@@ -58,6 +58,17 @@ test "a farm that contradicts itself is refused" {
   )
 }
 
+test "only spaces at the ends, and the case of A to Z, are ignored in a paddock's name" {
+  (one, other) = each(("A B", "A  B"), ("É", "é"), ("A", "A\t"), ("A", "A\u{A0}"), ("A", "theyard"))
+  opening = Opening(farm_of(1, [paddock(one, 1), paddock(other, 1)], []))
+  expect opening.fields[0].name == one and opening.fields[1].name == other
+}
+
+test "a herd's name and its paddock are compared exactly" {
+  expect Opening(farm_of(1, [], [herd("x", 1), herd("X ", 1)])).herds.all.size == 2
+  expect Opening(farm_of(1, [paddock("A", 1)], [herd("x", 1, "a")])) fails :unknown_paddock("a")
+}
+
 test "amounts that would overflow during the plan are refused" {
   expect field_of(paddock("A", 10_000_000_000_000_000)) fails :too_much_forage("A")
   expect field_of(paddock("A", 0, growth: 1_000_000_000_000_000)) fails :too_much_forage("A")

@@ -252,3 +252,25 @@ test "a farm that's refused gets no warning" with scenarios {
   farm = may_farm([], [herd("Cows", 10, "Creek")], [split_from_cows("2072-05-02", 2, "Sale")])
   expect_refusal(farm, `no paddock is named "Creek"`)
 }
+
+test "a paddock whose name looks like an earlier one's, or the yard's, is refused" with scenarios {
+  (name, message) = each(
+    (" creek ", `" creek " is an earlier paddock's name, but for case or spaces`),
+    ("Creek", `there's already a paddock named "Creek"`),
+    ("The Yard", `a paddock named "The Yard" would be mistaken for the yard`),
+    ("  the yard ", `a paddock named "  the yard " would be mistaken for the yard`),
+  )
+
+  fields = ["Creek", "Ridge", name].map(field => paddock(field, 3000))
+  expect_refusal(may_farm(fields, [herd("Cows", 10)]), message)
+}
+
+test "other names are planned, and print as they were given" with scenarios {
+  fields = ["Yard", "North 1", "North1"].map(name => paddock(name, 100))
+  expect_plan(may_farm(fields, [herd("Cows", 10)]), 0, [
+    "05-01 05-01 1 Cows 10 to Yard 100 0",
+    "05-02 05-02 1 Cows 10 to North 1 100 0",
+    "05-03 05-03 1 Cows 10 to North1 100 0",
+    "No herd runs short.",
+  ])
+}
