@@ -191,7 +191,13 @@ fn check_names(paddocks: [Paddock]) {
   claim succeeds == have_clear_names(paddocks)
 
   var spellings = Map<Text, Name>()
-  for paddock in paddocks {
+  for at, paddock in paddocks {
+    invariant have_clear_names(paddocks[..at])
+    invariant every seen: Text {
+      spellings.has(seen)
+        == paddocks[..at].any(each => each.name.trim_chars(" ").lower_ascii() == seen)
+    }
+
     key = paddock.name.trim_chars(" ").lower_ascii()
     if key == "the yard" { fail FarmError.paddock_named_yard(paddock.name) }
     if spellings.get(key) is some(earlier) {

@@ -65,16 +65,25 @@ data Wear { eaten: Kg = 0, last_grazing: Grazing?, ran_out: Bool = false }
 pub spec fn is_daily(rations: [Ration]) -> Bool {
   ration = rations.last() else return true
   earlier = rations[..rations.size - 1]
-  is_daily(earlier) and is_due(earlier, ration.herd, ration.herd_name, ration.day)
+  is_daily(earlier)
+    and is_due(earlier, ration.herd, ration.stands_for, ration.herd_name, ration.day)
 }
 
 // Days go in order, and a herd has one ration on each, with no gap from its first to its last.
-pub spec fn is_due(rations: [Ration], herd: HerdId, name: Name, day: Int) -> Bool {
+// Only a new herd stands for another, and it carries on where that one left off.
+pub spec fn is_due(
+  rations: [Ration],
+  herd: HerdId,
+  stands_for: HerdId,
+  name: Name,
+  day: Int,
+) -> Bool {
   day >= 0
     and (every ration in rations {
       ration.day < day or (ration.day == day and ration.herd_name != name)
     })
-    and (last_day_of(herd, rations) else (day - 1)) == day - 1
+    and (last_day_of(stands_for, rations) else (day - 1)) == day - 1
+    and (stands_for == herd or last_day_of(herd, rations) is none)
 }
 
 pub spec fn last_day_of(herd: HerdId, rations: [Ration]) -> Int? {
@@ -240,7 +249,7 @@ internal spec fn Pasture.avoids_needless_move(
 
 // Records a herd's day in a paddock, or in the yard if `choice` is none.
 internal fn Pasture.feed(edit self, herd: Herd, stands_for: HerdId, day: Day, choice: Size?) {
-  proved require is_due(@rations, herd.id, herd.name, day)
+  proved require is_due(@rations, herd.id, stands_for, herd.name, day)
   proved require @is_good_choice(herd, stands_for, day, choice)
     and @avoids_needless_move(herd, stands_for, day, choice)
 

@@ -1,7 +1,9 @@
 // Decides where each herd goes, one day at a time.
+part proofs/planner
+
 import time
 import ./farm { Farm, FarmError }
-import ./herds { Herd, HerdId, Herds }
+import ./herds { Herd, HerdId, Herds, Regrouping }
 import ./opening {
   Opening, grams_of, has_all_animals, has_all_paddocks, head_of, is_consistent, is_countable,
 }
@@ -38,12 +40,16 @@ pub fn plan(farm: Farm) -> Plan {
   // Each day has one ration for each herd that the farm should have by then, and no others.
   claim if succeeds { follows_rolls(result.pasture.rations, farm, day_count) }
 
+  // A herd only stands for itself, or for one that was merged into it that morning.
+  claim if succeeds { stand_for_parts(result.pasture.rations, farm) }
+
   opening = Opening(farm)
   regroupings = farm.regroupings.group_by(regrouping => farm.day_of(regrouping.date()))
   var pasture = Pasture(opening.fields), herds = opening.herds
   for day in 0..farm.day_count() {
     invariant has_all_paddocks(pasture.fields, farm) and has_all_animals(herds, farm)
     invariant herds.roll() == roll_on(farm, day - 1)
+    invariant stand_for_parts(pasture.rations, farm)
 
     // The record is complete up to last night.
     invariant covers(pasture.rations, farm, day)
@@ -53,21 +59,26 @@ pub fn plan(farm: Farm) -> Plan {
     var takeovers = Takeovers()
     if regroupings.get(day) is some(due) {
       prove due == due_on(farm, day)
-      for at, regrouping in due {
-        invariant herds.roll() == roll_on(farm, day - 1).after_all(due[..at])
-
-        if regrouping is :merge(merge) { takeovers.add(merge, herds, pasture, day) }
-        herds = herds.regrouped(regrouping) catch problem {
-          fail FarmError.bad_regrouping(regrouping.date(), problem)
-        }
-      }
+      takeovers = regroup_all(edit herds, due, pasture, day)
     }
 
     prove herds.roll() == roll_on(farm, day)
+    prove every herd in herds.all {
+      is_part_of(takeovers.stands_for(herd.id), herd.id, farm, day)
+    }
+
     feed_all(edit pasture, herds, takeovers, day)
   }
 
   Plan { start: farm.start, pasture }
+}
+
+spec fn stand_for_parts(rations: [Ration], farm: Farm) -> Bool {
+  every ration in rations { is_part_of(ration.stands_for, ration.herd, farm, ration.day) }
+}
+
+spec fn is_part_of(part: HerdId, herd: HerdId, farm: Farm, day: Int) -> Bool {
+  roll_on(farm, day - 1).heir_after_all(Int(part), due_on(farm, day)) == Int(herd)
 }
 
 spec fn follows_rolls(rations: [Ration], farm: Farm, day_count: Int) -> Bool {
@@ -117,10 +128,76 @@ spec fn is_up_to_date(rations: [Ration], herds: Herds, today: Int) -> Bool {
     and every id: HerdId { id < herds.next_id or last_day_of(id, rations) is none }
 }
 
-fn feed_all(edit pasture: Pasture, herds: Herds, takeovers: Takeovers, today: Day) {
+// Only a herd that's new to the record stands for another, and that other is no longer on the farm.
+spec fn can_take_over(rations: [Ration], herds: Herds, takeovers: Takeovers, today: Int) -> Bool {
+  every herd in herds.all {
+    part = takeovers.stands_for(herd.id)
+    part == herd.id
+      or (last_day_of(herd.id, rations) is none
+        and (last_day_of(part, rations) else (today - 1)) == today - 1
+        and part < herds.next_id
+        and every other in herds.all { other.id != part })
+  }
+}
+
+// Applies one morning's regroupings in order.
+fn regroup_all(edit herds: Herds, due: [Regrouping], pasture: Pasture, today: Day) -> Takeovers {
   proved require is_up_to_date(pasture.rations, herds, today)
 
+  claim succeeds or fails FarmError.bad_regrouping(_, _)
+  claim herds.total_head() == (old herds).total_head()
+  claim herds.total_grams() == (old herds).total_grams()
+  claim if succeeds {
+    herds.roll() == (old herds).roll().after_all(due)
+      and is_up_to_date(pasture.rations, herds, today)
+      and can_take_over(pasture.rations, herds, result, today)
+  }
+
+  claim if succeeds {
+    every herd in herds.all {
+      (old herds).roll().heir_after_all(Int(result.stands_for(herd.id)), due) == Int(herd.id)
+    }
+  }
+
+  spec dawn = herds.roll()
+  var takeovers = Takeovers()
+  for at, regrouping in due {
+    invariant herds.roll() == dawn.after_all(due[..at])
+    invariant is_up_to_date(pasture.rations, herds, today)
+    invariant can_take_over(pasture.rations, herds, takeovers, today)
+    invariant every herd in herds.all {
+      dawn.heir_after_all(Int(takeovers.stands_for(herd.id)), due[..at]) == Int(herd.id)
+    }
+
+    invariant every id: HerdId {
+      if id >= herds.next_id {
+        takeovers.stands_for(id) == id and dawn.heir_after_all(Int(id), due[..at]) == Int(id)
+      }
+    }
+
+    spec before = herds
+    if regrouping is :merge(merge) { takeovers.add(merge, herds, pasture, today) }
+    herds = herds.regrouped(regrouping) catch problem {
+      fail FarmError.bad_regrouping(regrouping.date(), problem)
+    }
+
+    proof heirs(before, regrouping, herds)
+    prove due[..at + 1] == due[..at] + [regrouping]
+    prove every id: Int {
+      dawn.heir_after_all(id, due[..at + 1])
+        == before.roll().heir_after(dawn.heir_after_all(id, due[..at]), regrouping)
+    }
+  }
+
+  takeovers
+}
+
+fn feed_all(edit pasture: Pasture, herds: Herds, takeovers: Takeovers, today: Day) {
+  proved require is_up_to_date(pasture.rations, herds, today)
+  proved require can_take_over(pasture.rations, herds, takeovers, today)
+
   claim is_up_to_date(pasture.rations, herds, today + 1)
+  claim adds_takeovers(old pasture.rations, pasture.rations, herds, takeovers, today)
   claim pasture.fields == old pasture.fields
   claim adds_herds(old pasture.rations, pasture.rations, herds.all, today)
   claim every day: Int {
@@ -156,6 +233,7 @@ fn feed_all(edit pasture: Pasture, herds: Herds, takeovers: Takeovers, today: Da
     }
 
     invariant pasture.fields == old pasture.fields
+    invariant adds_takeovers(old pasture.rations, pasture.rations, herds, takeovers, today)
     invariant adds_herds(old pasture.rations, pasture.rations, in_order[..at], today)
     invariant every day: Int {
       fed_on(pasture.rations, day)
@@ -167,6 +245,21 @@ fn feed_all(edit pasture: Pasture, herds: Herds, takeovers: Takeovers, today: Da
     choice = settled_in(pasture, herd, stands_for, today)
       else best_paddock(pasture, herd, stands_for, today)
     pasture.feed(herd, stands_for, today, choice)
+  }
+}
+
+spec fn adds_takeovers(
+  before: [Ration],
+  after: [Ration],
+  herds: Herds,
+  takeovers: Takeovers,
+  today: Day,
+) -> Bool {
+  every ration in after {
+    before.has(ration)
+      or (ration.day == today
+        and ration.stands_for == takeovers.stands_for(ration.herd)
+        and herds.all.any(herd => herd.id == ration.herd))
   }
 }
 

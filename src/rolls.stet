@@ -50,6 +50,18 @@ pub spec fn Roll.after(self, regrouping: Regrouping) -> Roll {
   }
 }
 
+// The herd that the one with this id has become a part of, which is itself unless it was merged.
+pub spec fn Roll.heir_after_all(self, id: Int, regroupings: [Regrouping]) -> Int {
+  last = regroupings.last() else return id
+  earlier = regroupings[..regroupings.size - 1]
+  @after_all(earlier).heir_after(@heir_after_all(id, earlier), last)
+}
+
+pub spec fn Roll.heir_after(self, id: Int, regrouping: Regrouping) -> Int {
+  :merge(merge) = regrouping else return id
+  if @herds.any(herd => herd.id == id and merge.herds.has(herd.name)) { @next_id } else { id }
+}
+
 // A split may only leave out the appetite if they're all the same, and so equal to their mean.
 spec fn Roll.after_split(self, split: Split) -> Roll {
   at = @herds.find_where(herd => herd.name == split.herd) else return self

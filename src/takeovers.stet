@@ -13,6 +13,15 @@ pub fn Takeovers.stands_for(self, herd: HerdId) -> HerdId { @parts.get(herd) els
 
 // `herds` are as they stand just before the merge, so the merged herd will get their next id.
 pub fn Takeovers.add(edit self, merge: Merge, herds: Herds, pasture: Pasture, day: Day) {
+  claim every other: HerdId {
+    other == herds.next_id or @stands_for(other) == (old self).stands_for(other)
+  }
+
+  claim @stands_for(herds.next_id) == (old self).stands_for(herds.next_id)
+    or any part in herds.all {
+      merge.herds.has(part.name) and @stands_for(herds.next_id) == (old self).stands_for(part.id)
+    }
+
   parts = herds.all.filter(herd => merge.herds.has(herd.name)).map(herd => @stands_for(herd.id))
   if richest_home(pasture, parts, day) is some(home) { @parts[herds.next_id] = home.herd }
 }
@@ -22,6 +31,8 @@ data Home { field: Size, herd: HerdId, feed: Kg }
 
 // In a tie, it's the paddock that's listed first.
 fn richest_home(pasture: Pasture, parts: [HerdId], day: Day) -> Home? {
+  claim if result is some(home) { parts.has(home.herd) }
+
   var best: Home? = none
   for at in 0..pasture.fields.size {
     herd = parts.first_where(part => pasture.may_stay(at, part, day)) else continue

@@ -36,7 +36,13 @@ proof fn is_due_at(rations: [Ration], at: Int) {
   require is_daily(rations), 0 <= at < rations.size
 
   claim is_daily(rations[..at])
-  claim is_due(rations[..at], rations[at].herd, rations[at].herd_name, rations[at].day)
+  claim is_due(
+    rations[..at],
+    rations[at].herd,
+    rations[at].stands_for,
+    rations[at].herd_name,
+    rations[at].day,
+  )
 }
 
 proof fn last_day_is_latest(rations: [Ration], herd: HerdId) {
@@ -68,7 +74,8 @@ proof fn one_a_day(rations: [Ration]) {
 
 // A later ration changes nothing about a stay that has been listed.
 proof fn untouched(plan: Plan, stay: Stay, done: [Ration], ration: Ration) {
-  require plan.sums_up(stay, done), is_due(done, ration.herd, ration.herd_name, ration.day)
+  require plan.sums_up(stay, done),
+    is_due(done, ration.herd, ration.stands_for, ration.herd_name, ration.day)
 
   claim not plan.includes(stay, ration)
   claim plan.rations_in(stay, done + [ration]) == plan.rations_in(stay, done)
@@ -86,7 +93,8 @@ proof fn extending(
   next: Stay,
   longer: Stay,
 ) {
-  require plan.lists(stays, done), is_due(done, ration.herd, ration.herd_name, ration.day)
+  require plan.lists(stays, done),
+    is_due(done, ration.herd, ration.stands_for, ration.herd_name, ration.day)
   require plan.is_latest(at, ration.herd, stays, done),
     at < stays.size,
     plan.is_day_of(next, ration)
@@ -131,7 +139,8 @@ proof fn extending(
   prove stays.count(stay => plan.includes(stay, ration)) == 0
 }
 
-// `next` is a new stay. It's a move unless the herd began there, or its latest stay was there too.
+// `next` is a new stay. It's a move unless the herd that it stands for began there, or had its
+// latest stay there too.
 proof fn starting(
   plan: Plan,
   stays: [Stay],
@@ -142,15 +151,15 @@ proof fn starting(
 ) {
   require is_daily(done),
     plan.lists(stays, done),
-    is_due(done, ration.herd, ration.herd_name, ration.day)
-  require plan.is_latest(latest, ration.herd, stays, done), plan.is_day_of(next, ration)
+    is_due(done, ration.herd, ration.stands_for, ration.herd_name, ration.day)
+  require plan.is_latest(latest, ration.stands_for, stays, done), plan.is_day_of(next, ration)
 
   spec is_in_place =
     latest is some(at) and stays.get(at) is some(stay) and stay.paddock?.name == next.paddock?.name
 
   require next.is_move == not (plan.starts_there(ration) or is_in_place)
   require if is_in_place and latest is some(at) {
-    stays[at].herd != next.herd or stays[at].head != next.head
+    ration.stands_for != ration.herd or stays[at].herd != next.herd or stays[at].head != next.head
   }
 
   spec after = stays + [next]
@@ -175,7 +184,7 @@ proof fn starting(
   prove every other in done { not plan.includes(next, other) }
   prove plan.rations_in(next, done + [ration]) == [ration]
   one_a_day(done)
-  last_day_is_latest(done, ration.herd)
+  last_day_is_latest(done, ration.stands_for)
   if latest is some(at) {
     days = plan.rations_in(stays[at], done)
     last = days[days.size - 1]
