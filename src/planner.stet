@@ -10,7 +10,7 @@ import ./opening {
 import ./pasture { Pasture, Ration, is_due, last_day_of }
 import ./plans { Plan }
 import ./rolls { Tally, due_on, roll_on }
-import ./takeovers { Takeovers }
+import ./takeovers { Takeovers, is_as_well_placed }
 import ./units { Day, Kg }
 
 // A plan in which herds run short is still a plan. This only fails for a mistake in the farm.
@@ -140,6 +140,22 @@ spec fn can_take_over(rations: [Ration], herds: Herds, takeovers: Takeovers, tod
   }
 }
 
+spec fn keeps_best_homes(
+  dawn: Herds,
+  due: [Regrouping],
+  herds: Herds,
+  takeovers: Takeovers,
+  pasture: Pasture,
+  today: Day,
+) -> Bool {
+  every part in dawn.all {
+    any heir in herds.all {
+      dawn.roll().heir_after_all(Int(part.id), due) == Int(heir.id)
+        and is_as_well_placed(pasture, takeovers.stands_for(heir.id), part.id, today)
+    }
+  }
+}
+
 // Applies one morning's regroupings in order.
 fn regroup_all(edit herds: Herds, due: [Regrouping], pasture: Pasture, today: Day) -> Takeovers {
   proved require is_up_to_date(pasture.rations, herds, today)
@@ -159,6 +175,11 @@ fn regroup_all(edit herds: Herds, due: [Regrouping], pasture: Pasture, today: Da
     }
   }
 
+  // However often herds merge, the one that they end up in may stay in the best of their paddocks.
+  claim if succeeds {
+    keeps_best_homes(old herds, due, herds, result, pasture, today)
+  }
+
   spec dawn = herds.roll()
   var takeovers = Takeovers()
   for at, regrouping in due {
@@ -175,7 +196,10 @@ fn regroup_all(edit herds: Herds, due: [Regrouping], pasture: Pasture, today: Da
       }
     }
 
+    invariant keeps_best_homes(old herds, due[..at], herds, takeovers, pasture, today)
+
     spec before = herds
+    spec earlier = takeovers
     if regrouping is :merge(merge) { takeovers.add(merge, herds, pasture, today) }
     herds = herds.regrouped(regrouping) catch problem {
       fail FarmError.bad_regrouping(regrouping.date(), problem)
@@ -187,6 +211,18 @@ fn regroup_all(edit herds: Herds, due: [Regrouping], pasture: Pasture, today: Da
       dawn.heir_after_all(id, due[..at + 1])
         == before.roll().heir_after(dawn.heir_after_all(id, due[..at]), regrouping)
     }
+
+    proof still_best_homes(
+      old herds,
+      due[..at],
+      regrouping,
+      before,
+      earlier,
+      herds,
+      takeovers,
+      pasture,
+      today,
+    )
   }
 
   takeovers

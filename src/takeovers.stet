@@ -22,8 +22,26 @@ pub fn Takeovers.add(edit self, merge: Merge, herds: Herds, pasture: Pasture, da
       merge.herds.has(part.name) and @stands_for(herds.next_id) == (old self).stands_for(part.id)
     }
 
+  // No part could have stayed anywhere better than the merged herd may.
+  claim every part in herds.all {
+    if merge.herds.has(part.name) {
+      is_as_well_placed(pasture, @stands_for(herds.next_id), (old self).stands_for(part.id), day)
+    }
+  }
+
   parts = herds.all.filter(herd => merge.herds.has(herd.name)).map(herd => @stands_for(herd.id))
   if richest_home(pasture, parts, day) is some(home) { @parts[herds.next_id] = home.herd }
+}
+
+// Wherever `other` may stay, `herd` may stay in a paddock that has more to eat, or that has as much
+// and isn't listed later.
+pub spec fn is_as_well_placed(pasture: Pasture, herd: HerdId, other: HerdId, day: Day) -> Bool {
+  every at in 0..pasture.fields.size {
+    not pasture.keeps_place(at, other, day) or any home in 0..pasture.fields.size {
+      extra = pasture.grams_offered(home, herd, day) - pasture.grams_offered(at, other, day)
+      pasture.keeps_place(home, herd, day) and (extra > 0 or (extra == 0 and home <= at))
+    }
+  }
 }
 
 // A paddock that a herd may stay in, and all that there is to eat in it that day.
@@ -32,9 +50,34 @@ data Home { field: Size, herd: HerdId, feed: Kg }
 // In a tie, it's the paddock that's listed first.
 fn richest_home(pasture: Pasture, parts: [HerdId], day: Day) -> Home? {
   claim if result is some(home) { parts.has(home.herd) }
+  claim every part in parts {
+    if result is some(home) {
+      is_as_well_placed(pasture, home.herd, part, day)
+    } else {
+      every at in 0..pasture.fields.size { not pasture.keeps_place(at, part, day) }
+    }
+  }
 
   var best: Home? = none
   for at in 0..pasture.fields.size {
+    invariant if best is some(leader) {
+      leader.field < at
+        and parts.has(leader.herd)
+        and pasture.keeps_place(leader.field, leader.herd, day)
+        and leader.feed.units == pasture.grams_offered(leader.field, leader.herd, day)
+    }
+
+    invariant every part in parts {
+      every other in 0..at {
+        rival = pasture.grams_offered(other, part, day)
+        if pasture.keeps_place(other, part, day) {
+          best is some(leader)
+            and (rival < leader.feed.units
+              or (rival == leader.feed.units and leader.field <= other))
+        }
+      }
+    }
+
     herd = parts.first_where(part => pasture.may_stay(at, part, day)) else continue
     feed = pasture.on_offer(at, herd, day)
     if best is some(leader) and feed <= leader.feed { continue }
