@@ -141,12 +141,15 @@ These are proved, from the `Farm` that you give `plan` through to `stays()` and 
 **Recovery**
 
 - On the first morning, a paddock with a herd in it belongs to that herd, and has had no rest and no
-  regrowth. Any other belongs to no herd. Its rest counts from `last_grazed`, and so does its
-  regrowth, which is estimated from the `growth` that you give for the plan.
-- A herd only grazes a paddock that has had its rest days and its regrowth, or the one that it was in
-  the day before without running short. No two herds share a paddock on one day.
-- A renamed herd is the same herd, and so is what's left after a split. A merged herd, and the
-  animals that are split off, are new ones with no paddock. No animal ever joins an existing herd.
+  regrowth. Any other belongs to no herd. Its rest counts from `last_grazed`. Its regrowth is `forage`
+  less `forage_left`, or without that, is estimated from the `growth` that you give for the plan.
+- A herd only grazes a paddock that has had its rest days and its regrowth, or one that it, or a herd
+  that was merged into it that morning, was in the day before without running short. No two herds
+  share a paddock on one day.
+- A renamed herd is the same herd, and so is what's left after a split. The animals that are split off
+  are a new herd with no paddock. A merged herd is new too, so no animal ever joins an existing herd.
+- Once a morning's regroupings are done, however many there are, a merged herd may stay in the paddock
+  with the most to eat of those that its parts could have stayed in, or the first listed in a tie.
 - In the stays, a move into a paddock comes after its rest days, and after enough growth to make its
   regrowth, counting from any earlier stay there.
 
@@ -171,14 +174,15 @@ These are proved, from the `Farm` that you give `plan` through to `stays()` and 
 
 - Each day of each herd is in exactly one stay. A stay has the right dates, herd, head count, paddock,
   amount eaten, and forage before and after. It lasts until the herd's place, name or animals change.
-- A stay is a move just when the herd is new, or wasn't there the day before.
+- A stay is a move unless the herd, or the part whose paddock it took over, was there the day before.
 - There's one shortfall for each day that a herd is short, with that date, herd, need and amount, and
   there are no others. Both lists are in order of date, and then of name.
 
 **Refusals**
 
 - A farm is refused if two paddocks or two starting herds have one name, if a herd starts in an
-  unknown or shared paddock, or if its dates are out of order.
+  unknown or shared paddock, or if its dates are out of order. So is one with a paddock whose name
+  looks like another's or the yard's, or whose `forage_left` is above `forage` or has no `last_grazed`.
 - Any other farm is only refused for a regrouping, or for an amount that really is too large to count.
 - The check on a regrouping finds fault just when it can't be done to the herds as they stand.
 
@@ -189,8 +193,10 @@ stop the program and not give a wrong plan. These are only tested:
   Regroupings after the plan's end aren't checked against the herds at all.
 - That nothing overflows in a farm that's accepted.
 - The order of turns, and the ranking of paddocks that would feed a herd equally well. If a paddock
-  needs no rest and no regrowth, only that order stops one herd from pushing another out of it.
-- Reading the farm file, printing the plan with its day counts and rounding, and the exit codes.
+  needs no rest and no regrowth, only that order stops one herd from pushing another out of it, even
+  a merged herd that has just taken it over.
+- Reading the farm file, printing the plan with its day counts and rounding, the warnings and the exit
+  codes.
 
 One test follows the plans of random farms an animal at a time, and checks every rule and each choice
 of paddock against its own model of the grass. Others read those plans back from the printed tables,

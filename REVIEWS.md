@@ -24,8 +24,8 @@ Both have since been fixed.
 
 ### For the owner to decide
 
-The program does what README.md or NOTES.md says in each of these, and SPEC.md leaves them open. The
-costliest come first.
+The program did what README.md or NOTES.md said in each of these, and SPEC.md leaves them open. The
+costliest come first. The owner has since had 1, 2, 3 and 6 changed, and settled the rest as they stand.
 
 1. **Putting a bull in with the cows turns them all out.** 60 cows graze a paddock with 19,400 kg
    left and 30 rest days, and one bull is merged in. With no other paddock ready, all 61 spend 30 days
