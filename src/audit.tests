@@ -208,6 +208,18 @@ fn Walk.check_choice(self, turn: Turn, turns: [Turn]) {
   }
 }
 
+// Whichever paddock a merge picks, no animal is moved or goes hungry while the one that it was fed
+// in yesterday could feed its whole herd. Only a split may turn it out.
+fn Walk.check_none_turned_out(self, animals: [Animal], turns: [Turn], day: Int) {
+  for at, animal in animals {
+    behind = @fed_in[at] else continue
+    turn = turns.first_where(other => other.stay.herd == animal.herd) else panic("it has no stay")
+    if @ground(behind).feed() < turn.need { continue }
+    expect turn.stay.first_day < april(day) or not turn.stay.is_move
+    expect turn.stay.paddock is some(grazed) and @ground(grazed.name).feed() >= turn.need
+  }
+}
+
 fn Walk.ground(self, name: Str) -> edit Ground {
   @grounds.first_where(ground => ground.paddock.name == name) else panic("no such paddock")
 }
@@ -268,11 +280,15 @@ test "a rancher who follows the plan finds that it keeps every rule" (seed: u64)
 
   for day in 1..=day_count {
     stays = all_stays.filter(stay => stay.first_day <= april(day) <= stay.last_day)
-    walk.find_homes(rolls[day - 1], farm.regroupings.filter(due => due.date() == april(day)))
+    due = farm.regroupings.filter(regrouping => regrouping.date() == april(day))
+    walk.find_homes(rolls[day - 1], due)
     walk.move_animals(day, rolls[day], stays)
 
     turns = stays.map(stay => walk.turn_of(stay, rolls[day]))
     for turn in turns { walk.check_choice(turn, turns) }
+    if not due.any(regrouping => regrouping is :split(_)) {
+      walk.check_none_turned_out(rolls[day], turns, day)
+    }
 
     idle = walk.grounds.filter(ground => is_idle(ground, stays))
     for turn in turns.sorted_by(other => other.stay.herd[..]) {
