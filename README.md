@@ -193,6 +193,8 @@ stop the program and not give a wrong plan. These are only tested:
   Regroupings after the plan's end aren't checked against the herds at all.
 - That `plan` passes the paddock that's picked for a merged herd on to that day's turns. So it's only
   tested, end to end, that a merge doesn't turn animals out of a paddock that could feed them all.
+- That a merged herd takes over nothing if no part brings a paddock, so that its first row is a move,
+  even to the yard.
 - That nothing overflows in a farm that's accepted.
 - The order of turns, and the ranking of paddocks that would feed a herd equally well. If a paddock
   needs no rest and no regrowth, only that order stops one herd from pushing another out of it, even
