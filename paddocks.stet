@@ -2,11 +2,13 @@
 pub module
 
 import ./src/farm
+import ./src/grass
 import ./src/herds
 import ./src/pasture
 import ./src/planner
 import ./src/plans
 import ./src/report
+import ./src/seasons
 import ./src/units
 
 // A plan in which herds run short is still a plan. This only fails for a mistake in the farm.
@@ -18,6 +20,7 @@ pub fn render(plan: Plan) -> Text { report.render(plan) }
 // What you supply.
 pub type Farm = farm.Farm
 pub type Paddock = farm.Paddock
+pub type Season = farm.Season
 pub type StartingHerd = farm.StartingHerd
 pub type Regrouping = herds.Regrouping
 pub type Split = herds.Split
@@ -37,8 +40,10 @@ pub type Shortfall = plans.Shortfall
 
 // The daily record that a plan's stays and shortfalls come from. Callers can only read it.
 pub type Pasture = pasture.Pasture
-pub type Field = pasture.Field
-pub type Grazing = pasture.Grazing
+pub type Field = grass.Field
+pub type Grazing = grass.Grazing
+pub type Seasons = seasons.Seasons
+pub type Period = seasons.Period
 pub type Ration = pasture.Ration
 pub type Place = pasture.Place
 pub type Visit = pasture.Visit
@@ -54,4 +59,5 @@ pub type Area = units.Area
 pub type KgPerHectare = units.KgPerHectare
 pub type Cover = units.Cover
 pub type RestDays = units.RestDays
+pub type Percent = units.Percent
 pub type Day = units.Day

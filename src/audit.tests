@@ -1,11 +1,11 @@
 // Walks random farms through their plans an animal at a time, and checks the rules in NOTES.md.
 // It reads only the stays and shortfalls, as a rancher would, and shares no logic with the planner.
 import random { Rng }
-import ./farm { Farm, Paddock, StartingHerd }
+import ./farm { Farm, Paddock, Season, StartingHerd }
 import ./herds { Merge, Regrouping, Rename, Split }
 import ./planner { plan }
 import ./plans { Shortfall, Stay }
-import ./samples { april, farm_of }
+import ./samples { april, farm_of, season }
 import ./units { Appetite, Hectares, Kg, KgPerHectare, Name }
 
 const day_count = 25
@@ -18,6 +18,7 @@ pub data Story { farm: Farm, rolls: List<List<Animal>> }
 
 pub fn random_story(seed: u64) -> Story {
   var rng = random.new(seed), farm = farm_of(day_count, [], []), animals = List<Animal>()
+  farm.seasons = random_seasons(edit rng)
   for at in 0..rng.below(9) { farm.paddocks.push(random_paddock(edit rng, "P{at}")) }
   for at in 0..1 + rng.below(3) {
     herd = StartingHerd {
@@ -64,7 +65,19 @@ fn random_paddock(edit rng: Rng, name: Name) -> Paddock {
     paddock.forage_left = min(paddock.forage, KgPerHectare(rng.below(20)))
   }
 
+  if rng.below(3) == 0 { paddock.seasons = random_seasons(edit rng) }
   paddock
+}
+
+// Some begin before the plan does, and some after it ends.
+fn random_seasons(edit rng: Rng) -> List<Season> {
+  var seasons = List<Season>(), day = rng.below(20) - 10
+  for _ in 0..rng.below(6) {
+    seasons.push(season(day, [0, 33, 50, 100, 175, 300][rng.below(6)]))
+    day += 1 + rng.below(12)
+  }
+
+  seasons
 }
 
 // There are few names, so they often pass from one herd to another.
@@ -109,15 +122,32 @@ fn random_regrouping(edit rng: Rng, edit animals: List<Animal>, day: Int) -> Reg
 }
 
 // A paddock, as someone who walked it every day would know it.
-data Ground { paddock: Paddock, grass: Kg, days_rested: Int, regrown: Kg }
+data Ground {
+  paddock: Paddock,
+  seasons: List<Season>,
+  today: Int = 1,
+  grass: Kg,
+  days_rested: Int,
+  regrown: Kg,
+}
 
 fn Ground.new(paddock: Paddock, farm: Farm) -> Ground {
   grass = in_all(paddock.forage, paddock)
-  var ground = Ground { paddock, grass, days_rested: 0, regrown: 0 }
+  var ground = Ground {
+    paddock,
+    seasons: paddock.seasons else farm.seasons,
+    grass,
+    days_rested: 0,
+    regrown: 0,
+  }
+
   if farm.herds.any(herd => herd.paddock == paddock.name) { return ground }
   date = paddock.last_grazed else return Ground { ..ground, days_rested: 999, regrown: grass }
   ground.days_rested = date.through(farm.start).size - 2
-  ground.regrown = min(grass, ground.growth() * ground.days_rested)
+  for days_ago in 0..ground.days_rested {
+    ground.regrown = min(grass, ground.regrown + ground.growth_in_season(-days_ago))
+  }
+
   if paddock.forage_left is some(left) { ground.regrown = in_all(paddock.forage - left, paddock) }
   ground
 }
@@ -126,7 +156,12 @@ fn in_all(amount: KgPerHectare, paddock: Paddock) -> Kg {
   Kg.units(amount.units * paddock.area.units)
 }
 
-fn Ground.growth(self) -> Kg { in_all(@paddock.growth, @paddock) }
+fn Ground.growth_in_season(self, day: Int) -> Kg {
+  percent = @seasons.last_where(entry => entry.from <= april(day))?.percent else 100
+  in_all(KgPerHectare.units(@paddock.growth.units * percent / 100), @paddock)
+}
+
+fn Ground.growth(self) -> Kg { @growth_in_season(@today) }
 
 fn Ground.is_ready(self) -> Bool {
   @days_rested >= @paddock.rest_days and @regrown >= in_all(@paddock.regrowth, @paddock)
@@ -279,6 +314,7 @@ test "a rancher who follows the plan finds that it keeps every rule" (seed: u64)
   }
 
   for day in 1..=day_count {
+    for edit ground in walk.grounds { ground.today = day }
     stays = all_stays.filter(stay => stay.first_day <= april(day) <= stay.last_day)
     due = farm.regroupings.filter(regrouping => regrouping.date() == april(day))
     walk.find_homes(rolls[day - 1], due)

@@ -2,7 +2,7 @@
 import json { Json }
 import time { Date }
 import ./herds { HerdError, Regrouping }
-import ./units { Appetite, Area, Cover, Day, Head, Name, RestDays }
+import ./units { Appetite, Area, Cover, Day, Head, Name, Percent, RestDays }
 
 // The plan runs from the morning of `start` to the evening of `end`.
 pub data Farm {
@@ -11,6 +11,7 @@ pub data Farm {
   paddocks: List<Paddock>,
   herds: List<StartingHerd>,
   regroupings: List<Regrouping> = [],
+  seasons: List<Season> = [],
 }
 
 pub Farm is Json
@@ -23,8 +24,12 @@ pub data Paddock {
   rest_days: RestDays,
   regrowth: Cover,  // What has to grow back after a grazing.
   last_grazed: Date? = none,
-  forage_left: Cover? = none,  // What remained after `last_grazed`.
+  forage_left: Cover? = none,     // What remained after `last_grazed`.
+  seasons: List<Season>? = none,  // These replace the farm's, even if there are none.
 }
+
+// From this day until the next season's, a paddock grows by this percent of its `growth`.
+pub data Season { from: Date, percent: Percent }
 
 pub data StartingHerd {
   name: Name,
@@ -49,6 +54,7 @@ pub type FarmError =
   | grazed_after_start(Text)
   | forage_left_undated(Text)
   | forage_left_above_forage(Text)
+  | season_out_of_order(Date, Text?)  // The paddock's name, unless it's one of the farm's seasons.
   | too_much_forage(Text)
   | too_much_demand
   | bad_herd(HerdError)
@@ -67,6 +73,10 @@ FarmError is Shown {
       :grazed_after_start(name) => "last_grazed of \"{name}\" has to be before the start"
       :forage_left_undated(name) => "forage_left of \"{name}\" needs a last_grazed"
       :forage_left_above_forage(name) => "forage_left of \"{name}\" can't be more than its forage"
+      :season_out_of_order(date, paddock) => {
+        whose = if paddock is some(name) { " of \"{name}\"" } else { "" }
+        "the season{whose} from {date} has to be later than the one before it"
+      }
       :too_much_forage(name) => "\"{name}\" has more forage than can be counted"
       :too_much_demand => "the herds eat more than can be counted"
       :bad_herd(problem) => "{problem}"

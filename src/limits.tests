@@ -4,7 +4,7 @@ import ./farm { Paddock, StartingHerd }
 import ./herds { Merge }
 import ./planner { plan }
 import ./report
-import ./samples { april, farm_of, herd, paddock }
+import ./samples { april, farm_of, herd, paddock, season }
 import ./units { Hectares, Kg, KgPerHectare, Name }
 
 // Either a small number, or one that's close to overflowing when it's multiplied by a small one.
@@ -28,6 +28,10 @@ test "a farm with huge amounts is planned and printed, or refused as too large" 
 
     if field.last_grazed is not none and rng.below(2) == 0 {
       field.forage_left = KgPerHectare.units(field.forage.units / amount(edit rng))
+    }
+
+    if rng.below(2) == 0 {
+      field.seasons = [-3, 2, 4].map(day => season(day, [0, 100, amount(edit rng)][rng.below(3)]))
     }
 
     farm.paddocks.push(field)
@@ -61,6 +65,17 @@ test "the most forage that can be counted is planned, and any more is refused" {
 test "a paddock isn't too large for having rested a long time" {
   rested = paddock("A", 1000, growth: 10_000_000_000_000, last_grazed: april(-2000))
   expect plan(farm_of(4, [rested], [herd("x", 1)])).shortfalls().is_empty()
+}
+
+test "a season only makes a paddock too large if it grows too much during the plan" {
+  most = Int.max_value()
+  rested = paddock("A", 1000, growth: 10, regrowth: 1000, last_grazed: april(-50))
+  outside = Paddock { ..rested, seasons: [season(-9, most), season(1, 100), season(5, most)] }
+  expect plan(farm_of(4, [outside], [herd("x", 1)])).shortfalls().is_empty()
+  expect plan(farm_of(5, [outside], [herd("x", 1)])) fails :too_much_forage("A")
+
+  tiny = Paddock { ..paddock("A", 0, growth: 5), area: 0.01, seasons: [season(1, most)] }
+  expect plan(farm_of(2, [tiny], [herd("x", 1)])).shortfalls().is_empty()
 }
 
 test "the most demand that can be counted is planned, and any more is refused" {

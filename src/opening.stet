@@ -1,11 +1,12 @@
 // Checks a farm, and works out how things stand on the first morning of its plan.
 import time { Date }
 import ./animals { Animals }
-import ./farm { Farm, FarmError, Paddock, StartingHerd }
+import ./farm { Farm, FarmError, Paddock, Season, StartingHerd }
+import ./grass { Field, Grazing, seasonal_total }
 import ./herds { HerdId, Herds }
-import ./pasture { Field, Grazing }
 import ./rolls { starting_roll }
-import ./units { Cover, Kg, Name }
+import ./seasons { Period, Seasons }
+import ./units { Cover, Kg, Name, times }
 
 pub data Opening { fields: List<Field>, herds: Herds }
 
@@ -27,6 +28,7 @@ pub fn Opening.new(farm: Farm) -> Opening {
   check_dates(farm)
   if total_demand(farm) is none { fail FarmError.too_much_demand }
   check_names(farm.paddocks)
+  farm_seasons = checked_seasons(farm, farm.seasons, none)
 
   var occupants = Map<Text, HerdId?>()
   for at, paddock in farm.paddocks {
@@ -68,7 +70,13 @@ pub fn Opening.new(farm: Farm) -> Opening {
   }
 
   fields = farm.paddocks.map(paddock => {
-    opening_field(farm, paddock, occupants[paddock.name])
+    seasons = if paddock.seasons is some(own) {
+      checked_seasons(farm, own, paddock.name)
+    } else {
+      farm_seasons
+    }
+
+    opening_field(farm, paddock, seasons, occupants[paddock.name])
       else fail FarmError.too_much_forage(paddock.name)
   })
 
@@ -80,7 +88,28 @@ pub spec fn is_consistent(farm: Farm) -> Bool {
     and farm.paddocks.all_distinct(paddock => paddock.name)
     and have_clear_names(farm.paddocks)
     and herds_have_room(farm.herds, farm.paddocks)
-    and every paddock in farm.paddocks { has_possible_past(paddock, farm.start) }
+    and follow_in_order(farm.seasons)
+    and every paddock in farm.paddocks {
+      has_possible_past(paddock, farm.start) and follow_in_order(seasons_of(paddock, farm))
+    }
+}
+
+spec fn follow_in_order(seasons: [Season]) -> Bool {
+  every at in 1..seasons.size { seasons[at - 1].from < seasons[at].from }
+}
+
+spec fn seasons_of(paddock: Paddock, farm: Farm) -> [Season] { paddock.seasons else farm.seasons }
+
+spec fn as_periods(seasons: [Season], start: Date) -> [Period] {
+  seasons.map(season => {
+    Period { first_day: time.days_between(start, season.from), percent: season.percent }
+  })
+}
+
+// What a paddock's seasons let it grow between two mornings.
+spec fn grams_grown(paddock: Paddock, farm: Farm, from: Int, to: Int) -> Int {
+  periods = as_periods(seasons_of(paddock, farm), farm.start)
+  seasonal_total(paddock.growth.units, paddock.area.units, periods, from, to)
 }
 
 spec fn have_clear_names(paddocks: [Paddock]) -> Bool {
@@ -97,12 +126,13 @@ spec fn has_possible_past(paddock: Paddock, start: Date) -> Bool {
 // In grams, an Int can hold all that the herds need during the plan, and each paddock's amounts.
 pub spec fn is_countable(farm: Farm) -> Bool {
   grams_of(farm.herds) * days_of(farm) <= Int.max_value()
-    and every paddock in farm.paddocks { has_countable_forage(paddock, days_of(farm)) }
+    and every paddock in farm.paddocks { has_countable_forage(paddock, farm) }
 }
 
-spec fn has_countable_forage(paddock: Paddock, days: Int) -> Bool {
+spec fn has_countable_forage(paddock: Paddock, farm: Farm) -> Bool {
   area = paddock.area.units
-  paddock.forage.units * area + paddock.growth.units * area * days <= Int.max_value()
+  paddock.forage.units * area + grams_grown(paddock, farm, 0, days_of(farm)) <= Int.max_value()
+    and paddock.growth.units * area <= Int.max_value()
     and paddock.regrowth.units * area <= Int.max_value()
 }
 
@@ -136,36 +166,37 @@ pub spec fn has_all_animals(herds: Herds, farm: Farm) -> Bool {
 pub spec fn has_all_paddocks(fields: [Field], farm: Farm) -> Bool {
   fields.size == farm.paddocks.size and every at, field in fields {
     paddock = farm.paddocks[at]
-    describes(field, paddock)
-      and starts_as(field, paddock, occupant_of(farm.herds, paddock.name), farm.start)
+    describes(field, paddock, farm)
+      and starts_as(field, paddock, occupant_of(farm.herds, paddock.name), farm)
   }
 }
 
-spec fn describes(field: Field, paddock: Paddock) -> Bool {
+spec fn describes(field: Field, paddock: Paddock, farm: Farm) -> Bool {
   field.name == paddock.name
     and field.area == paddock.area
     and field.rest_days == paddock.rest_days
     and field.forage.units == paddock.forage.units * paddock.area.units
     and field.daily_growth.units == paddock.growth.units * paddock.area.units
     and field.regrowth.units == paddock.regrowth.units * paddock.area.units
+    and field.seasons.periods.value == as_periods(seasons_of(paddock, farm), farm.start)
 }
 
 // Where a paddock's recovery stands on the first morning. With a herd in it, it has had no rest and
 // no regrowth. Otherwise it's nobody's, and has regrown by all that's above `forage_left`, or
-// without that, by its growth on each whole day since `last_grazed`.
-spec fn starts_as(field: Field, paddock: Paddock, occupant: HerdId?, start: Date) -> Bool {
+// without that, by its season's growth on each whole day since `last_grazed`.
+spec fn starts_as(field: Field, paddock: Paddock, occupant: HerdId?, farm: Farm) -> Bool {
   last = field.last_grazing else return occupant is none and paddock.last_grazed is none
   if last.herd != occupant { return false }
   if occupant is not none { return last.day == -1 and last.left == field.forage }
   date = paddock.last_grazed else return false
-  days_rested = time.days_between(date, start) - 1
+  days_rested = time.days_between(date, farm.start) - 1
   days_rested >= 0
     and last.day == -1 - days_rested
     and last.left.units
       == if paddock.forage_left is some(left) {
         left.units * paddock.area.units
       } else {
-        max(0, field.forage.units - field.daily_growth.units * days_rested)
+        max(0, field.forage.units - grams_grown(paddock, farm, -days_rested, 0))
       }
 }
 
@@ -209,6 +240,21 @@ fn check_names(paddocks: [Paddock]) {
   }
 }
 
+// `owner` is the paddock that they belong to, unless they're the farm's.
+fn checked_seasons(farm: Farm, seasons: [Season], owner: Text?) -> Seasons {
+  claim succeeds == follow_in_order(seasons)
+  claim if succeeds { result.periods.value == as_periods(seasons, farm.start) }
+
+  for at in 1..seasons.size {
+    date = seasons[at].from
+    if date <= seasons[at - 1].from { fail FarmError.season_out_of_order(date, owner) }
+  }
+
+  Seasons(seasons.map(season => {
+    Period { first_day: farm.day_of(season.from), percent: season.percent }
+  }))
+}
+
 // All that the herds need during the plan, or none if that overflows. If it doesn't, nor does any
 // head count, daily need or total of shortfalls.
 fn total_demand(farm: Farm) -> Kg? {
@@ -225,14 +271,16 @@ fn total_demand(farm: Farm) -> Kg? {
 }
 
 // Returns none if the forage could overflow during the plan.
-fn opening_field(farm: Farm, paddock: Paddock, occupant: HerdId?) -> Field? {
+fn opening_field(farm: Farm, paddock: Paddock, seasons: Seasons, occupant: HerdId?) -> Field? {
+  proved require seasons.periods.value == as_periods(seasons_of(paddock, farm), farm.start)
+
   claim fails == not has_possible_past(paddock, farm.start)
   claim if succeeds and result is some(field) {
-    describes(field, paddock) and starts_as(field, paddock, occupant, farm.start)
+    describes(field, paddock, farm) and starts_as(field, paddock, occupant, farm)
   }
 
   claim if succeeds and days_of(farm) > 0 {
-    (result is not none) == has_countable_forage(paddock, days_of(farm))
+    (result is not none) == has_countable_forage(paddock, farm)
   }
 
   if paddock.last_grazed is some(date) and farm.day_of(date) >= 0 {
@@ -245,10 +293,20 @@ fn opening_field(farm: Farm, paddock: Paddock, occupant: HerdId?) -> Field? {
   }
 
   forage = try over_area(paddock.forage, paddock)
-  daily_growth = try over_area(paddock.growth, paddock)
-  _ = try forage.checked_add(try times(daily_growth, farm.day_count()))
+  var field = Field {
+    name: paddock.name,
+    area: paddock.area,
+    forage,
+    daily_growth: try over_area(paddock.growth, paddock),
+    rest_days: paddock.rest_days,
+    regrowth: try over_area(paddock.regrowth, paddock),
+    last_grazing: none,
+    seasons,
+  }
 
-  last_grazing: Grazing? = if occupant is not none {
+  _ = try forage.checked_add(try field.growth_between(0, farm.day_count()))
+
+  field.last_grazing = if occupant is not none {
     Grazing { day: -1, herd: occupant, left: forage }
   } else if paddock.last_grazed is some(date) {
     day = farm.day_of(date)
@@ -257,7 +315,7 @@ fn opening_field(farm: Farm, paddock: Paddock, occupant: HerdId?) -> Field? {
     } else {
       // No more can have grown back than is standing now, whatever the estimate says. One that's
       // too large to count is more than that too.
-      forage - min(forage, times(daily_growth, -day - 1) else forage)
+      forage - min(forage, field.growth_between(day + 1, 0) else forage)
     }
 
     Grazing { day, herd: none, left }
@@ -265,19 +323,9 @@ fn opening_field(farm: Farm, paddock: Paddock, occupant: HerdId?) -> Field? {
     none
   }
 
-  Field {
-    name: paddock.name,
-    area: paddock.area,
-    forage,
-    daily_growth,
-    rest_days: paddock.rest_days,
-    regrowth: try over_area(paddock.regrowth, paddock),
-    last_grazing,
-  }
+  field
 }
 
 fn over_area(cover: Cover, paddock: Paddock) -> Kg? {
   Kg.units(try cover.units.checked_mul(paddock.area.units))
 }
-
-fn times(amount: Kg, count: Int) -> Kg? { Kg.units(try amount.units.checked_mul(count)) }

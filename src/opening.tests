@@ -1,5 +1,5 @@
 import ./herds { Rename }
-import ./samples { april, farm_of, herd, paddock }
+import ./samples { april, farm_of, herd, paddock, season }
 
 fn field_of(only: Paddock) -> Field { Opening(farm_of(10, [only], [])).fields[0] }
 
@@ -15,6 +15,25 @@ test "what an earlier grazing left is worked out from the growth since" {
     == Grazing { day: -4, herd: none, left: 70 }
   expect field_of(paddock("A", 100, growth: 10, last_grazed: april(-50))).last_grazing
     == Grazing { day: -51, herd: none, left: 0 }
+}
+
+test "each day since an earlier grazing counts at its own season's rate, rounded down" {
+  seasons: List<Season> = [
+    season(-90, 900),
+    season(-4, 50),
+    season(-1, 0),
+    season(0, 199),
+    season(1, 900),
+  ]
+  grazed = Paddock { ..paddock("A", 100, growth: 0.3, last_grazed: april(-4)), area: 2, seasons }
+  expect field_of(grazed).last_grazing?.left == 198.6  // It grew 0.2, 0.2, 0 and 1 kg.
+}
+
+test "seasons have to be in order, whether or not they're used" {
+  seasons: List<Season> = [season(-9, 50), season(99, 50), season(each(99, 98), 50)]
+  own = Paddock { ..paddock("A", 100), seasons: [] }
+  expect Opening(Farm { ..farm_of(1, [own], []), seasons }) fails :season_out_of_order(_, none)
+  expect field_of(Paddock { ..own, seasons }) fails :season_out_of_order(_, some("A"))
 }
 
 test "forage_left replaces the estimate, whether it's more or less" {

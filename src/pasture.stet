@@ -3,22 +3,9 @@
 // the record through `Pasture.feed`.
 part proofs/pasture
 
+import ./grass { Field, Grass, Grazing }
 import ./herds { Herd, HerdId }
-import ./units { Area, Day, Kg, Name, RestDays }
-
-// A paddock as it is when the plan starts. Its amounts are for the whole area.
-pub data Field {
-  name: Name,
-  area: Area,
-  forage: Kg,
-  daily_growth: Kg,
-  rest_days: RestDays,
-  regrowth: Kg,
-  last_grazing: Grazing?,
-} where daily_growth >= 0
-
-// The last day that a paddock was grazed, and the forage that was left that evening.
-pub data Grazing { day: Day, herd: HerdId?, left: Kg }
+import ./units { Day, Kg, Name }
 
 // One herd's day. It may stay where the herd `stands_for` was the day before. That's the herd
 // itself, unless it was merged that morning and took over the paddock of one of its parts.
@@ -43,6 +30,11 @@ pub type Pasture {
   pub readonly fields: List<Field>,
   pub readonly rations: List<Ration>,
   wear: List<Wear>,
+  grass: List<Grass>,
+
+  // The days on which `grass` is good. No paddock's season changes in between.
+  season_start: Day = 0,
+  season_end: Day = 0,
 }
   // Every ration obeys the rules, given the ones that came before it.
   claim is_sound(@fields, @rations)
@@ -54,13 +46,12 @@ pub type Pasture {
   // `wear` is only a summary of the record.
   claim @wear.size == @fields.size
   claim every at, field in @fields {
-    @wear[at].eaten.units == grams_eaten(at, @rations)
-      and @wear[at].last_grazing == last_grazing(field, at, @rations)
+    @wear[at].last_grazing == last_grazing(field, at, @rations)
       and @wear[at].ran_out == ran_out(at, @rations)
   }
 
 // What grazing has done to one paddock so far.
-data Wear { eaten: Kg = 0, last_grazing: Grazing?, ran_out: Bool = false }
+data Wear { last_grazing: Grazing?, ran_out: Bool = false }
 
 pub spec fn is_daily(rations: [Ration]) -> Bool {
   ration = rations.last() else return true
@@ -125,20 +116,24 @@ spec fn is_best_open(fields: [Field], earlier: [Ration], ration: Ration) -> Bool
 
 spec fn grams_open(field: Field, at: Int, rations: [Ration], herd: HerdId, day: Int) -> Int {
   is_open = keeps_place(field, at, rations, herd, day) or is_ready(field, at, rations, day)
-  if is_open {
-    grams_standing(field, at, rations, day) + field.daily_growth.units
-  } else {
-    0
-  }
+  if not is_open { return 0 }
+  grams_standing(field, at, rations, day) + field.grams_in_season(day)
 }
 
+// The forage on a morning that comes after the paddock's last grazing.
 spec fn grams_standing(field: Field, at: Int, rations: [Ration], day: Int) -> Int {
-  field.forage.units + field.daily_growth.units * day - grams_eaten(at, rations)
+  ration = rations.last() else return field.grams_after_rest(field.forage.units, 0, day)
+  if ration.place is :paddock(visit) and visit.field == at {
+    return field.grams_after_rest(visit.after.units, ration.day + 1, day)
+  }
+
+  grams_standing(field, at, rations[..rations.size - 1], day)
 }
 
 spec fn forage_adds_up(field: Field, earlier: [Ration], ration: Ration, visit: Visit) -> Bool {
   visit.before.units == grams_standing(field, visit.field, earlier, ration.day)
-    and visit.after == visit.before + field.daily_growth - ration.eaten
+    and visit.after.units
+      == visit.before.units + field.grams_in_season(ration.day) - ration.eaten.units
     and ration.eaten >= 0
     and visit.after >= 0
 }
@@ -159,24 +154,35 @@ spec fn ran_out(at: Int, rations: [Ration]) -> Bool {
   ran_out(at, rations[..rations.size - 1])
 }
 
-spec fn grams_eaten(at: Int, rations: [Ration]) -> Int {
-  rations.sum(ration => {
-    if ration.place is :paddock(visit) and visit.field == at { ration.eaten.units } else { 0 }
-  })
-}
-
 internal fn Pasture.new(take fields: List<Field>) -> Pasture {
   proved require fields.all_distinct(field => field.name)
 
   claim result.fields == old fields and result.rations.is_empty()
 
   wear = fields.map(field => Wear { last_grazing: field.last_grazing })
-  Pasture { fields, rations: [], wear }
+  grass = fields.map(field => Grass { day: 0, forage: field.forage, daily_growth: 0 })
+  Pasture { fields, rations: [], wear, grass }
+}
+
+// Has to be called each morning, before anything is asked about that day.
+internal fn Pasture.start_day(edit self, day: Day) {
+  claim @fields == old @fields and @rations == old @rations
+
+  if day < @season_end { return }
+  var end = Int.max_value()
+  for at, field in @fields {
+    spell = field.seasons.spell_from(day)
+    @grass[at] = field.in_season(@grass[at], day, spell.percent)
+    end = min(end, spell.end)
+  }
+
+  @season_start = day
+  @season_end = end
 }
 
 // The forage on the morning of a day, if the paddock isn't grazed again before then.
 internal fn Pasture.forage(self, at: Size, day: Day) -> Kg {
-  @fields[at].forage + @fields[at].daily_growth * day - @wear[at].eaten
+  @fields[at].forage_on(@grass[at], day)
 }
 
 fn Pasture.has_recovered(self, at: Size, day: Day) -> Bool {
@@ -206,7 +212,7 @@ internal fn Pasture.on_offer(self, at: Size, herd: HerdId, day: Day) -> Kg {
   claim result.units == @grams_offered(at, herd, day)
 
   is_open = @may_stay(at, herd, day) or @has_recovered(at, day)
-  if is_open { @forage(at, day) + @fields[at].daily_growth } else { 0 }
+  if is_open { @forage(at, day + 1) } else { 0 }
 }
 
 // The place is open to the herd, and either feeds it fully or has as much as any that's open.
@@ -267,11 +273,8 @@ internal fn Pasture.feed(edit self, herd: Herd, stands_for: HerdId, day: Day, ch
     eaten = min(need, offered)
     left = offered - eaten
     place = :paddock(Visit { field: at, before: @forage(at, day), after: left })
-    @wear[at] = Wear {
-      eaten: @wear[at].eaten + eaten,
-      last_grazing: Grazing { day, herd: herd.id, left },
-      ran_out: eaten < need,
-    }
+    @grass[at] = Grass { ..@grass[at], day: day + 1, forage: left }
+    @wear[at] = Wear { last_grazing: Grazing { day, herd: herd.id, left }, ran_out: eaten < need }
   }
 
   @rations.push(Ration {

@@ -1,13 +1,27 @@
 import ./animals { Animals }
+import ./seasons { Seasons }
+import ./units { RestDays }
 
 const cows = Herd { id: 0, name: "cows", animals: Animals(10, 10) }
 const ewes = Herd { id: 1, name: "ewes", animals: Animals(10, 2) }
 
 // One paddock, which grows 10 kg a day.
 fn pasture(forage: Kg, rest_days: RestDays, regrowth: Kg) -> Pasture {
-  Pasture([
-    Field { name: "P", area: 1, forage, daily_growth: 10, rest_days, regrowth, last_grazing: none },
+  var fresh = Pasture([
+    Field {
+      name: "P",
+      area: 1,
+      forage,
+      daily_growth: 10,
+      rest_days,
+      regrowth,
+      last_grazing: none,
+      seasons: Seasons([]),
+    },
   ])
+
+  fresh.start_day(0)
+  fresh
 }
 
 test "rest days are the whole days between two grazings" {

@@ -56,6 +56,7 @@ pub fn plan(farm: Farm) -> Plan {
       and follows_rolls(pasture.rations, farm, day)
       and is_up_to_date(pasture.rations, herds, day)
 
+    pasture.start_day(day)
     var takeovers = Takeovers()
     if regroupings.get(day) is some(due) {
       prove due == due_on(farm, day)

@@ -84,8 +84,8 @@ spec fn Plan.does_no_harm(self, earlier: Stay, later: Stay) -> Bool {
       if idle_days < 0 {
         earlier.herd == later.herd
       } else if later.is_move {
-        idle_days >= field.rest_days
-          and field.daily_growth.units * idle_days >= field.regrowth.units
+        grown = field.grams_between(@day_of(earlier.last_day) + 1, @day_of(later.first_day))
+        idle_days >= field.rest_days and grown >= field.regrowth.units
       } else {
         true
       }

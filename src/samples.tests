@@ -1,8 +1,8 @@
 // Small farms for tests. Their plans start on 1 April 2027.
 import time { Date }
-import ./farm { Farm, Paddock, StartingHerd }
+import ./farm { Farm, Paddock, Season, StartingHerd }
 import ./herds { Merge, MergedNames, Regrouping, Split }
-import ./units { Cover, Head, Name, RestDays }
+import ./units { Cover, Head, Name, Percent, RestDays }
 
 pub fn april(day: Int) -> Date {
   Date { year: 2027, month: 3, day: 31 }.plus_days(day) else panic("tests stay near 2027")
@@ -18,6 +18,10 @@ pub fn paddock(
   last_grazed: Date? = none,
 ) -> Paddock {
   Paddock { name, area: 1, forage, growth, rest_days, regrowth, last_grazed }
+}
+
+pub fn season(first_day: Int, percent: Percent) -> Season {
+  Season { from: april(first_day), percent }
 }
 
 // Each animal eats 10 kg a day.

@@ -19,5 +19,10 @@ pub type Cover = KgPerHectare where it >= 0, "can't be negative"
 
 pub type RestDays = Int where it >= 0, "can't be negative"
 
+pub type Percent = Int where it >= 0, "can't be negative"
+
 // A plan's first day is 0, and the days before it are negative.
 pub type Day = Int
+
+// Returns none if it's too much to count.
+pub fn times(amount: Kg, count: Int) -> Kg? { Kg.units(try amount.units.checked_mul(count)) }

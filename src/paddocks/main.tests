@@ -274,3 +274,87 @@ test "other names are planned, and print as they were given" with scenarios {
     "No herd runs short.",
   ])
 }
+
+// A farm file for 1 to 6 May 2027. `more` is any other members that it has.
+fn six_day_farm(fields: [Text], herds: [Text], regroupings: [Text] = [], more: Str = "") -> Text {
+  farm = may_farm(fields, herds, regroupings).replace(`"end": "2027-05-03"`, `"end": "2027-05-06"`)
+  if more.is_empty() { farm } else { having(farm, more) }
+}
+
+// Adds members to a JSON object.
+fn having(object: Str, members: Str) -> Text { "{object.trim_suffix("}")}, {members}}" }
+
+// Each is a day of 2027, such as "05-03", and a percent.
+fn seasons(entries: [(Str, Int)]) -> Text {
+  listed = entries.map(((day, percent)) => "\{\"from\": \"2027-{day}\", \"percent\": {percent}}")
+  "\"seasons\": [{listed.join(", ")}]"
+}
+
+fn drying_farm(own_seasons: Str? = none) -> Text {
+  creek = paddock("Creek", 1000, area: 20).replace(`"growth": 0`, `"growth": 33.3`)
+  six_day_farm(
+    [if own_seasons is some(own) { having(creek, own) } else { creek }],
+    [herd("Cows", 10, "Creek")],
+    more: seasons([("05-03", 50), ("05-05", 0), ("06-01", 300)]),
+  )
+}
+
+test "grass grows by the farm's seasons, unless the paddock has its own" with scenarios {
+  (farm, after) = each(
+    (drying_farm(), "21,396"),
+    (drying_farm(seasons([])), "23,396"),
+    (drying_farm(seasons([("05-06", 200)])), "24,062"),
+  )
+
+  expect_plan(farm, 0, [
+    "05-01 05-06 6 Cows 10 stays in Creek 20,000 {after}",
+    "No herd runs short.",
+  ])
+}
+
+// The shortfall rows for ten cows that have nothing on these days of May.
+fn cows_unfed(days: [Int]) -> List<Text> {
+  days.map(day => "05-0{day} Cows 100 100") + ["The herds are {100 * days.size} kg short in all."]
+}
+
+fn regrowing_farm(entries: [(Str, Int)]) -> Text {
+  creek = """
+    \{"name": "Creek", "area": 1, "forage": 1000, "growth": 20, "rest_days": 5, "regrowth": 400,
+     "last_grazed": "2027-04-20"}
+    """
+  six_day_farm([creek], [herd("Cows", 10)], more: seasons(entries))
+}
+
+test "regrowth goes by the season, both before the start and after it" with scenarios {
+  expect_plan(
+    regrowing_farm([("04-26", 200)]),
+    1,
+    ["05-01 05-03 3 Cows 10 to the yard", "05-04 05-06 3 Cows 10 to Creek 1,120 940"]
+      + cows_unfed([1, 2, 3]),
+  )
+}
+
+test "a paddock doesn't regrow in a season of 0 percent" with scenarios {
+  expect_plan(
+    regrowing_farm([("04-26", 200), ("05-02", 0)]),
+    1,
+    ["05-01 05-06 6 Cows 10 to the yard"] + cows_unfed([1, 2, 3, 4, 5, 6]),
+  )
+}
+
+test "a season is refused if it's negative, or isn't later than the one before" with scenarios {
+  (farm, message) = each(
+    (drying_farm().replace(": 50", ": -1"), `"seasons[0].percent": can't be negative`),
+    (drying_farm(seasons([("05-06", -1)])), `"paddocks[0].seasons[0].percent": can't be negative`),
+    (
+      drying_farm().replace("05-05", "05-03"),
+      "the season from 2027-05-03 has to be later than the one before it",
+    ),
+    (
+      drying_farm(seasons([("05-06", 1), ("05-02", 1)])),
+      `the season of "Creek" from 2027-05-02 has to be later than the one before it`,
+    ),
+  )
+
+  expect_refusal(farm, message)
+}

@@ -1,0 +1,89 @@
+// A paddock as the planner sees it, and how its grass grows.
+import ./herds { HerdId }
+import ./seasons { Period, Seasons, percent_on }
+import ./units { Area, Day, Kg, Name, Percent, RestDays, times }
+
+// A paddock as it is when the plan starts. Its amounts are for the whole area.
+pub data Field {
+  name: Name,
+  area: Area,
+  forage: Kg,
+  daily_growth: Kg,  // In a season of 100 percent.
+  rest_days: RestDays,
+  regrowth: Kg,
+  last_grazing: Grazing?,
+  seasons: Seasons,
+} where daily_growth >= 0
+
+// The last day that a paddock was grazed, and the forage that was left that evening.
+pub data Grazing { day: Day, herd: HerdId?, left: Kg }
+
+// `growth` is in tenths of a kg per hectare, which is what a season's share is rounded down to.
+pub spec fn seasonal_grams(growth: Int, area: Int, periods: [Period], day: Int) -> Int {
+  growth * percent_on(periods, day) / 100 * area
+}
+
+pub spec fn seasonal_total(growth: Int, area: Int, periods: [Period], from: Int, to: Int) -> Int {
+  decreases to - from
+
+  if to <= from { return 0 }
+  seasonal_total(growth, area, periods, from, to - 1)
+    + seasonal_grams(growth, area, periods, to - 1)
+}
+
+internal spec fn Field.grams_in_season(self, day: Int) -> Int {
+  seasonal_grams(@daily_growth.units / @area.units, @area.units, @seasons.periods.value, day)
+}
+
+// What the seasons let grow between two mornings.
+internal spec fn Field.grams_between(self, from: Int, to: Int) -> Int {
+  seasonal_total(@daily_growth.units / @area.units, @area.units, @seasons.periods.value, from, to)
+}
+
+// The forage on the morning of `to`, if there were `grams` on that of `from` and none were eaten.
+internal spec fn Field.grams_after_rest(self, grams: Int, from: Int, to: Int) -> Int {
+  decreases to - from
+
+  if to <= from { return grams }
+  @grams_after_rest(grams, from, to - 1) + @grams_in_season(to - 1)
+}
+
+// Returns none if it's too much to count.
+fn Field.growth_at(self, percent: Percent) -> Kg? {
+  per_hectare = try (@daily_growth.units / @area.units).mul_div(percent, 100, :floor)
+  Kg.units(try per_hectare.checked_mul(@area.units))
+}
+
+// What the seasons let grow between two mornings, or none if that's too much to count.
+internal fn Field.growth_between(self, from: Day, to: Day) -> Kg? {
+  claim if result is some(total) {
+    total.units == @grams_between(from, to)
+  } else {
+    @grams_between(from, to) > Int.max_value()
+  }
+
+  var total: Kg = 0, day = from
+  while day < to {
+    spell = @seasons.spell_from(day)
+    end = min(spell.end, to)
+    total = try total.checked_add(try times(try @growth_at(spell.percent), end - day))
+    day = end
+  }
+
+  total
+}
+
+// A paddock's forage on the morning of `day`, and its daily growth for the rest of that season. A
+// resting paddock's forage follows from these, so nothing has to be done to it each day.
+internal data Grass { day: Day, forage: Kg, daily_growth: Kg }
+
+// The forage on a morning that's no later than the first of the next season.
+internal fn Field.forage_on(self, grass: Grass, day: Day) -> Kg {
+  grass.forage + grass.daily_growth * (day - grass.day)
+}
+
+// The same grass, as it stands on a morning when a season of this percent begins.
+internal fn Field.in_season(self, grass: Grass, day: Day, percent: Percent) -> Grass {
+  daily_growth = @growth_at(percent) else panic("a farm with too much growth is refused")
+  Grass { day, forage: @forage_on(grass, day), daily_growth }
+}
