@@ -66,6 +66,10 @@ fn random_paddock(edit rng: Rng, name: Name) -> Paddock {
   }
 
   if rng.below(3) == 0 { paddock.seasons = random_seasons(edit rng) }
+  if rng.below(2) == 0 {
+    paddock.max_forage = paddock.regrowth + KgPerHectare(rng.below(20))
+  }
+
   paddock
 }
 
@@ -161,10 +165,19 @@ fn Ground.growth_in_season(self, day: Int) -> Kg {
   in_all(KgPerHectare.units(@paddock.growth.units * percent / 100), @paddock)
 }
 
-fn Ground.growth(self) -> Kg { @growth_in_season(@today) }
+fn Ground.is_full(self) -> Bool {
+  @paddock.max_forage is some(ceiling) and @grass >= in_all(ceiling, @paddock)
+}
+
+fn Ground.growth(self) -> Kg {
+  if @is_full() { return 0 }
+  ceiling = @paddock.max_forage else return @growth_in_season(@today)
+  min(@growth_in_season(@today), in_all(ceiling, @paddock) - @grass)
+}
 
 fn Ground.is_ready(self) -> Bool {
-  @days_rested >= @paddock.rest_days and @regrown >= in_all(@paddock.regrowth, @paddock)
+  @days_rested >= @paddock.rest_days
+    and (@regrown >= in_all(@paddock.regrowth, @paddock) or @is_full())
 }
 
 fn Ground.feed(self) -> Kg { @grass + @growth() }

@@ -26,6 +26,7 @@ pub data Paddock {
   last_grazed: Date? = none,
   forage_left: Cover? = none,     // What remained after `last_grazed`.
   seasons: List<Season>? = none,  // These replace the farm's, even if there are none.
+  max_forage: Cover? = none,      // Grass stops growing at this ceiling.
 }
 
 // From this day until the next season's, a paddock grows by this percent of its `growth`.
@@ -54,6 +55,7 @@ pub type FarmError =
   | grazed_after_start(Text)
   | forage_left_undated(Text)
   | forage_left_above_forage(Text)
+  | ceiling_below_regrowth(Text)
   | season_out_of_order(Date, Text?)  // The paddock's name, unless it's one of the farm's seasons.
   | too_much_forage(Text)
   | too_much_demand
@@ -73,6 +75,7 @@ FarmError is Shown {
       :grazed_after_start(name) => "last_grazed of \"{name}\" has to be before the start"
       :forage_left_undated(name) => "forage_left of \"{name}\" needs a last_grazed"
       :forage_left_above_forage(name) => "forage_left of \"{name}\" can't be more than its forage"
+      :ceiling_below_regrowth(name) => "max_forage of \"{name}\" can't be less than its regrowth"
       :season_out_of_order(date, paddock) => {
         whose = if paddock is some(name) { " of \"{name}\"" } else { "" }
         "the season{whose} from {date} has to be later than the one before it"

@@ -13,7 +13,8 @@ pub data Field {
   regrowth: Kg,
   last_grazing: Grazing?,
   seasons: Seasons,
-} where daily_growth >= 0
+  ceiling: Kg? = none,
+} where daily_growth >= 0 and forage >= 0
 
 // The last day that a paddock was grazed, and the forage that was left that evening.
 pub data Grazing { day: Day, herd: HerdId?, left: Kg }
@@ -40,12 +41,23 @@ internal spec fn Field.grams_between(self, from: Int, to: Int) -> Int {
   seasonal_total(@daily_growth.units / @area.units, @area.units, @seasons.periods.value, from, to)
 }
 
+// A day's growth is cut to what fits between that morning's `grams` and the ceiling.
+internal spec fn Field.grams_grown(self, grams: Int, day: Int) -> Int {
+  ceiling = @ceiling else return @grams_in_season(day)
+  min(@grams_in_season(day), max(0, ceiling.units - grams))
+}
+
+internal spec fn Field.is_full_at(self, grams: Int) -> Bool {
+  @ceiling is some(ceiling) and grams >= ceiling.units
+}
+
 // The forage on the morning of `to`, if there were `grams` on that of `from` and none were eaten.
 internal spec fn Field.grams_after_rest(self, grams: Int, from: Int, to: Int) -> Int {
   decreases to - from
 
   if to <= from { return grams }
-  @grams_after_rest(grams, from, to - 1) + @grams_in_season(to - 1)
+  morning = @grams_after_rest(grams, from, to - 1)
+  morning + @grams_grown(morning, to - 1)
 }
 
 // Returns none if it's too much to count.
@@ -73,17 +85,24 @@ internal fn Field.growth_between(self, from: Day, to: Day) -> Kg? {
   total
 }
 
-// A paddock's forage on the morning of `day`, and its daily growth for the rest of that season. A
-// resting paddock's forage follows from these, so nothing has to be done to it each day.
+// A paddock's forage on the morning of `day`, and what it can grow daily for the rest of that
+// season. A resting paddock's forage follows from these, so nothing has to be done to it each day.
 internal data Grass { day: Day, forage: Kg, daily_growth: Kg }
 
 // The forage on a morning that's no later than the first of the next season.
 internal fn Field.forage_on(self, grass: Grass, day: Day) -> Kg {
-  grass.forage + grass.daily_growth * (day - grass.day)
+  days = day - grass.day
+  ceiling = @ceiling else return grass.forage + grass.daily_growth * days
+  if grass.forage >= ceiling { return grass.forage }
+
+  // Growth that's too much to count is more than there's room for too.
+  room = ceiling - grass.forage
+  grass.forage + min(room, times(grass.daily_growth, days) else room)
 }
 
 // The same grass, as it stands on a morning when a season of this percent begins.
 internal fn Field.in_season(self, grass: Grass, day: Day, percent: Percent) -> Grass {
-  daily_growth = @growth_at(percent) else panic("a farm with too much growth is refused")
+  // Growth that's too much to count fills a paddock in a day, and so does its ceiling's worth.
+  daily_growth = @growth_at(percent) else @ceiling else panic("such a paddock is refused")
   Grass { day, forage: @forage_on(grass, day), daily_growth }
 }

@@ -34,6 +34,10 @@ test "a farm with huge amounts is planned and printed, or refused as too large" 
       field.seasons = [-3, 2, 4].map(day => season(day, [0, 100, amount(edit rng)][rng.below(3)]))
     }
 
+    if rng.below(2) == 0 {
+      field.max_forage = max(field.regrowth, KgPerHectare.units(amount(edit rng) - 1))
+    }
+
     farm.paddocks.push(field)
     farm.herds.push(StartingHerd {
       name,
@@ -76,6 +80,20 @@ test "a season only makes a paddock too large if it grows too much during the pl
 
   tiny = Paddock { ..paddock("A", 0, growth: 5), area: 0.01, seasons: [season(1, most)] }
   expect plan(farm_of(2, [tiny], [herd("x", 1)])).shortfalls().is_empty()
+}
+
+test "under a ceiling, no growth is too much to count" {
+  percent = each(100, 100_000_000_000_000_000, Int.max_value())
+  lush = Paddock {
+    ..paddock("A", 0, growth: 9_000_000_000_000_000),
+    max_forage: 50,
+    seasons: [season(1, percent)],
+  }
+
+  expect plan(farm_of(3, [lush], [herd("x", 1)])).stays().map(stay => stay.paddock?.after) == [40]
+  expect plan(
+    farm_of(3, [Paddock { ..lush, max_forage: 10_000_000_000_000_000 }], [])
+  ) fails :too_much_forage("A")
 }
 
 test "the most demand that can be counted is planned, and any more is refused" {

@@ -90,7 +90,9 @@ pub spec fn is_consistent(farm: Farm) -> Bool {
     and herds_have_room(farm.herds, farm.paddocks)
     and follow_in_order(farm.seasons)
     and every paddock in farm.paddocks {
-      has_possible_past(paddock, farm.start) and follow_in_order(seasons_of(paddock, farm))
+      has_possible_past(paddock, farm.start)
+        and has_possible_limits(paddock)
+        and follow_in_order(seasons_of(paddock, farm))
     }
 }
 
@@ -123,6 +125,10 @@ spec fn has_possible_past(paddock: Paddock, start: Date) -> Bool {
     and if paddock.forage_left is some(left) { left <= paddock.forage }
 }
 
+spec fn has_possible_limits(paddock: Paddock) -> Bool {
+  if paddock.max_forage is some(ceiling) { ceiling >= paddock.regrowth }
+}
+
 // In grams, an Int can hold all that the herds need during the plan, and each paddock's amounts.
 pub spec fn is_countable(farm: Farm) -> Bool {
   grams_of(farm.herds) * days_of(farm) <= Int.max_value()
@@ -131,7 +137,13 @@ pub spec fn is_countable(farm: Farm) -> Bool {
 
 spec fn has_countable_forage(paddock: Paddock, farm: Farm) -> Bool {
   area = paddock.area.units
-  paddock.forage.units * area + grams_grown(paddock, farm, 0, days_of(farm)) <= Int.max_value()
+  most = if paddock.max_forage is some(ceiling) {
+    max(paddock.forage.units * area, ceiling.units * area)
+  } else {
+    paddock.forage.units * area + grams_grown(paddock, farm, 0, days_of(farm))
+  }
+
+  most <= Int.max_value()
     and paddock.growth.units * area <= Int.max_value()
     and paddock.regrowth.units * area <= Int.max_value()
 }
@@ -179,6 +191,8 @@ spec fn describes(field: Field, paddock: Paddock, farm: Farm) -> Bool {
     and field.daily_growth.units == paddock.growth.units * paddock.area.units
     and field.regrowth.units == paddock.regrowth.units * paddock.area.units
     and field.seasons.periods.value == as_periods(seasons_of(paddock, farm), farm.start)
+    and field.ceiling?.units
+      == paddock.max_forage.map(ceiling => ceiling.units * paddock.area.units)
 }
 
 // Where a paddock's recovery stands on the first morning. With a herd in it, it has had no rest and
@@ -274,7 +288,7 @@ fn total_demand(farm: Farm) -> Kg? {
 fn opening_field(farm: Farm, paddock: Paddock, seasons: Seasons, occupant: HerdId?) -> Field? {
   proved require seasons.periods.value == as_periods(seasons_of(paddock, farm), farm.start)
 
-  claim fails == not has_possible_past(paddock, farm.start)
+  claim succeeds == (has_possible_past(paddock, farm.start) and has_possible_limits(paddock))
   claim if succeeds and result is some(field) {
     describes(field, paddock, farm) and starts_as(field, paddock, occupant, farm)
   }
@@ -292,6 +306,10 @@ fn opening_field(farm: Farm, paddock: Paddock, seasons: Seasons, occupant: HerdI
     if left > paddock.forage { fail FarmError.forage_left_above_forage(paddock.name) }
   }
 
+  if paddock.max_forage is some(ceiling) and ceiling < paddock.regrowth {
+    fail FarmError.ceiling_below_regrowth(paddock.name)
+  }
+
   forage = try over_area(paddock.forage, paddock)
   var field = Field {
     name: paddock.name,
@@ -304,7 +322,11 @@ fn opening_field(farm: Farm, paddock: Paddock, seasons: Seasons, occupant: HerdI
     seasons,
   }
 
-  _ = try forage.checked_add(try field.growth_between(0, farm.day_count()))
+  if paddock.max_forage is some(ceiling) {
+    field.ceiling = try over_area(ceiling, paddock)
+  } else {
+    _ = try forage.checked_add(try field.growth_between(0, farm.day_count()))
+  }
 
   field.last_grazing = if occupant is not none {
     Grazing { day: -1, herd: occupant, left: forage }
@@ -314,7 +336,8 @@ fn opening_field(farm: Farm, paddock: Paddock, seasons: Seasons, occupant: HerdI
       try over_area(cover, paddock)
     } else {
       // No more can have grown back than is standing now, whatever the estimate says. One that's
-      // too large to count is more than that too.
+      // too large to count is more than that too. A ceiling only cut any if the paddock is now
+      // full, and then it needs no regrowth.
       forage - min(forage, field.growth_between(day + 1, 0) else forage)
     }
 

@@ -104,7 +104,8 @@ spec fn keeps_place(field: Field, at: Int, rations: [Ration], herd: HerdId, day:
 spec fn is_ready(field: Field, at: Int, rations: [Ration], day: Int) -> Bool {
   forage = grams_standing(field, at, rations, day)
   last = last_grazing(field, at, rations) else return forage >= field.regrowth.units
-  day > last.day + field.rest_days and forage >= last.left.units + field.regrowth.units
+  day > last.day + field.rest_days
+    and (forage >= last.left.units + field.regrowth.units or field.is_full_at(forage))
 }
 
 // A herd is only short if no paddock that was open to it had more, whether its own or a ready one.
@@ -117,7 +118,8 @@ spec fn is_best_open(fields: [Field], earlier: [Ration], ration: Ration) -> Bool
 spec fn grams_open(field: Field, at: Int, rations: [Ration], herd: HerdId, day: Int) -> Int {
   is_open = keeps_place(field, at, rations, herd, day) or is_ready(field, at, rations, day)
   if not is_open { return 0 }
-  grams_standing(field, at, rations, day) + field.grams_in_season(day)
+  forage = grams_standing(field, at, rations, day)
+  forage + field.grams_grown(forage, day)
 }
 
 // The forage on a morning that comes after the paddock's last grazing.
@@ -133,7 +135,7 @@ spec fn grams_standing(field: Field, at: Int, rations: [Ration], day: Int) -> In
 spec fn forage_adds_up(field: Field, earlier: [Ration], ration: Ration, visit: Visit) -> Bool {
   visit.before.units == grams_standing(field, visit.field, earlier, ration.day)
     and visit.after.units
-      == visit.before.units + field.grams_in_season(ration.day) - ration.eaten.units
+      == visit.before.units + field.grams_grown(visit.before.units, ration.day) - ration.eaten.units
     and ration.eaten >= 0
     and visit.after >= 0
 }
@@ -189,7 +191,11 @@ fn Pasture.has_recovered(self, at: Size, day: Day) -> Bool {
   field = @fields[at]
   last = @wear[at].last_grazing else return @forage(at, day) >= field.regrowth
   days_rested = day - last.day - 1
-  days_rested >= field.rest_days and @forage(at, day) - last.left >= field.regrowth
+  if days_rested < field.rest_days { return false }
+
+  // A full paddock can grow no more, so it counts as having its regrowth.
+  forage = @forage(at, day)
+  forage - last.left >= field.regrowth or (field.ceiling is some(ceiling) and forage >= ceiling)
 }
 
 // A herd that has run short has to leave. If it stayed to eat each day's growth, the paddock would

@@ -1,4 +1,4 @@
-import ./farm { Paddock }
+import ./farm { Paddock, StartingHerd }
 import ./herds { Regrouping, Rename, Split }
 import ./samples { april, farm_of, herd, merge_on, paddock, split_on }
 
@@ -104,6 +104,27 @@ test "a merged herd keeps the paddock with the most to eat that day, and the oth
   )
 
   expect diary(farm) == ["z B", "z B -6", "z yard -20", "z A"]
+}
+
+test "growth that the ceiling cuts isn't feed, even to a merged herd that's picking a paddock" {
+  capped = Paddock { ..paddock("A", 15, growth: 99), max_forage: 18 }
+  expect diary(farm_of(1, [capped], [herd("x", 2)])) == ["x A -2"]
+
+  herds: List<StartingHerd> = [herd("x", 1, "A"), herd("y", 1, "B")]
+  expect diary(farm_of(1, [capped, paddock("B", 19)], herds, [merge_on(1, ["x", "y"], "z")]))
+    == ["z B -1"]
+}
+
+test "a paddock that's still full when it's left only needs its rest days" {
+  tall = Paddock { ..paddock("A", each(500, 900), rest_days: 2, regrowth: 400), max_forage: 500 }
+  farm = farm_of(
+    3,
+    [tall, paddock("B", 999)],
+    [herd("x", 1, "A"), herd("y", 1, "B")],
+    [merge_on(1, ["x", "y"], "y"), split_on(1, "y", 1, "x")],
+  )
+
+  expect diary(farm) == ["x yard -10, y B", "x yard -10, y B", "x A, y B"]
 }
 
 test "a paddock that's taken over goes with the herd through that morning's regroupings" {

@@ -85,7 +85,8 @@ spec fn Plan.does_no_harm(self, earlier: Stay, later: Stay) -> Bool {
         earlier.herd == later.herd
       } else if later.is_move {
         grown = field.grams_between(@day_of(earlier.last_day) + 1, @day_of(later.first_day))
-        idle_days >= field.rest_days and grown >= field.regrowth.units
+        is_full = later.paddock is some(grazed) and field.is_full_at(grazed.before.units)
+        idle_days >= field.rest_days and (grown >= field.regrowth.units or is_full)
       } else {
         true
       }

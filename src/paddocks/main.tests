@@ -358,3 +358,43 @@ test "a season is refused if it's negative, or isn't later than the one before" 
 
   expect_refusal(farm, message)
 }
+
+test "growth is cut to what fits under the ceiling that morning" with scenarios {
+  (forage, amounts) = each((1000, "1,000 900"), (1250, "1,250 900"), (1550, "1,550 950"))
+  creek = having(paddock("Creek", forage, growth: 300), `"max_forage": 1000`)
+  expect_plan(six_day_farm([creek], [herd("Cows", 10, "Creek")]), 0, [
+    "05-01 05-06 6 Cows 10 stays in Creek {amounts}",
+    "No herd runs short.",
+  ])
+}
+
+fn filling_farm(rest_days: Int = 1, max_forage: Str = "2000") -> Text {
+  creek = """
+    \{"name": "Creek", "area": 1, "forage": 1900, "growth": 60, "rest_days": {rest_days},
+     "regrowth": 500, "max_forage": {max_forage}, "last_grazed": "2027-04-30", "forage_left": 1900}
+    """
+  six_day_farm([creek], [herd("Cows", 10)])
+}
+
+test "a full paddock counts as having its regrowth" with scenarios {
+  expect_plan(
+    filling_farm(),
+    1,
+    ["05-01 05-02 2 Cows 10 to the yard", "05-03 05-06 4 Cows 10 to Creek 2,000 1,780"]
+      + cows_unfed([1, 2]),
+  )
+}
+
+test "a full paddock still needs its rest days" with scenarios {
+  expect_plan(
+    filling_farm(rest_days: 4),
+    1,
+    ["05-01 05-04 4 Cows 10 to the yard", "05-05 05-06 2 Cows 10 to Creek 2,000 1,860"]
+      + cows_unfed([1, 2, 3, 4]),
+  )
+}
+
+test "a ceiling is refused if it's below the regrowth" with scenarios {
+  message = `max_forage of "Creek" can't be less than its regrowth`
+  expect_refusal(filling_farm(max_forage: "499.9"), message)
+}

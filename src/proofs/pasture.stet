@@ -19,12 +19,14 @@ pub spec fn is_spaced(fields: [Field], rations: [Ration], earlier: Ration, later
   field = fields.get(entered.field) else return false
   idle_days = later.day - earlier.day - 1
   grown = field.grams_between(earlier.day + 1, later.day)
-  (idle_days >= field.rest_days and grown >= field.regrowth.units) or any other in rations {
-    other.herd == later.stands_for
-      and other.day == later.day - 1
-      and other.place is :paddock(visit)
-      and visit.field == entered.field
-  }
+  (idle_days >= field.rest_days
+      and (grown >= field.regrowth.units or field.is_full_at(entered.before.units)))
+    or any other in rations {
+      other.herd == later.stands_for
+        and other.day == later.day - 1
+        and other.place is :paddock(visit)
+        and visit.field == entered.field
+    }
 }
 
 proof fn spaces_all(fields: [Field], rations: [Ration]) {
