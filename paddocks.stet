@@ -59,5 +59,6 @@ pub type Area = units.Area
 pub type KgPerHectare = units.KgPerHectare
 pub type Cover = units.Cover
 pub type RestDays = units.RestDays
+pub type StayDays = units.StayDays
 pub type Percent = units.Percent
 pub type Day = units.Day

@@ -21,13 +21,14 @@ pub fn random_story(seed: u64) -> Story {
   farm.seasons = random_seasons(edit rng)
   for at in 0..rng.below(9) { farm.paddocks.push(random_paddock(edit rng, "P{at}")) }
   for at in 0..1 + rng.below(3) {
-    herd = StartingHerd {
+    var herd = StartingHerd {
       name: "H{at}",
       head: 1 + rng.below(6),
       appetite: Kg.units(500 * (1 + rng.below(4))),
       paddock: if rng.below(2) == 0 { farm.paddocks.get(at)?.name } else { none },
     }
 
+    if herd.paddock is not none and rng.below(2) == 0 { herd.since = april(-rng.below(4)) }
     animals.grow_by(herd.head, Animal { herd: herd.name, appetite: herd.appetite })
     farm.herds.push(herd)
   }
@@ -66,6 +67,7 @@ fn random_paddock(edit rng: Rng, name: Name) -> Paddock {
   }
 
   if rng.below(3) == 0 { paddock.seasons = random_seasons(edit rng) }
+  if paddock.rest_days > 0 and rng.below(2) == 0 { paddock.max_stay = 1 + rng.below(4) }
   if rng.below(2) == 0 {
     paddock.max_forage = paddock.regrowth + KgPerHectare(rng.below(20))
   }
@@ -131,6 +133,7 @@ data Ground {
   seasons: List<Season>,
   today: Int = 1,
   grass: Kg,
+  days_grazed: Int = 0,  // In a row, up to last night.
   days_rested: Int,
   regrown: Kg,
 }
@@ -145,7 +148,13 @@ fn Ground.new(paddock: Paddock, farm: Farm) -> Ground {
     regrown: 0,
   }
 
-  if farm.herds.any(herd => herd.paddock == paddock.name) { return ground }
+  if farm.herds.first_where(herd => herd.paddock == paddock.name) is some(herd) {
+    return Ground {
+      ..ground,
+      days_grazed: (herd.since else farm.start).through(farm.start).size - 1,
+    }
+  }
+
   date = paddock.last_grazed else return Ground { ..ground, days_rested: 999, regrown: grass }
   ground.days_rested = date.through(farm.start).size - 2
   for days_ago in 0..ground.days_rested {
@@ -180,6 +189,7 @@ fn Ground.is_ready(self) -> Bool {
     and (@regrown >= in_all(@paddock.regrowth, @paddock) or @is_full())
 }
 
+fn Ground.is_used_up(self) -> Bool { @paddock.max_stay is some(most) and @days_grazed >= most }
 fn Ground.feed(self) -> Kg { @grass + @growth() }
 fn Ground.cover(self) -> Int { @grass.units / @paddock.area.units }
 
@@ -199,7 +209,11 @@ data Turn { stay: Stay, need: Kg, home: Name? }
 // Passes yesterday's paddocks from name to name, through the morning's regroupings.
 fn Walk.find_homes(edit self, yesterday: [Animal], regroupings: [Regrouping]) {
   var homes = Map<Name, Name>()
-  for at, animal in yesterday { homes[animal.herd] = @fed_in[at] else continue }
+  for at, animal in yesterday {
+    name = @fed_in[at] else continue
+    if not @ground(name).is_used_up() { homes[animal.herd] = name }
+  }
+
   for regrouping in regroupings {
     match regrouping {
       :split(_) => {}
@@ -257,12 +271,12 @@ fn Walk.check_choice(self, turn: Turn, turns: [Turn]) {
 }
 
 // Whichever paddock a merge picks, no animal is moved or goes hungry while the one that it was fed
-// in yesterday could feed its whole herd. Only a split may turn it out.
+// in yesterday could feed its whole herd. Only a split or `max_stay` may turn it out.
 fn Walk.check_none_turned_out(self, animals: [Animal], turns: [Turn], day: Int) {
   for at, animal in animals {
     behind = @fed_in[at] else continue
     turn = turns.first_where(other => other.stay.herd == animal.herd) else panic("it has no stay")
-    if @ground(behind).feed() < turn.need { continue }
+    if @ground(behind).feed() < turn.need or @ground(behind).is_used_up() { continue }
     expect turn.stay.first_day < april(day) or not turn.stay.is_move
     expect turn.stay.paddock is some(grazed) and @ground(grazed.name).feed() >= turn.need
   }
@@ -300,6 +314,8 @@ fn Walk.graze(edit self, day: Int, stay: Stay, need: Kg, idle: [Ground]) {
     ground.grass += ground.growth()
     eaten = min(need, ground.grass)
     ground.grass -= eaten
+    expect not ground.is_used_up()
+    ground.days_grazed += 1
     ground.days_rested = 0
     ground.regrown = 0
     if stay.last_day == april(day) { expect grazed.after == ground.grass }
@@ -352,6 +368,7 @@ test "a rancher who follows the plan finds that it keeps every rule" (seed: u64)
 
     for edit ground in walk.grounds {
       if not is_idle(ground, stays) { continue }
+      ground.days_grazed = 0
       ground.days_rested += 1
       ground.regrown += ground.growth()
       ground.grass += ground.growth()

@@ -2,7 +2,7 @@
 import json { Json }
 import time { Date }
 import ./herds { HerdError, Regrouping }
-import ./units { Appetite, Area, Cover, Day, Head, Name, Percent, RestDays }
+import ./units { Appetite, Area, Cover, Day, Head, Name, Percent, RestDays, StayDays }
 
 // The plan runs from the morning of `start` to the evening of `end`.
 pub data Farm {
@@ -27,6 +27,7 @@ pub data Paddock {
   forage_left: Cover? = none,     // What remained after `last_grazed`.
   seasons: List<Season>? = none,  // These replace the farm's, even if there are none.
   max_forage: Cover? = none,      // Grass stops growing at this ceiling.
+  max_stay: StayDays? = none,     // The most days in a row that it may be grazed.
 }
 
 // From this day until the next season's, a paddock grows by this percent of its `growth`.
@@ -37,6 +38,7 @@ pub data StartingHerd {
   head: Head,
   appetite: Appetite,
   paddock: Name? = none,  // Where it's already grazing.
+  since: Date? = none,    // The first day that it grazed there.
 }
 
 // Unknown names are refused, since a misspelled `last_grazed` would open a resting paddock.
@@ -56,6 +58,9 @@ pub type FarmError =
   | forage_left_undated(Text)
   | forage_left_above_forage(Text)
   | ceiling_below_regrowth(Text)
+  | max_stay_without_rest(Text)
+  | since_after_start(Text)
+  | since_without_paddock(Text)
   | season_out_of_order(Date, Text?)  // The paddock's name, unless it's one of the farm's seasons.
   | too_much_forage(Text)
   | too_much_demand
@@ -76,6 +81,9 @@ FarmError is Shown {
       :forage_left_undated(name) => "forage_left of \"{name}\" needs a last_grazed"
       :forage_left_above_forage(name) => "forage_left of \"{name}\" can't be more than its forage"
       :ceiling_below_regrowth(name) => "max_forage of \"{name}\" can't be less than its regrowth"
+      :max_stay_without_rest(name) => "max_stay of \"{name}\" needs rest_days of at least 1"
+      :since_after_start(name) => "since of \"{name}\" has to be before the start"
+      :since_without_paddock(name) => "since of \"{name}\" needs a paddock"
       :season_out_of_order(date, paddock) => {
         whose = if paddock is some(name) { " of \"{name}\"" } else { "" }
         "the season{whose} from {date} has to be later than the one before it"

@@ -1,7 +1,7 @@
 // A paddock as the planner sees it, and how its grass grows.
 import ./herds { HerdId }
 import ./seasons { Period, Seasons, percent_on }
-import ./units { Area, Day, Kg, Name, Percent, RestDays, times }
+import ./units { Area, Day, Kg, Name, Percent, RestDays, StayDays, times }
 
 // A paddock as it is when the plan starts. Its amounts are for the whole area.
 pub data Field {
@@ -14,7 +14,9 @@ pub data Field {
   last_grazing: Grazing?,
   seasons: Seasons,
   ceiling: Kg? = none,
-} where daily_growth >= 0 and forage >= 0
+  max_stay: StayDays? = none,
+  days_grazed: Int = 0,  // Those just before the start that count towards `max_stay`.
+} where daily_growth >= 0 and forage >= 0 and (max_stay is none or rest_days > 0)
 
 // The last day that a paddock was grazed, and the forage that was left that evening.
 pub data Grazing { day: Day, herd: HerdId?, left: Kg }

@@ -38,6 +38,7 @@ test "a farm with huge amounts is planned and printed, or refused as too large" 
       field.max_forage = max(field.regrowth, KgPerHectare.units(amount(edit rng) - 1))
     }
 
+    if field.rest_days > 0 and rng.below(2) == 0 { field.max_stay = amount(edit rng) }
     farm.paddocks.push(field)
     farm.herds.push(StartingHerd {
       name,

@@ -28,6 +28,7 @@ pub fn Opening.new(farm: Farm) -> Opening {
   check_dates(farm)
   if total_demand(farm) is none { fail FarmError.too_much_demand }
   check_names(farm.paddocks)
+  check_arrivals(farm)
   farm_seasons = checked_seasons(farm, farm.seasons, none)
 
   var occupants = Map<Text, HerdId?>()
@@ -88,12 +89,21 @@ pub spec fn is_consistent(farm: Farm) -> Bool {
     and farm.paddocks.all_distinct(paddock => paddock.name)
     and have_clear_names(farm.paddocks)
     and herds_have_room(farm.herds, farm.paddocks)
+    and have_possible_arrivals(farm)
     and follow_in_order(farm.seasons)
     and every paddock in farm.paddocks {
       has_possible_past(paddock, farm.start)
         and has_possible_limits(paddock)
         and follow_in_order(seasons_of(paddock, farm))
     }
+}
+
+spec fn have_possible_arrivals(farm: Farm) -> Bool {
+  every herd in farm.herds {
+    if herd.since is some(date) {
+      herd.paddock is not none and time.days_between(date, farm.start) > 0
+    }
+  }
 }
 
 spec fn follow_in_order(seasons: [Season]) -> Bool {
@@ -126,7 +136,8 @@ spec fn has_possible_past(paddock: Paddock, start: Date) -> Bool {
 }
 
 spec fn has_possible_limits(paddock: Paddock) -> Bool {
-  if paddock.max_forage is some(ceiling) { ceiling >= paddock.regrowth }
+  (paddock.max_stay is none or paddock.rest_days > 0)
+    and if paddock.max_forage is some(ceiling) { ceiling >= paddock.regrowth }
 }
 
 // In grams, an Int can hold all that the herds need during the plan, and each paddock's amounts.
@@ -187,12 +198,20 @@ spec fn describes(field: Field, paddock: Paddock, farm: Farm) -> Bool {
   field.name == paddock.name
     and field.area == paddock.area
     and field.rest_days == paddock.rest_days
+    and field.max_stay == paddock.max_stay
+    and field.days_grazed == days_since_arrival(farm, paddock.name)
     and field.forage.units == paddock.forage.units * paddock.area.units
     and field.daily_growth.units == paddock.growth.units * paddock.area.units
     and field.regrowth.units == paddock.regrowth.units * paddock.area.units
     and field.seasons.periods.value == as_periods(seasons_of(paddock, farm), farm.start)
     and field.ceiling?.units
       == paddock.max_forage.map(ceiling => ceiling.units * paddock.area.units)
+}
+
+// The days from `since` until the start, for the herd that starts in this paddock.
+spec fn days_since_arrival(farm: Farm, paddock: Name) -> Int {
+  at = farm.herds.find_where(herd => herd.paddock == paddock) else return 0
+  time.days_between(farm.herds[at].since else farm.start, farm.start)
 }
 
 // Where a paddock's recovery stands on the first morning. With a herd in it, it has had no rest and
@@ -228,6 +247,16 @@ fn check_dates(farm: Farm) {
   // There's no telling whether the starting herds already show an earlier regrouping.
   for regrouping in farm.regroupings {
     if regrouping.date() < farm.start { fail FarmError.regrouping_before_start(regrouping.date()) }
+  }
+}
+
+fn check_arrivals(farm: Farm) {
+  claim succeeds == have_possible_arrivals(farm)
+
+  for herd in farm.herds {
+    date = herd.since else continue
+    if herd.paddock is none { fail FarmError.since_without_paddock(herd.name) }
+    if farm.day_of(date) >= 0 { fail FarmError.since_after_start(herd.name) }
   }
 }
 
@@ -287,6 +316,7 @@ fn total_demand(farm: Farm) -> Kg? {
 // Returns none if the forage could overflow during the plan.
 fn opening_field(farm: Farm, paddock: Paddock, seasons: Seasons, occupant: HerdId?) -> Field? {
   proved require seasons.periods.value == as_periods(seasons_of(paddock, farm), farm.start)
+  proved require occupant == occupant_of(farm.herds, paddock.name)
 
   claim succeeds == (has_possible_past(paddock, farm.start) and has_possible_limits(paddock))
   claim if succeeds and result is some(field) {
@@ -310,6 +340,12 @@ fn opening_field(farm: Farm, paddock: Paddock, seasons: Seasons, occupant: HerdI
     fail FarmError.ceiling_below_regrowth(paddock.name)
   }
 
+  // With no rest, a herd that had to leave could walk straight back in.
+  if paddock.max_stay is not none and paddock.rest_days == 0 {
+    fail FarmError.max_stay_without_rest(paddock.name)
+  }
+
+  since: Date? = if occupant is some(id) { farm.herds[Int(id)].since } else { none }
   forage = try over_area(paddock.forage, paddock)
   var field = Field {
     name: paddock.name,
@@ -320,6 +356,8 @@ fn opening_field(farm: Farm, paddock: Paddock, seasons: Seasons, occupant: HerdI
     regrowth: try over_area(paddock.regrowth, paddock),
     last_grazing: none,
     seasons,
+    max_stay: paddock.max_stay,
+    days_grazed: if since is some(date) { -farm.day_of(date) } else { 0 },
   }
 
   if paddock.max_forage is some(ceiling) {

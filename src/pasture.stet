@@ -47,11 +47,12 @@ pub type Pasture {
   claim @wear.size == @fields.size
   claim every at, field in @fields {
     @wear[at].last_grazing == last_grazing(field, at, @rations)
+      and @wear[at].days_in_a_row == days_in_a_row(field, at, @rations)
       and @wear[at].ran_out == ran_out(at, @rations)
   }
 
 // What grazing has done to one paddock so far.
-data Wear { last_grazing: Grazing?, ran_out: Bool = false }
+data Wear { last_grazing: Grazing?, days_in_a_row: Int, ran_out: Bool = false }
 
 pub spec fn is_daily(rations: [Ration]) -> Bool {
   ration = rations.last() else return true
@@ -95,10 +96,13 @@ spec fn is_sound(fields: [Field], rations: [Ration]) -> Bool {
     and forage_adds_up(field, earlier, ration, visit)
 }
 
-// The herd was the last one there, the day before, and didn't run short.
+// The herd was the last one there, the day before, didn't run short, and hasn't used up the stay.
 spec fn keeps_place(field: Field, at: Int, rations: [Ration], herd: HerdId, day: Int) -> Bool {
   last = last_grazing(field, at, rations) else return false
-  last.herd == herd and day == last.day + 1 and not ran_out(at, rations)
+  last.herd == herd
+    and day == last.day + 1
+    and not ran_out(at, rations)
+    and if field.max_stay is some(most) { days_in_a_row(field, at, rations) < most }
 }
 
 spec fn is_ready(field: Field, at: Int, rations: [Ration], day: Int) -> Bool {
@@ -149,6 +153,18 @@ spec fn last_grazing(field: Field, at: Int, rations: [Ration]) -> Grazing? {
   last_grazing(field, at, rations[..rations.size - 1])
 }
 
+// How long the paddock's last grazing went on without a break, whichever herds were there.
+spec fn days_in_a_row(field: Field, at: Int, rations: [Ration]) -> Int {
+  ration = rations.last() else return field.days_grazed
+  earlier = rations[..rations.size - 1]
+  so_far = days_in_a_row(field, at, earlier)
+  if ration.place is :paddock(visit) and visit.field == at {
+    return if last_grazing(field, at, earlier)?.day == ration.day - 1 { so_far + 1 } else { 1 }
+  }
+
+  so_far
+}
+
 // The last herd to graze the paddock ran short there.
 spec fn ran_out(at: Int, rations: [Ration]) -> Bool {
   ration = rations.last() else return false
@@ -161,7 +177,8 @@ internal fn Pasture.new(take fields: List<Field>) -> Pasture {
 
   claim result.fields == old fields and result.rations.is_empty()
 
-  wear = fields.map(field => Wear { last_grazing: field.last_grazing })
+  wear =
+    fields.map(field => Wear { last_grazing: field.last_grazing, days_in_a_row: field.days_grazed })
   grass = fields.map(field => Grass { day: 0, forage: field.forage, daily_growth: 0 })
   Pasture { fields, rations: [], wear, grass }
 }
@@ -199,12 +216,15 @@ fn Pasture.has_recovered(self, at: Size, day: Day) -> Bool {
 }
 
 // A herd that has run short has to leave. If it stayed to eat each day's growth, the paddock would
-// never get to rest.
+// never get to rest. So does one in a paddock that has reached its `max_stay`.
 internal fn Pasture.may_stay(self, at: Size, herd: HerdId, day: Day) -> Bool {
   claim result == @keeps_place(at, herd, day)
 
   last = @wear[at].last_grazing else return false
-  last.herd == herd and last.day == day - 1 and not @wear[at].ran_out
+  last.herd == herd
+    and last.day == day - 1
+    and not @wear[at].ran_out
+    and not (@fields[at].max_stay is some(most) and @wear[at].days_in_a_row >= most)
 }
 
 internal spec fn Pasture.keeps_place(self, at: Int, herd: HerdId, day: Day) -> Bool {
@@ -280,7 +300,12 @@ internal fn Pasture.feed(edit self, herd: Herd, stands_for: HerdId, day: Day, ch
     left = offered - eaten
     place = :paddock(Visit { field: at, before: @forage(at, day), after: left })
     @grass[at] = Grass { ..@grass[at], day: day + 1, forage: left }
-    @wear[at] = Wear { last_grazing: Grazing { day, herd: herd.id, left }, ran_out: eaten < need }
+    is_unbroken = @wear[at].last_grazing?.day == day - 1
+    @wear[at] = Wear {
+      last_grazing: Grazing { day, herd: herd.id, left },
+      days_in_a_row: if is_unbroken { @wear[at].days_in_a_row + 1 } else { 1 },
+      ran_out: eaten < need,
+    }
   }
 
   @rations.push(Ration {

@@ -19,6 +19,7 @@ pub type Cover = KgPerHectare where it >= 0, "can't be negative"
 
 pub type RestDays = Int where it >= 0, "can't be negative"
 
+pub type StayDays = Int where it >= 1, "must be at least 1"
 pub type Percent = Int where it >= 0, "can't be negative"
 
 // A plan's first day is 0, and the days before it are negative.

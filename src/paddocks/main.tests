@@ -398,3 +398,98 @@ test "a ceiling is refused if it's below the regrowth" with scenarios {
   message = `max_forage of "Creek" can't be less than its regrowth`
   expect_refusal(filling_farm(max_forage: "499.9"), message)
 }
+
+const creek_for_3_days: Text =
+  having(paddock("Creek", 5000).replace(": 30", ": 2"), `"max_stay": 3`)
+
+fn cows_since(day: Str, starts_in: Str? = "Creek") -> Text {
+  having(herd("Cows", 10, starts_in), "\"since\": \"2027-{day}\"")
+}
+
+test "a herd leaves at max_stay, however much feed is behind it" with scenarios {
+  rows: List<Text> = [
+    "05-01 05-03 3 Cows 10 stays in Creek 5,000 4,700",
+    "05-04 05-05 2 Cows 10 to the yard",
+    "05-06 05-06 1 Cows 10 to Creek 4,700 4,600",
+  ]
+
+  farm = six_day_farm([creek_for_3_days], [herd("Cows", 10, "Creek")])
+  expect_plan(farm, 1, rows + cows_unfed([4, 5]))
+}
+
+test "the days from since count, and the next grazing starts afresh" with scenarios {
+  rows: List<Text> = [
+    "05-01 05-02 2 Cows 10 to the yard",
+    "05-03 05-05 3 Cows 10 to Creek 5,000 4,700",
+    "05-06 05-06 1 Cows 10 to the yard",
+  ]
+
+  farm = six_day_farm([creek_for_3_days], [cows_since("04-01")])
+  expect_plan(farm, 1, rows + cows_unfed([1, 2, 6]))
+}
+
+fn bull_joins_on(date: Str) -> Text {
+  six_day_farm(
+    [having(paddock("Creek", 9000), `"max_stay": 4`), paddock("Pen", 1000), paddock("Ridge", 2000)],
+    [cows_since("04-29"), herd("Bull", 1, "Pen")],
+    [merge_into_mob(date, "Cows", "Bull")],
+  )
+}
+
+test "a merge doesn't restart the count of a stay" with scenarios {
+  expect_plan(bull_joins_on("2027-05-02"), 0, [
+    "05-01 05-01 1 Bull 1 stays in Pen 1,000 990",
+    "05-01 05-01 1 Cows 10 stays in Creek 9,000 8,900",
+    "05-02 05-02 1 Mob 11 stays in Creek 8,900 8,790",
+    "05-03 05-06 4 Mob 11 to Ridge 2,000 1,560",
+    "No herd runs short.",
+  ])
+}
+
+test "a part that has reached max_stay brings no paddock" with scenarios {
+  expect_plan(bull_joins_on("2027-05-03"), 0, [
+    "05-01 05-02 2 Bull 1 stays in Pen 1,000 980",
+    "05-01 05-02 2 Cows 10 stays in Creek 9,000 8,800",
+    "05-03 05-06 4 Mob 11 stays in Pen 980 540",
+    "No herd runs short.",
+  ])
+}
+
+test "a rename or a split doesn't restart the count of a stay" with scenarios {
+  farm = six_day_farm(
+    [having(paddock("Creek", 9000), `"max_stay": 3`), paddock("Ridge", 2000), paddock("Pen", 1000)],
+    [herd("Cows", 10, "Creek")],
+    [
+      `{"date": "2027-05-02", "type": "rename", "herd": "Cows", "to": "Dams"}`,
+      `{"date": "2027-05-03", "type": "split", "herd": "Dams", "head": 2, "into": "Sale"}`,
+    ],
+  )
+
+  expect_plan(farm, 0, [
+    "05-01 05-01 1 Cows 10 stays in Creek 9,000 8,900",
+    "05-02 05-02 1 Dams 10 stays in Creek 8,900 8,800",
+    "05-03 05-03 1 Dams 8 stays in Creek 8,800 8,720",
+    "05-03 05-06 4 Sale 2 to Ridge 2,000 1,920",
+    "05-04 05-06 3 Dams 8 to Pen 1,000 760",
+    "No herd runs short.",
+  ])
+}
+
+test "max_stay is refused if it's 0, or the paddock needs no rest" with scenarios {
+  (from, to, message) = each(
+    (`"rest_days": 2`, `"rest_days": 0`, `max_stay of "Creek" needs rest_days of at least 1`),
+    (`"max_stay": 3`, `"max_stay": 0`, `"paddocks[0].max_stay": must be at least 1`),
+  )
+
+  farm = six_day_farm([creek_for_3_days.replace(from, to)], [herd("Cows", 10, "Creek")])
+  expect_refusal(farm, message)
+}
+
+test "since is refused if it isn't before the start, or has no paddock" with scenarios {
+  (cows, message) = each(
+    (cows_since("05-01"), `since of "Cows" has to be before the start`),
+    (cows_since("04-01", starts_in: none), `since of "Cows" needs a paddock`),
+  )
+
+  expect_refusal(six_day_farm([creek_for_3_days], [cows]), message)
+}
