@@ -233,7 +233,9 @@ internal spec fn Pasture.keeps_place(self, at: Int, herd: HerdId, day: Day) -> B
 }
 
 // The most that a herd could eat in a paddock on this day, which is 0 if it's closed to the herd.
-internal fn Pasture.on_offer(self, at: Size, herd: HerdId, day: Day) -> Kg {
+// It's asked of every paddock at every move, and without `inline` a large plan takes a fifth
+// longer.
+internal inline fn Pasture.on_offer(self, at: Size, herd: HerdId, day: Day) -> Kg {
   // Neither the herd's own paddock nor a ready one is ever held back, and no other is offered.
   claim result.units == @grams_offered(at, herd, day)
 
