@@ -71,13 +71,7 @@ pub fn Opening.new(farm: Farm) -> Opening {
   }
 
   fields = farm.paddocks.map(paddock => {
-    seasons = if paddock.seasons is some(own) {
-      checked_seasons(farm, own, paddock.name)
-    } else {
-      farm_seasons
-    }
-
-    opening_field(farm, paddock, seasons, occupants[paddock.name])
+    opening_field(farm, paddock, farm_seasons, occupants[paddock.name])
       else fail FarmError.too_much_forage(paddock.name)
   })
 
@@ -91,11 +85,13 @@ pub spec fn is_consistent(farm: Farm) -> Bool {
     and herds_have_room(farm.herds, farm.paddocks)
     and have_possible_arrivals(farm)
     and follow_in_order(farm.seasons)
-    and every paddock in farm.paddocks {
-      has_possible_past(paddock, farm.start)
-        and has_possible_limits(paddock)
-        and follow_in_order(seasons_of(paddock, farm))
-    }
+    and every paddock in farm.paddocks { is_possible(paddock, farm) }
+}
+
+spec fn is_possible(paddock: Paddock, farm: Farm) -> Bool {
+  has_possible_past(paddock, farm.start)
+    and has_possible_limits(paddock)
+    and follow_in_order(seasons_of(paddock, farm))
 }
 
 spec fn have_possible_arrivals(farm: Farm) -> Bool {
@@ -204,8 +200,11 @@ spec fn describes(field: Field, paddock: Paddock, farm: Farm) -> Bool {
     and field.daily_growth.units == paddock.growth.units * paddock.area.units
     and field.regrowth.units == paddock.regrowth.units * paddock.area.units
     and field.seasons.periods.value == as_periods(seasons_of(paddock, farm), farm.start)
-    and field.ceiling?.units
-      == paddock.max_forage.map(ceiling => ceiling.units * paddock.area.units)
+    and if paddock.max_forage is some(cover) {
+      field.ceiling is some(ceiling) and ceiling.units == cover.units * paddock.area.units
+    } else {
+      field.ceiling is none
+    }
 }
 
 // The days from `since` until the start, for the herd that starts in this paddock.
@@ -314,11 +313,12 @@ fn total_demand(farm: Farm) -> Kg? {
 }
 
 // Returns none if the forage could overflow during the plan.
-fn opening_field(farm: Farm, paddock: Paddock, seasons: Seasons, occupant: HerdId?) -> Field? {
-  proved require seasons.periods.value == as_periods(seasons_of(paddock, farm), farm.start)
+fn opening_field(farm: Farm, paddock: Paddock, farm_seasons: Seasons, occupant: HerdId?) -> Field? {
+  proved require follow_in_order(farm.seasons)
+  proved require farm_seasons.periods.value == as_periods(farm.seasons, farm.start)
   proved require occupant == occupant_of(farm.herds, paddock.name)
 
-  claim succeeds == (has_possible_past(paddock, farm.start) and has_possible_limits(paddock))
+  claim succeeds == is_possible(paddock, farm)
   claim if succeeds and result is some(field) {
     describes(field, paddock, farm) and starts_as(field, paddock, occupant, farm)
   }
@@ -343,6 +343,12 @@ fn opening_field(farm: Farm, paddock: Paddock, seasons: Seasons, occupant: HerdI
   // With no rest, a herd that had to leave could walk straight back in.
   if paddock.max_stay is not none and paddock.rest_days == 0 {
     fail FarmError.max_stay_without_rest(paddock.name)
+  }
+
+  seasons = if paddock.seasons is some(own) {
+    checked_seasons(farm, own, paddock.name)
+  } else {
+    farm_seasons
   }
 
   since: Date? = if occupant is some(id) { farm.herds[Int(id)].since } else { none }

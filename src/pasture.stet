@@ -51,6 +51,26 @@ pub type Pasture {
       and @wear[at].ran_out == ran_out(at, @rations)
   }
 
+  // So is `grass`, until the next season begins.
+  claim @grass.size == @fields.size and 0 <= @season_start <= @season_end
+  claim every at, field in @fields {
+    is_current(@grass[at], field, at, @rations, @season_start, @season_end)
+  }
+
+spec fn is_current(
+  grass: Grass,
+  field: Field,
+  at: Int,
+  rations: [Ration],
+  start: Int,
+  end: Int,
+) -> Bool {
+  grass.day == max(start, first_day_idle(at, rations))
+    and grass.day <= end
+    and grass.forage.units == grams_standing(field, at, rations, grass.day)
+    and field.grows_steadily(grass, end)
+}
+
 // What grazing has done to one paddock so far.
 data Wear { last_grazing: Grazing?, days_in_a_row: Int, ran_out: Bool = false }
 
@@ -128,12 +148,24 @@ spec fn grams_open(field: Field, at: Int, rations: [Ration], herd: HerdId, day: 
 
 // The forage on a morning that comes after the paddock's last grazing.
 spec fn grams_standing(field: Field, at: Int, rations: [Ration], day: Int) -> Int {
-  ration = rations.last() else return field.grams_after_rest(field.forage.units, 0, day)
-  if ration.place is :paddock(visit) and visit.field == at {
-    return field.grams_after_rest(visit.after.units, ration.day + 1, day)
-  }
+  field.grams_after_rest(grams_left(field, at, rations), first_day_idle(at, rations), day)
+}
 
-  grams_standing(field, at, rations[..rations.size - 1], day)
+// The day after the record's last grazing of the paddock, or 0 if it has none.
+spec fn first_day_idle(at: Int, rations: [Ration]) -> Int {
+  ration = rations.last() else return 0
+  if ration.place is :paddock(visit) and visit.field == at { return ration.day + 1 }
+  first_day_idle(at, rations[..rations.size - 1])
+}
+
+// The forage on the morning of that day.
+spec fn grams_left(field: Field, at: Int, rations: [Ration]) -> Int {
+  claim first_day_idle(at, rations) == 0
+    or last_grazing(field, at, rations)?.day == first_day_idle(at, rations) - 1
+
+  ration = rations.last() else return field.forage.units
+  if ration.place is :paddock(visit) and visit.field == at { return visit.after.units }
+  grams_left(field, at, rations[..rations.size - 1])
 }
 
 spec fn forage_adds_up(field: Field, earlier: [Ration], ration: Ration, visit: Visit) -> Bool {
@@ -175,7 +207,7 @@ spec fn ran_out(at: Int, rations: [Ration]) -> Bool {
 internal fn Pasture.new(take fields: List<Field>) -> Pasture {
   proved require fields.all_distinct(field => field.name)
 
-  claim result.fields == old fields and result.rations.is_empty()
+  claim result.fields == old fields and result.rations.is_empty() and result.can_start(0)
 
   wear =
     fields.map(field => Wear { last_grazing: field.last_grazing, days_in_a_row: field.days_grazed })
@@ -183,13 +215,31 @@ internal fn Pasture.new(take fields: List<Field>) -> Pasture {
   Pasture { fields, rations: [], wear, grass }
 }
 
+internal spec fn Pasture.can_start(self, day: Int) -> Bool { @season_start <= day <= @season_end }
+internal spec fn Pasture.has_started(self, day: Int) -> Bool { @season_start <= day < @season_end }
+
 // Has to be called each morning, before anything is asked about that day.
 internal fn Pasture.start_day(edit self, day: Day) {
-  claim @fields == old @fields and @rations == old @rations
+  proved require @can_start(day) and day < Int.max_value()
+
+  claim @fields == old @fields and @rations == old @rations and @has_started(day)
 
   if day < @season_end { return }
   var end = Int.max_value()
   for at, field in @fields {
+    invariant day < end and @grass.size == @fields.size
+    invariant every done in 0..at {
+      is_current(@grass[done], @fields[done], done, @rations, day, end)
+    }
+
+    invariant every left in at..@fields.size { @grass[left] == old @grass[left] }
+
+    proof field.rests_in_parts(
+      grams_left(field, at, @rations),
+      first_day_idle(at, @rations),
+      @grass[at].day,
+      day,
+    )
     spell = field.seasons.spell_from(day)
     @grass[at] = field.in_season(@grass[at], day, spell.percent)
     end = min(end, spell.end)
@@ -201,10 +251,23 @@ internal fn Pasture.start_day(edit self, day: Day) {
 
 // The forage on the morning of a day, if the paddock isn't grazed again before then.
 internal fn Pasture.forage(self, at: Size, day: Day) -> Kg {
-  @fields[at].forage_on(@grass[at], day)
+  claim if max(@season_start, first_day_idle(at, @rations)) <= day <= @season_end {
+    result.units == grams_standing(@fields[at], at, @rations, day)
+  }
+
+  field = @fields[at]
+  proof field.rests_in_parts(
+    grams_left(field, at, @rations),
+    first_day_idle(at, @rations),
+    @grass[at].day,
+    day,
+  )
+  field.forage_on(@grass[at], day)
 }
 
 fn Pasture.has_recovered(self, at: Size, day: Day) -> Bool {
+  claim if @has_started(day) { result == is_ready(@fields[at], at, @rations, day) }
+
   field = @fields[at]
   last = @wear[at].last_grazing else return @forage(at, day) >= field.regrowth
   days_rested = day - last.day - 1
@@ -236,6 +299,8 @@ internal spec fn Pasture.keeps_place(self, at: Int, herd: HerdId, day: Day) -> B
 // It's asked of every paddock at every move, and without `inline` a large plan takes a fifth
 // longer.
 internal inline fn Pasture.on_offer(self, at: Size, herd: HerdId, day: Day) -> Kg {
+  proved require @has_started(day)
+
   // Neither the herd's own paddock nor a ready one is ever held back, and no other is offered.
   claim result.units == @grams_offered(at, herd, day)
 
@@ -283,11 +348,11 @@ internal spec fn Pasture.avoids_needless_move(
 
 // Records a herd's day in a paddock, or in the yard if `choice` is none.
 internal fn Pasture.feed(edit self, herd: Herd, stands_for: HerdId, day: Day, choice: Size?) {
-  proved require is_due(@rations, herd.id, stands_for, herd.name, day)
+  proved require @has_started(day) and is_due(@rations, herd.id, stands_for, herd.name, day)
   proved require @is_good_choice(herd, stands_for, day, choice)
     and @avoids_needless_move(herd, stands_for, day, choice)
 
-  claim @fields == old @fields
+  claim @fields == old @fields and @has_started(day)
   claim @rations.last() is some(ration)
     and @rations == old @rations + [ration]
     and accounts_for(ration, herd, day)

@@ -48,7 +48,7 @@ pub fn plan(farm: Farm) -> Plan {
   var pasture = Pasture(opening.fields), herds = opening.herds
   for day in 0..farm.day_count() {
     invariant has_all_paddocks(pasture.fields, farm) and has_all_animals(herds, farm)
-    invariant herds.roll() == roll_on(farm, day - 1)
+    invariant herds.roll() == roll_on(farm, day - 1) and pasture.can_start(day)
     invariant stand_for_parts(pasture.rations, farm)
 
     // The record is complete up to last night.
@@ -159,7 +159,7 @@ spec fn keeps_best_homes(
 
 // Applies one morning's regroupings in order.
 fn regroup_all(edit herds: Herds, due: [Regrouping], pasture: Pasture, today: Day) -> Takeovers {
-  proved require is_up_to_date(pasture.rations, herds, today)
+  proved require pasture.has_started(today) and is_up_to_date(pasture.rations, herds, today)
 
   claim succeeds or fails FarmError.bad_regrouping(_, _)
   claim herds.total_head() == (old herds).total_head()
@@ -230,12 +230,12 @@ fn regroup_all(edit herds: Herds, due: [Regrouping], pasture: Pasture, today: Da
 }
 
 fn feed_all(edit pasture: Pasture, herds: Herds, takeovers: Takeovers, today: Day) {
-  proved require is_up_to_date(pasture.rations, herds, today)
+  proved require pasture.has_started(today) and is_up_to_date(pasture.rations, herds, today)
   proved require can_take_over(pasture.rations, herds, takeovers, today)
 
   claim is_up_to_date(pasture.rations, herds, today + 1)
   claim adds_takeovers(old pasture.rations, pasture.rations, herds, takeovers, today)
-  claim pasture.fields == old pasture.fields
+  claim pasture.fields == old pasture.fields and pasture.has_started(today)
   claim adds_herds(old pasture.rations, pasture.rations, herds.all, today)
   claim every day: Int {
     before = fed_on(old pasture.rations, day)
@@ -269,7 +269,7 @@ fn feed_all(edit pasture: Pasture, herds: Herds, takeovers: Takeovers, today: Da
         }
     }
 
-    invariant pasture.fields == old pasture.fields
+    invariant pasture.fields == old pasture.fields and pasture.has_started(today)
     invariant adds_takeovers(old pasture.rations, pasture.rations, herds, takeovers, today)
     invariant adds_herds(old pasture.rations, pasture.rations, in_order[..at], today)
     invariant every day: Int {
@@ -311,6 +311,8 @@ spec fn adds_herds(before: [Ration], after: [Ration], herds: [Herd], today: Day)
 
 // The paddock that the herd is in, if that can feed it for another whole day.
 fn settled_in(pasture: Pasture, herd: Herd, stands_for: HerdId, day: Day) -> Size? {
+  proved require pasture.has_started(day)
+
   claim if result is not none { pasture.is_good_choice(herd, stands_for, day, result) }
   claim if result is some(at) { pasture.keeps_place(at, stands_for, day) }
 
@@ -326,6 +328,8 @@ fn settled_in(pasture: Pasture, herd: Herd, stands_for: HerdId, day: Day) -> Siz
 
 // Returns none if no paddock that's open to the herd has anything to eat.
 fn best_paddock(pasture: Pasture, herd: Herd, stands_for: HerdId, day: Day) -> Size? {
+  proved require pasture.has_started(day)
+
   claim pasture.is_good_choice(herd, stands_for, day, result)
   claim pasture.avoids_needless_move(herd, stands_for, day, result)
 

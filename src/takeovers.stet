@@ -13,6 +13,8 @@ pub fn Takeovers.stands_for(self, herd: HerdId) -> HerdId { @parts.get(herd) els
 
 // `herds` are as they stand just before the merge, so the merged herd will get their next id.
 pub fn Takeovers.add(edit self, merge: Merge, herds: Herds, pasture: Pasture, day: Day) {
+  proved require pasture.has_started(day)
+
   claim every other: HerdId {
     other == herds.next_id or @stands_for(other) == (old self).stands_for(other)
   }
@@ -49,6 +51,8 @@ data Home { field: Size, herd: HerdId, feed: Kg }
 
 // In a tie, it's the paddock that's listed first.
 fn richest_home(pasture: Pasture, parts: [HerdId], day: Day) -> Home? {
+  proved require pasture.has_started(day)
+
   claim if result is some(home) { parts.has(home.herd) }
   claim every part in parts {
     if result is some(home) {

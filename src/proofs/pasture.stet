@@ -40,7 +40,22 @@ proof fn spaces_all(fields: [Field], rations: [Ration]) {
   done = rations[..rations.size - 1]
   spaces_all(fields, done)
 
-  if ration.place is :paddock(visit) { last_grazing_is_latest(fields, done, visit.field) }
+  :paddock(visit) = ration.place else return
+  last_grazing_is_latest(fields, done, visit.field)
+
+  // No less has grown since any earlier grazing than since the last one.
+  field = fields[visit.field]
+  idle_from = first_day_idle(visit.field, done)
+  prove every earlier in done {
+    if earlier.day < idle_from <= ration.day {
+      field.grams_between(earlier.day + 1, ration.day) >= field.grams_between(idle_from, ration.day)
+    }
+  } by {
+    field.grows_in_parts(earlier.day + 1, idle_from, ration.day)
+  }
+
+  prove every earlier in done { is_spaced(fields, rations, earlier, ration) }
+  prove every later in done { is_spaced(fields, rations, ration, later) }
 }
 
 // Once a paddock has been grazed in the plan, its last grazing is a ration in the record.
@@ -51,7 +66,8 @@ proof fn last_grazing_is_latest(fields: [Field], rations: [Ration], at: Int) {
     if ration.place is :paddock(visit) and visit.field == at {
       last_grazing(fields[at], at, rations) is some(last)
         and ration.day <= last.day
-        and last.left.units == grams_standing(fields[at], at, rations, last.day + 1)
+        and last.left.units == grams_left(fields[at], at, rations)
+        and last.day + 1 == first_day_idle(at, rations)
         and any other in rations {
           other.herd == last.herd
             and other.day == last.day
