@@ -18,7 +18,11 @@ pub data Field {
   ceiling: Kg? = none,
   max_stay: StayDays? = none,
   days_grazed: Int = 0,  // Those just before the start that count towards `max_stay`.
-} where daily_growth >= 0 and forage >= 0 and (max_stay is none or rest_days > 0)
+}
+  where daily_growth >= 0
+    and forage >= 0
+    and (max_stay is none or rest_days > 0)
+    and (days_grazed == 0 or (days_grazed > 0 and last_grazing?.day == -1))
 
 // The last day that a paddock was grazed, and the forage that was left that evening.
 pub data Grazing { day: Day, herd: HerdId?, left: Kg }

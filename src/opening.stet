@@ -314,7 +314,7 @@ fn total_demand(farm: Farm) -> Kg? {
 
 // Returns none if the forage could overflow during the plan.
 fn opening_field(farm: Farm, paddock: Paddock, farm_seasons: Seasons, occupant: HerdId?) -> Field? {
-  proved require follow_in_order(farm.seasons)
+  proved require have_possible_arrivals(farm) and follow_in_order(farm.seasons)
   proved require farm_seasons.periods.value == as_periods(farm.seasons, farm.start)
   proved require occupant == occupant_of(farm.herds, paddock.name)
 
@@ -351,7 +351,6 @@ fn opening_field(farm: Farm, paddock: Paddock, farm_seasons: Seasons, occupant: 
     farm_seasons
   }
 
-  since: Date? = if occupant is some(id) { farm.herds[Int(id)].since } else { none }
   forage = try over_area(paddock.forage, paddock)
   var field = Field {
     name: paddock.name,
@@ -363,7 +362,6 @@ fn opening_field(farm: Farm, paddock: Paddock, farm_seasons: Seasons, occupant: 
     last_grazing: none,
     seasons,
     max_stay: paddock.max_stay,
-    days_grazed: if since is some(date) { -farm.day_of(date) } else { 0 },
   }
 
   if paddock.max_forage is some(ceiling) {
@@ -388,6 +386,10 @@ fn opening_field(farm: Farm, paddock: Paddock, farm_seasons: Seasons, occupant: 
     Grazing { day, herd: none, left }
   } else {
     none
+  }
+
+  if occupant is some(id) and farm.herds[Int(id)].since is some(since) {
+    field.days_grazed = -farm.day_of(since)
   }
 
   field

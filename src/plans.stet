@@ -2,8 +2,9 @@
 part proofs/plans
 
 import time { Date }
+import ./grass { Field }
 import ./herds { HerdId }
-import ./pasture { Pasture, Ration, Visit, is_daily, is_due, is_spaced, last_day_of }
+import ./pasture { Pasture, Ration, Visit, is_daily, is_due, is_grazed_on, is_spaced, last_day_of }
 import ./units { Day, Kg, Name }
 
 pub data Plan { start: Date, pasture: Pasture }
@@ -41,6 +42,9 @@ pub fn Plan.stays(self) -> List<Stay> {
   } by {
     harmless(self, one, other)
   }
+
+  // Nor does it keep a paddock grazed for longer than its `max_stay`, by any number of herds.
+  claim every stay in result { @ends_in_time(stay, result) } by { timely(self, stay, result) }
 
   var stays = List<Stay>(), latest = Map<HerdId, Size>()
   for count, ration in @pasture.rations {
@@ -91,6 +95,22 @@ spec fn Plan.does_no_harm(self, earlier: Stay, later: Stay) -> Bool {
         true
       }
     }
+  }
+}
+
+// The paddock stood empty on one of the `max_stay` days before the stay's last.
+spec fn Plan.ends_in_time(self, stay: Stay, stays: [Stay]) -> Bool {
+  last = @day_of(stay.last_day)
+  every field in @pasture.fields {
+    if stay.paddock?.name == field.name and field.max_stay is some(most) {
+      any day in last - most..last { not @is_occupied(field, stays, day) }
+    }
+  }
+}
+
+spec fn Plan.is_occupied(self, field: Field, stays: [Stay], day: Int) -> Bool {
+  -field.days_grazed <= day < 0 or any stay in stays {
+    stay.paddock?.name == field.name and @day_of(stay.first_day) <= day <= @day_of(stay.last_day)
   }
 }
 

@@ -1,4 +1,4 @@
-// What Pasture's claim means for any two grazings of one paddock, however far apart they are.
+// What Pasture's claim means for all the grazings of one paddock, however far apart they are.
 part of pasture
 
 internal proof fn Pasture.spaces_grazings(self, earlier: Ration, later: Ration) {
@@ -78,6 +78,76 @@ proof fn last_grazing_is_latest(fields: [Field], rations: [Ration], at: Int) {
   }
 
   if rations.size > 0 {
+    last_grazing_is_latest(fields, rations[..rations.size - 1], at)
+  }
+}
+
+internal proof fn Pasture.breaks_grazing(self, at: Int, ration: Ration) {
+  require @rations.has(ration), 0 <= at < @fields.size
+
+  claim follows_break(@fields[at], at, @rations, ration)
+
+  breaks_all(@fields, @rations, at)
+}
+
+// Nothing grazed the paddock on one of the `max_stay` days before this ration.
+pub spec fn follows_break(field: Field, at: Int, rations: [Ration], ration: Ration) -> Bool {
+  most = field.max_stay else return true
+  if is_in(ration, at) {
+    any day in ration.day - most..ration.day { not is_grazed_on(field, at, rations, day) }
+  } else {
+    true
+  }
+}
+
+pub spec fn is_grazed_on(field: Field, at: Int, rations: [Ration], day: Int) -> Bool {
+  -field.days_grazed <= day < 0 or any ration in rations { ration.day == day and is_in(ration, at) }
+}
+
+spec fn is_in(ration: Ration, at: Int) -> Bool {
+  ration.place is :paddock(visit) and visit.field == at
+}
+
+proof fn breaks_all(fields: [Field], rations: [Ration], at: Int) {
+  require is_sound(fields, rations), is_daily(rations), 0 <= at < fields.size
+
+  claim every ration in rations { follows_break(fields[at], at, rations, ration) }
+
+  ration = rations.last() else return
+  done = rations[..rations.size - 1]
+  field = fields[at]
+  breaks_all(fields, done, at)
+  last_grazing_is_latest(fields, done, at)
+  count_follows_break(fields, rations, at)
+  prove every day: Int {
+    if day < ration.day or not is_in(ration, at) {
+      is_grazed_on(field, at, rations, day) == is_grazed_on(field, at, done, day)
+    }
+  }
+
+  prove every earlier in done { follows_break(field, at, rations, earlier) }
+  if is_in(ration, at) and field.max_stay is some(most) {
+    count = days_in_a_row(field, at, rations)
+    prove 1 <= count <= most and not is_grazed_on(field, at, rations, ration.day - count)
+  }
+}
+
+// `days_in_a_row` counts all the way back to a day on which nothing grazed the paddock.
+proof fn count_follows_break(fields: [Field], rations: [Ration], at: Int) {
+  require is_sound(fields, rations), is_daily(rations), 0 <= at < fields.size
+
+  spec field = fields[at]
+  spec count = days_in_a_row(field, at, rations)
+  claim count >= 0
+  claim if last_grazing(field, at, rations) is some(last) {
+    not is_grazed_on(field, at, rations, last.day - count)
+  }
+
+  claim field.days_grazed == 0
+    or (last_grazing(field, at, rations) is some(last) and last.day >= -1)
+
+  if rations.size > 0 {
+    count_follows_break(fields, rations[..rations.size - 1], at)
     last_grazing_is_latest(fields, rations[..rations.size - 1], at)
   }
 }

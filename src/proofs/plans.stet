@@ -220,3 +220,45 @@ proof fn harmless(plan: Plan, earlier: Stay, later: Stay) {
     and plan.paddock_of(entering) == later.paddock?.name
   plan.pasture.spaces_grazings(nearest, entering)
 }
+
+// The record has a break in the grazing, and a stay only covers days that are in the record.
+proof fn timely(plan: Plan, stay: Stay, stays: [Stay]) {
+  spec rations = plan.pasture.rations
+
+  require plan.sums_up(stay, rations), every other in stays { plan.sums_up(other, rations) }
+
+  claim plan.ends_in_time(stay, stays)
+
+  days = plan.rations_in(stay, rations)
+  last = days[days.size - 1]
+  prove rations.has(last)
+    and last.day == plan.day_of(stay.last_day)
+    and plan.paddock_of(last) == stay.paddock?.name
+  visit = visit_of(last) else return
+  field = plan.pasture.fields.get(visit.field) else return
+  most = field.max_stay else return
+  plan.pasture.breaks_grazing(visit.field, last)
+  prove every day in last.day - most..last.day {
+    if plan.is_occupied(field, stays, day) { is_grazed_on(field, visit.field, rations, day) }
+  } by {
+    recorded(plan, visit.field, stays, day)
+  }
+}
+
+proof fn recorded(plan: Plan, at: Int, stays: [Stay], day: Int) {
+  spec rations = plan.pasture.rations
+
+  require 0 <= at < plan.pasture.fields.size, every stay in stays { plan.sums_up(stay, rations) }
+
+  spec field = plan.pasture.fields[at]
+  claim if plan.is_occupied(field, stays, day) { is_grazed_on(field, at, rations, day) }
+
+  stay = stays.first_where(other => {
+    other.paddock?.name == field.name
+      and plan.day_of(other.first_day) <= day <= plan.day_of(other.last_day)
+  }) else return
+
+  prove plan.sums_up(stay, rations)
+  ration = plan.rations_in(stay, rations)[day - plan.day_of(stay.first_day)]
+  prove rations.has(ration) and ration.day == day and plan.paddock_of(ration) == field.name
+}
