@@ -66,6 +66,11 @@ internal spec fn Field.is_full_at(self, grams: Int) -> Bool {
 internal spec fn Field.grams_after_rest(self, grams: Int, from: Int, to: Int) -> Int {
   decreases to - from
   claim grams <= result <= grams + @grams_between(from, to)
+  claim if @ceiling is some(ceiling) {
+    result <= max(grams, ceiling.units)
+  } else {
+    result == grams + @grams_between(from, to)
+  }
 
   if to <= from { return grams }
   morning = @grams_after_rest(grams, from, to - 1)

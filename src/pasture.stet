@@ -39,6 +39,9 @@ pub type Pasture {
   // Every ration obeys the rules, given the ones that came before it.
   claim is_sound(@fields, @rations)
 
+  // It never counts on grass that the season and the ceiling didn't let grow.
+  claim has_only_what_grew(@fields, @rations)
+
   // A name stands for one paddock, and on any day for one herd.
   claim @fields.all_distinct(field => field.name)
   claim is_daily(@rations)
@@ -202,6 +205,30 @@ spec fn ran_out(at: Int, rations: [Ration]) -> Bool {
   ration = rations.last() else return false
   if ration.place is :paddock(visit) and visit.field == at { return ration.short > 0 }
   ran_out(at, rations[..rations.size - 1])
+}
+
+spec fn has_only_what_grew(fields: [Field], rations: [Ration]) -> Bool {
+  opaque
+
+  every at, field in fields {
+    every ration in rations { is_within_growth(field, at, rations, ration) }
+  }
+}
+
+// All that has been eaten or still stands was there at the start, or was grown in its season, and
+// only a ceiling loses any. No day's feed is above both the ceiling and the starting forage.
+spec fn is_within_growth(field: Field, at: Int, rations: [Ration], ration: Ration) -> Bool {
+  :paddock(visit) = ration.place else return true
+  if visit.field != at { return true }
+  counted_on = grams_eaten_before(at, rations, ration.day + 1) + visit.after.units
+  supply = field.forage.units + field.grams_between(0, ration.day + 1)
+  ceiling = field.ceiling else return counted_on == supply
+  counted_on <= supply
+    and visit.after.units + ration.eaten.units <= max(field.forage.units, ceiling.units)
+}
+
+spec fn grams_eaten_before(at: Int, rations: [Ration], day: Int) -> Int {
+  rations.sum(ration => if is_in(ration, at) and ration.day < day { ration.eaten.units } else { 0 })
 }
 
 internal fn Pasture.new(take fields: List<Field>) -> Pasture {
@@ -385,6 +412,8 @@ internal fn Pasture.feed(edit self, herd: Herd, stands_for: HerdId, day: Day, ch
     eaten,
     short: need - eaten,
   })
+
+  proof invents_no_grass(@fields, @rations)
 }
 
 // All that the herd needs is either eaten or reported as short, and it's only short if there's

@@ -151,3 +151,58 @@ proof fn count_follows_break(fields: [Field], rations: [Ration], at: Int) {
     last_grazing_is_latest(fields, rations[..rations.size - 1], at)
   }
 }
+
+proof fn invents_no_grass(fields: [Field], rations: [Ration]) {
+  require is_sound(fields, rations), is_daily(rations)
+
+  claim has_only_what_grew(fields, rations)
+
+  prove every at, field in fields {
+    every ration in rations { is_within_growth(field, at, rations, ration) }
+  } by {
+    grows_all(fields, rations, at)
+  }
+}
+
+proof fn grows_all(fields: [Field], rations: [Ration], at: Int) {
+  require is_sound(fields, rations), is_daily(rations), 0 <= at < fields.size
+
+  claim every ration in rations { is_within_growth(fields[at], at, rations, ration) }
+
+  ration = rations.last() else return
+  done = rations[..rations.size - 1]
+  grows_all(fields, done, at)
+  last_grazing_is_latest(fields, done, at)
+  balances(fields, rations, at, ration.day + 1)
+  prove every earlier in done {
+    if is_in(earlier, at) {
+      grams_eaten_before(at, rations, earlier.day + 1)
+        == grams_eaten_before(at, done, earlier.day + 1)
+    }
+  }
+
+  prove every earlier in done { is_within_growth(fields[at], at, rations, earlier) }
+  balances(fields, done, at, ration.day + 1)
+  prove is_within_growth(fields[at], at, rations, ration)
+}
+
+// The same balance, on the evening of the paddock's last grazing. `later` is any day after that.
+proof fn balances(fields: [Field], rations: [Ration], at: Int, later: Int) {
+  require is_sound(fields, rations), is_daily(rations), 0 <= at < fields.size
+
+  spec field = fields[at]
+  spec idle_from = first_day_idle(at, rations)
+  spec left = grams_left(field, at, rations)
+  spec counted_on = grams_eaten_before(at, rations, later) + left
+  spec supply = field.forage.units + field.grams_between(0, idle_from)
+  claim idle_from >= 0
+  claim if field.ceiling is some(ceiling) { left <= max(field.forage.units, ceiling.units) }
+  claim if later >= idle_from {
+    counted_on == supply or (counted_on < supply and field.ceiling is not none)
+  }
+
+  ration = rations.last() else return
+  done = rations[..rations.size - 1]
+  balances(fields, done, at, later)
+  field.grows_in_parts(0, first_day_idle(at, done), ration.day)
+}
