@@ -255,11 +255,11 @@ internal fn Pasture.start_day(edit self, day: Day) {
   var end = Int.max_value()
   for at, field in @fields {
     invariant day < end and @grass.size == @fields.size
+
+    // Each paddock so far is right until the earliest of their next seasons.
     invariant every done in 0..at {
       is_current(@grass[done], @fields[done], done, @rations, day, end)
     }
-
-    invariant every left in at..@fields.size { @grass[left] == old @grass[left] }
 
     proof field.rests_in_parts(
       grams_left(field, at, @rations),

@@ -53,9 +53,6 @@ proof fn spaces_all(fields: [Field], rations: [Ration]) {
   } by {
     field.grows_in_parts(earlier.day + 1, idle_from, ration.day)
   }
-
-  prove every earlier in done { is_spaced(fields, rations, earlier, ration) }
-  prove every later in done { is_spaced(fields, rations, ration, later) }
 }
 
 // Once a paddock has been grazed in the plan, its last grazing is a ration in the record.
@@ -174,16 +171,7 @@ proof fn grows_all(fields: [Field], rations: [Ration], at: Int) {
   grows_all(fields, done, at)
   last_grazing_is_latest(fields, done, at)
   balances(fields, rations, at, ration.day + 1)
-  prove every earlier in done {
-    if is_in(earlier, at) {
-      grams_eaten_before(at, rations, earlier.day + 1)
-        == grams_eaten_before(at, done, earlier.day + 1)
-    }
-  }
-
-  prove every earlier in done { is_within_growth(fields[at], at, rations, earlier) }
   balances(fields, done, at, ration.day + 1)
-  prove is_within_growth(fields[at], at, rations, ration)
 }
 
 // The same balance, on the evening of the paddock's last grazing. `later` is any day after that.

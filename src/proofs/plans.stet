@@ -231,9 +231,6 @@ proof fn timely(plan: Plan, stay: Stay, stays: [Stay]) {
 
   days = plan.rations_in(stay, rations)
   last = days[days.size - 1]
-  prove rations.has(last)
-    and last.day == plan.day_of(stay.last_day)
-    and plan.paddock_of(last) == stay.paddock?.name
   visit = visit_of(last) else return
   field = plan.pasture.fields.get(visit.field) else return
   most = field.max_stay else return
