@@ -75,13 +75,17 @@ This is examples/farm.json.
 | `name` | A paddock's can't match another's, or "the yard", once spaces at either end and the case of A to Z are ignored |
 | `area` | Hectares, to 2 decimal places |
 | `forage` | Kg per hectare that's available to eat on the first morning, to 1 place. Leave out any stubble that you want to keep, since a herd may eat this down to 0 |
-| `growth` | Kg per hectare each day, to 1 place |
+| `growth` | Kg per hectare each day, to 1 place, in a season of 100 percent |
 | `rest_days` | The whole days without grazing that a paddock needs |
 | `regrowth` | Kg per hectare that also has to grow back, on top of what was left, to 1 place |
 | `last_grazed` | Optional. Without it, a paddock counts as rested, and all its forage as regrowth |
-| `forage_left` | Optional, and only with `last_grazed`. Kg per hectare that remained after that grazing, to 1 place, and no more than `forage`. The rest of `forage` is regrowth. Without it, regrowth since then is estimated from `growth`, which is too little for summer grass in a winter plan |
+| `forage_left` | Optional, and only with `last_grazed`. Kg per hectare that remained after that grazing, to 1 place, and no more than `forage`. The rest of `forage` is regrowth. Without it, regrowth since then is estimated from `growth` and each day's season, which is too little for summer grass if those only describe winter |
+| `seasons` | Optional, for the farm or a paddock. See [A whole season](#a-whole-season) |
+| `max_forage` | Optional. The kg per hectare at which grass stops growing, to 1 place, and no less than `regrowth` |
+| `max_stay` | Optional. The most days in a row that a paddock may be grazed, from 1 up. It needs `rest_days` of at least 1 |
 | `head`, `appetite` | How many animals, and the kg that each eats in a day, to 3 places |
 | `paddock` | Optional. Where a herd is already grazing |
+| `since` | Optional, and only with `paddock`. The first date that the herd grazed there, which has to be before the start |
 
 Regroupings are optional. They happen in the morning, and those with the same date go in the order
 that they're listed.
@@ -92,15 +96,82 @@ that they're listed.
   takes over the one with the most kg to eat that day, and the others start to rest.
 - A **rename** changes only the name.
 
+## A whole season
+
+This is examples/season.json, with a spring flush, a dry summer and one irrigated paddock.
+
+```json
+{
+  "start": "2027-04-01",
+  "end": "2027-10-31",
+  "seasons": [
+    {"from": "2027-04-01", "percent": 160},
+    {"from": "2027-07-01", "percent": 30},
+    {"from": "2027-09-01", "percent": 70}
+  ],
+  "paddocks": [
+    {"name": "Creek", "area": 9, "forage": 1200, "growth": 30, "rest_days": 30, "regrowth": 800,
+     "max_forage": 2500, "max_stay": 21},
+    {"name": "Ridge", "area": 10, "forage": 1100, "growth": 20, "rest_days": 30, "regrowth": 700,
+     "max_forage": 2000, "max_stay": 21},
+    {"name": "Windmill", "area": 8, "forage": 700, "growth": 30, "rest_days": 30, "regrowth": 800,
+     "max_forage": 2500, "max_stay": 21},
+    {"name": "Pivot", "area": 4, "forage": 1400, "growth": 45, "rest_days": 25, "regrowth": 900,
+     "max_forage": 2500, "max_stay": 14, "seasons": []}
+  ],
+  "herds": [
+    {"name": "Cows", "head": 60, "appetite": 13, "paddock": "Creek", "since": "2027-03-22"}
+  ]
+}
+```
+
+```
+Moves, with the kg of forage in the paddock before and after each stay:
+
+From        To          Days  Herd  Head  Move            Before   After
+2027-04-01  2027-04-11    11  Cows    60  stays in Creek  10,800   6,972
+2027-04-12  2027-04-23    12  Cows    60  to Pivot         7,580     380
+2027-04-24  2027-05-14    21  Cows    60  to Ridge        18,360   8,700
+2027-05-15  2027-06-04    21  Cows    60  to Windmill     20,000  11,300
+2027-06-05  2027-06-25    21  Cows    60  to Creek        22,500  14,760
+2027-06-26  2027-07-09    14  Cows    60  to Pivot        10,000   1,420
+2027-07-10  2027-07-30    21  Cows    60  to Windmill     20,000   5,060
+2027-07-31  2027-08-20    21  Cows    60  to Ridge        20,000   4,820
+2027-08-21  2027-09-03    14  Cows    60  to Pivot         8,980     580
+2027-09-04  2027-09-24    21  Cows    60  to Creek        22,500   9,900
+2027-09-25  2027-09-25     1  Cows    60  to the yard
+2027-09-26  2027-10-13    18  Cows    60  to Windmill     11,564     548
+2027-10-14  2027-10-25    12  Cows    60  to Pivot         7,780     580
+2027-10-26  2027-10-31     6  Cows    60  to Ridge        13,180   9,340
+
+Shortfalls, in kg:
+
+Date        Herd  Needs  Short by
+2027-09-25  Cows    780       780
+
+The herds are 780 kg short in all.
+```
+
+- **Seasons.** From an entry's date until the next one's, a paddock grows by that whole percent of its
+  `growth` each day, rounded down to 0.1 kg per hectare. Before the first entry it's 100. A percent
+  may be 0, or above 100. Each date has to be later than the one before, and may be outside the plan.
+  A paddock's own `seasons` replace the farm's altogether, so Pivot grows evenly.
+- **A ceiling.** Each day's growth is cut to what fits between that morning's forage and `max_forage`,
+  and the rest is lost. A paddock that starts above it keeps that forage. One that's at or above it in
+  the morning is full, and counts as having its regrowth, though it still needs its rest days.
+- **A longest stay.** Once a paddock has been grazed for `max_stay` days in a row, by whichever herds,
+  the herd has to leave, even for the yard, and brings no paddock to a merge. The count begins at
+  `since`, or without that at the start, and begins again with the next grazing.
+
 ## How paddocks are chosen
 
-A herd stays while its paddock has a whole day's feed. Herds that have to move choose in turn,
-hungriest first. Each takes the ready paddock with the most forage per hectare, of those that can
-feed it for a day. If none can, it goes or stays wherever it gets the most, and failing that waits in
-the yard.
+A herd stays while its paddock has a whole day's feed, up to `max_stay`. Herds that have to move
+choose in turn, hungriest first. Each takes the ready paddock with the most forage per hectare, of
+those that can feed it for a day. If none can, it goes or stays wherever it gets the most, and failing
+that waits in the yard.
 
-The planner doesn't look ahead, so a cleverer rotation may run short less often. Growth is the same
-every day and has no ceiling, so plan a season at a time.
+The planner doesn't look ahead, so a cleverer rotation may run short less often. Without `seasons` and
+`max_forage`, grass grows evenly for ever, so a long plan can hide a real shortfall.
 
 ## The library
 
@@ -142,16 +213,18 @@ These are proved, from the `Farm` that you give `plan` through to `stays()` and 
 
 - On the first morning, a paddock with a herd in it belongs to that herd, and has had no rest and no
   regrowth. Any other belongs to no herd. Its rest counts from `last_grazed`. Its regrowth is `forage`
-  less `forage_left`, or without that, is estimated from the `growth` that you give for the plan.
-- A herd only grazes a paddock that has had its rest days and its regrowth, or one that it, or a herd
-  that was merged into it that morning, was in the day before without running short. No two herds
-  share a paddock on one day.
+  less `forage_left`, or without that, is estimated from `growth` at each past day's season's rate.
+- A herd only grazes a paddock that has had its rest days and either has its regrowth or is full, or
+  one that it, or a herd that was merged into it that morning, was in the day before without running
+  short or reaching `max_stay`. No two herds share a paddock on one day.
 - A renamed herd is the same herd, and so is what's left after a split. The animals that are split off
   are a new herd with no paddock. A merged herd is new too, so no animal ever joins an existing herd.
 - Once a morning's regroupings are done, however many there are, a merged herd may stay in the paddock
   with the most to eat of those that its parts could have stayed in, or the first listed in a tie.
-- In the stays, a move into a paddock comes after its rest days, and after enough growth to make its
-  regrowth, counting from any earlier stay there.
+- In the stays, a move into a paddock comes after its rest days, counting from any earlier stay
+  there. By then it's full, or the seasons have let it grow enough to make its regrowth.
+- The stays never keep a paddock grazed for more than `max_stay` days in a row, whichever herds they
+  belong to, and counting the days from `since`.
 
 **Animals**
 
@@ -165,7 +238,9 @@ These are proved, from the `Farm` that you give `plan` through to `stays()` and 
 **Feed**
 
 - A paddock's forage is what it began with, plus growth, less what was eaten, and no grazing takes it
-  below 0.
+  below 0. A day's growth is its season's percent of `growth`, rounded down, and cut to the ceiling.
+- What has been eaten from a paddock, plus what's left, is never more than it began with plus what the
+  seasons let grow. It never offers more in a day than its ceiling, or its starting forage if that's more.
 - A herd is only short if nothing is left where it is, and when its turn came, neither a ready
   paddock nor the one that it could stay in had more.
 - A herd doesn't move if, when its turn comes, it can stay in a paddock that has a whole day's feed.
@@ -183,6 +258,8 @@ These are proved, from the `Farm` that you give `plan` through to `stays()` and 
 - A farm is refused if two paddocks or two starting herds have one name, if a herd starts in an
   unknown or shared paddock, or if its dates are out of order. So is one with a paddock whose name
   looks like another's or the yard's, or whose `forage_left` is above `forage` or has no `last_grazed`.
+- So is one whose seasons are out of order, with a `max_forage` below `regrowth`, with a `max_stay`
+  and no rest days, or with a `since` that has no `paddock` or isn't before the start.
 - Any other farm is only refused for a regrouping, or for an amount that really is too large to count.
 - The check on a regrouping finds fault just when it can't be done to the herds as they stand.
 
@@ -197,16 +274,17 @@ stop the program and not give a wrong plan. These are only tested:
   even to the yard.
 - That nothing overflows in a farm that's accepted.
 - The order of turns, and the ranking of paddocks that would feed a herd equally well. If a paddock
-  needs no rest and no regrowth, only that order stops one herd from pushing another out of it, even
-  a merged herd that has just taken it over.
-- Reading the farm file, printing the plan with its day counts and rounding, the warnings and the exit
-  codes.
+  needs no rest, and is full or needs no regrowth, only that order stops one herd from pushing another
+  out of it, even a merged herd that has just taken it over.
+- Reading the farm file, which is what refuses a negative percent or a `max_stay` of 0, and printing
+  the plan with its day counts and rounding, the messages, the warnings and the exit codes.
 
 One test follows the plans of random farms an animal at a time, and checks every rule and each choice
 of paddock against its own model of the grass. Others read those plans back from the printed tables,
 and try amounts that are close to overflowing. A script plans ten years for 1,000 paddocks and 50
-herds, which takes about half a second. Another uses the library from a separate project.
+herds, with and without seasons, ceilings and longest stays, which takes a few seconds in all. Another
+uses the library from a separate project.
 
 The claims stand beside the code, starting with `plan` in src/planner.stet, which `paddocks.plan` just
-calls. src/rolls.stet says which herds a farm should have on each day, and src/proofs/ has the longer
-arguments.
+calls. src/rolls.stet says which herds a farm should have on each day, src/grass.stet says how much
+grows, and src/proofs/ has the longer arguments.

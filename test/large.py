@@ -21,33 +21,55 @@ for number in range(0, DAYS - 2, 3):
         {"date": day(number + 2), "type": "merge", "herds": [herd, "Spare"], "into": herd},
     ]
 
-with tempfile.NamedTemporaryFile("w", suffix=".json") as file:
-    json.dump({
-        "start": day(0),
-        "end": day(DAYS - 1),
-        "paddocks": [
-            {"name": f"P{n}", "area": 2 + n % 17, "forage": 600 + n % 900, "growth": 10 + n % 29,
-             "rest_days": REST_DAYS, "regrowth": 900}
-            for n in range(PADDOCKS)
-        ],
-        "herds": [{"name": f"H{n}", "head": HEAD, "appetite": 12.5} for n in range(HERDS)],
-        "regroupings": regroupings,
-    }, file)
-    file.flush()
-    run = subprocess.run([os.environ["PROGRAM"], file.name], capture_output=True, text=True, timeout=60)
+farm = {
+    "start": day(0),
+    "end": day(DAYS - 1),
+    "paddocks": [
+        {"name": f"P{n}", "area": 2 + n % 17, "forage": 600 + n % 900, "growth": 10 + n % 29,
+         "rest_days": REST_DAYS, "regrowth": 900}
+        for n in range(PADDOCKS)
+    ],
+    "herds": [{"name": f"H{n}", "head": HEAD, "appetite": 12.5} for n in range(HERDS)],
+    "regroupings": regroupings,
+}
 
-assert run.returncode == 1, f"the farm is overstocked, so it should run short: {run.stderr}"
 
-animal_days, last_grazed = 0, {}
-for row in run.stdout.split("\n\n")[1].splitlines()[1:]:
-    first, last, days, _, head, *move = row.split()
-    animal_days += int(days) * int(head)
-    if move[-1] == "yard":
-        continue
-    paddock = move[-3]
-    if paddock in last_grazed:
-        rested = (date.fromisoformat(first) - last_grazed[paddock]).days - 1
-        assert rested >= REST_DAYS if move[0] == "to" else rested == 0, row
-    last_grazed[paddock] = date.fromisoformat(last)
+def check_plan():
+    with tempfile.NamedTemporaryFile("w", suffix=".json") as file:
+        json.dump(farm, file)
+        file.flush()
+        run = subprocess.run([os.environ["PROGRAM"], file.name], capture_output=True, text=True, timeout=60)
 
-assert animal_days == DAYS * HERDS * HEAD
+    assert run.returncode == 1, f"the farm is overstocked, so it should run short: {run.stderr}"
+
+    paddocks = {paddock["name"]: paddock for paddock in farm["paddocks"]}
+    animal_days, last_grazed, days_in_a_row = 0, {}, {}
+    for row in run.stdout.split("\n\n")[1].splitlines()[1:]:
+        first, last, days, _, head, *move = row.split()
+        animal_days += int(days) * int(head)
+        if move[-1] == "yard":
+            continue
+        name = move[-3]
+        if name in last_grazed:
+            rested = (date.fromisoformat(first) - last_grazed[name]).days - 1
+            assert rested >= REST_DAYS if move[0] == "to" else rested == 0, row
+        last_grazed[name] = date.fromisoformat(last)
+
+        paddock = paddocks[name]
+        days_in_a_row[name] = int(days) + (0 if move[0] == "to" else days_in_a_row[name])
+        if "max_stay" in paddock:
+            assert days_in_a_row[name] <= paddock["max_stay"], row
+        if "max_forage" in paddock:
+            assert int(move[-2].replace(",", "")) <= paddock["max_forage"] * paddock["area"], row
+
+    assert animal_days == DAYS * HERDS * HEAD
+
+
+check_plan()
+
+# The same farm, with a new season every day, a ceiling and a longest stay.
+farm["seasons"] = [{"from": day(n), "percent": abs(n % 365 - 182)} for n in range(-DAYS, DAYS)]
+for n, paddock in enumerate(farm["paddocks"]):
+    paddock.update(max_forage=2000, max_stay=2 + n % 5, last_grazed=day(-DAYS))
+
+check_plan()

@@ -3,6 +3,8 @@ import server/scenarios { CommandResult, run_command }
 
 const example_farm: Str = embed "../../examples/farm.json"
 const example_plan: Str = embed "../../examples/plan.txt"
+const season_farm: Str = embed "../../examples/season.json"
+const season_plan: Str = embed "../../examples/season.txt"
 
 fn expect_run(farm_file: Str, expected: CommandResult) {
   scenarios.run(main, autostart: false, files: [("farm.json", farm_file)], () => {
@@ -22,6 +24,10 @@ fn warnings(dates: [Str]) -> Text {
 
 test "a plan with a shortfall is printed in full, and exits with 1" with scenarios {
   expect_run(example_farm, CommandResult { exit_code: 1, stdout: example_plan })
+}
+
+test "a whole season is planned as README.md shows" with scenarios {
+  expect_run(season_farm, CommandResult { exit_code: 1, stdout: season_plan })
 }
 
 test "a plan that feeds every herd exits with 0" with scenarios {
@@ -61,7 +67,7 @@ test "a mistake in the farm is named, and exits with 2" with scenarios {
 }
 
 test "a damaged file is planned or refused, without a panic" (position: u16, new_byte: u8?) {
-  var input = copy example_farm.bytes
+  var input = copy each(example_farm, season_farm).bytes
   index = Int(position) % input.size
   if new_byte is some(byte) { input[index] = byte } else { input.truncate(index) }
   _ = paddocks.plan(Farm.from_json(input)) catch _ { return }
