@@ -240,7 +240,8 @@ These are proved, from the `Farm` that you give `plan` through to `stays()` and 
 - A paddock's forage is what it began with, plus growth, less what was eaten, and no grazing takes it
   below 0. A day's growth is its season's percent of `growth`, rounded down, and cut to the ceiling.
 - What has been eaten from a paddock, plus what's left, is never more than it began with plus what the
-  seasons let grow. It never offers more in a day than its ceiling, or its starting forage if that's more.
+  seasons let grow. No day's grazing counts on more than its ceiling, or than its starting forage if
+  that's more.
 - A herd is only short if nothing is left where it is, and when its turn came, neither a ready
   paddock nor the one that it could stay in had more.
 - A herd doesn't move if, when its turn comes, it can stay in a paddock that has a whole day's feed.
