@@ -27,10 +27,12 @@ pub type Split = herds.Split
 pub type Merge = herds.Merge
 pub type Rename = herds.Rename
 pub type MergedNames = herds.MergedNames
+pub type Move = farm.Move
 
 // What can be wrong with it.
 pub type FarmError = farm.FarmError
 pub type HerdError = herds.HerdError
+pub type MoveError = farm.MoveError
 
 // What you get.
 pub type Plan = plans.Plan

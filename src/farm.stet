@@ -12,6 +12,7 @@ pub data Farm {
   herds: List<StartingHerd>,
   regroupings: List<Regrouping> = [],
   seasons: List<Season> = [],
+  moves: List<Move> = [],
 }
 
 pub Farm is Json
@@ -41,6 +42,9 @@ pub data StartingHerd {
   since: Date? = none,    // The first day that it grazed there.
 }
 
+// Sends a herd to a paddock on the morning of `date`, after that day's regroupings.
+pub data Move { date: Date, herd: Text, paddock: Text }
+
 // Unknown names are refused, since a misspelled `last_grazed` would open a resting paddock.
 pub fn Farm.from_json(source: [u8]) -> Farm fails json.Error { json.decode_strict<Farm>(source) }
 
@@ -67,6 +71,8 @@ pub type FarmError =
   | bad_herd(HerdError)
   | regrouping_before_start(Date)
   | bad_regrouping(Date, HerdError)
+  | move_before_start(Date)
+  | bad_move(Date, MoveError)
 
 FarmError is Shown {
   fn text(self) -> Text {
@@ -93,6 +99,20 @@ FarmError is Shown {
       :bad_herd(problem) => "{problem}"
       :regrouping_before_start(date) => "the regrouping on {date} is before the start"
       :bad_regrouping(date, problem) => "on {date}, {problem}"
+      :move_before_start(date) => "the move on {date} is before the start"
+      :bad_move(date, problem) => "for the move on {date}, {problem}"
+    }
+  }
+}
+
+pub type MoveError = unknown_paddock(Text) | unknown_herd(Text) | second_move(Text)
+
+MoveError is Shown {
+  fn text(self) -> Text {
+    match self {
+      :unknown_paddock(name) => "no paddock is named \"{name}\""
+      :unknown_herd(name) => "no herd is named \"{name}\" that morning"
+      :second_move(name) => "\"{name}\" already has a move that day"
     }
   }
 }

@@ -159,7 +159,8 @@ spec fn days_of(farm: Farm) -> Int { time.days_between(farm.start, farm.end) + 1
 
 spec fn has_dates_in_order(farm: Farm) -> Bool {
   farm.start <= farm.end
-    and every regrouping in farm.regroupings { regrouping.date() >= farm.start }
+    and (every regrouping in farm.regroupings { regrouping.date() >= farm.start })
+    and every move in farm.moves { move.date >= farm.start }
 }
 
 // Each has a name of its own, and any that starts in a paddock has a real one to itself.
@@ -246,6 +247,10 @@ fn check_dates(farm: Farm) {
   // There's no telling whether the starting herds already show an earlier regrouping.
   for regrouping in farm.regroupings {
     if regrouping.date() < farm.start { fail FarmError.regrouping_before_start(regrouping.date()) }
+  }
+
+  for move in farm.moves {
+    if move.date < farm.start { fail FarmError.move_before_start(move.date) }
   }
 }
 

@@ -4,6 +4,7 @@ part proofs/planner
 import time
 import ./farm { Farm, FarmError }
 import ./herds { Herd, HerdId, Herds, Regrouping }
+import ./moves { checked_orders }
 import ./opening {
   Opening, grams_of, has_all_animals, has_all_paddocks, head_of, is_consistent, is_countable,
 }
@@ -45,6 +46,7 @@ pub fn plan(farm: Farm) -> Plan {
 
   opening = Opening(farm)
   regroupings = farm.regroupings.group_by(regrouping => farm.day_of(regrouping.date()))
+  moves_by_day = farm.moves.group_by(move => farm.day_of(move.date))
   var pasture = Pasture(opening.fields), herds = opening.herds
   for day in 0..farm.day_count() {
     invariant has_all_paddocks(pasture.fields, farm) and has_all_animals(herds, farm)
@@ -68,6 +70,7 @@ pub fn plan(farm: Farm) -> Plan {
       is_part_of(takeovers.stands_for(herd.id), herd.id, farm, day)
     }
 
+    if moves_by_day.get(day) is some(due) { _ = checked_orders(due, herds, pasture.fields) }
     feed_all(edit pasture, herds, takeovers, day)
   }
 

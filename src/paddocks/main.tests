@@ -499,3 +499,45 @@ test "since is refused if it isn't before the start, or has no paddock" with sce
 
   expect_refusal(six_day_farm([creek_for_3_days], [cows]), message)
 }
+
+// Each move is a day of 2027, such as "05-03", a herd and a paddock.
+fn farm_with_moves(
+  moves: [(Str, Str, Str)],
+  pen: Text = paddock("Pen", 1000),
+  herds: List<Text> = [herd("Cows", 10, "Creek")],
+  regroupings: [Text] = [],
+) -> Text {
+  listed = moves.map(((day, sent, to)) => {
+    "\{\"date\": \"2027-{day}\", \"herd\": \"{sent}\", \"paddock\": \"{to}\"}"
+  })
+
+  fields = [paddock("Creek", 5000), paddock("Ridge", 3000), pen]
+  six_day_farm(fields, herds, regroupings, "\"moves\": [{listed.join(", ")}]")
+}
+
+const sale_and_dams: List<Text> = [
+  split_from_cows("2027-05-03", 2, "Sale"),
+  `{"date": "2027-05-03", "type": "rename", "herd": "Cows", "to": "Dams"}`,
+]
+
+test "a move is refused if it's before the start" with scenarios {
+  farm = farm_with_moves([("04-30", "Cows", "Pen")])
+  expect_refusal(farm, "the move on 2027-04-30 is before the start")
+}
+
+test "a move is refused unless it names a paddock exactly" with scenarios {
+  name = each("pen", "the yard", "Pen ", "")
+  farm = farm_with_moves([("05-03", "Cows", name)])
+  expect_refusal(farm, "for the move on 2027-05-03, no paddock is named \"{name}\"")
+}
+
+test "a move is refused if no herd has that name after the regroupings" with scenarios {
+  name = each("Cows", "dams", "")
+  farm = farm_with_moves([("05-03", name, "Pen")], regroupings: sale_and_dams)
+  expect_refusal(farm, "for the move on 2027-05-03, no herd is named \"{name}\" that morning")
+}
+
+test "a second move for one herd on one date is refused" with scenarios {
+  farm = farm_with_moves([("05-03", "Cows", "Pen"), ("05-03", "Cows", each("Ridge", "Pen"))])
+  expect_refusal(farm, `for the move on 2027-05-03, "Cows" already has a move that day`)
+}
