@@ -4,6 +4,7 @@ pub module
 import ./src/farm
 import ./src/grass
 import ./src/herds
+import ./src/moves
 import ./src/pasture
 import ./src/planner
 import ./src/plans
@@ -39,6 +40,8 @@ pub type Plan = plans.Plan
 pub type Stay = plans.Stay
 pub type Grazed = plans.Grazed
 pub type Shortfall = plans.Shortfall
+pub type LeftOutMove = moves.LeftOutMove
+pub type LeftOutReason = moves.LeftOutReason
 
 // The daily record that a plan's stays and shortfalls come from. Callers can only read it.
 pub type Pasture = pasture.Pasture

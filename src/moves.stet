@@ -1,7 +1,31 @@
-// The moves that the user asks for.
+// The moves that the user asks for, and what can keep one out of the plan.
 import ./farm { FarmError, Move }
 import ./grass { Field }
-import ./herds { Herds }
+import ./herds { Herd, Herds }
+import ./pasture { Pasture, Ration }
+import ./takeovers { Takeovers }
+import ./units { Day, Name }
+
+pub data LeftOutMove { move: Move, reason: LeftOutReason }
+
+pub type LeftOutReason =
+  | after_end
+  | occupied
+  | not_recovered
+  | max_stay_reached
+  | too_little_feed(Name)  // The first ready paddock that has more.
+
+LeftOutReason is Shown {
+  fn text(self) -> Text {
+    match self {
+      :after_end => "it is after the end"
+      :occupied => "another herd is in the paddock"
+      :not_recovered => "the paddock hasn't recovered"
+      :max_stay_reached => "the paddock has reached its max_stay"
+      :too_little_feed(name) => "the herd would run short, while \"{name}\" is ready and has more"
+    }
+  }
+}
 
 // A move that has been checked, with the position of its paddock.
 pub data Order { move: Move, field: Size }
@@ -24,4 +48,73 @@ pub fn checked_orders(due: [Move], herds: Herds, fields: [Field]) -> List<Order>
   }
 
   orders
+}
+
+// Why the herd can't be sent to this paddock, or none if it can. `waiting` has the herds that have
+// no place yet today.
+pub fn obstacle(
+  pasture: Pasture,
+  herd: Herd,
+  to: Size,
+  waiting: [Herd],
+  takeovers: Takeovers,
+  day: Day,
+) -> LeftOutReason? {
+  proved require pasture.has_started(day)
+
+  stands_for = takeovers.stands_for(herd.id)
+  if not pasture.may_stay(to, stands_for, day)
+      and why_closed(pasture, to, waiting, takeovers, day) is some(reason) {
+    return reason
+  }
+
+  offered = pasture.on_offer(to, stands_for, day)
+  if offered >= herd.animals.daily_need() { return none }
+  for at, field in pasture.fields {
+    if pasture.has_recovered(at, day) and pasture.on_offer(at, stands_for, day) > offered {
+      return :too_little_feed(field.name)
+    }
+  }
+
+  none
+}
+
+// Why no herd can be sent into this paddock from outside, or none if one can.
+fn why_closed(
+  pasture: Pasture,
+  at: Size,
+  waiting: [Herd],
+  takeovers: Takeovers,
+  day: Day,
+) -> LeftOutReason? {
+  proved require pasture.has_started(day)
+
+  if pasture.has_recovered(at, day) {
+    // With no rest days, it can be ready with a herd in it, which then has to make way. But one
+    // that has just been merged gave up its other paddocks for this one, and a merge mustn't turn
+    // it out.
+    for herd in waiting {
+      part = takeovers.stands_for(herd.id)
+      if part == herd.id or not pasture.may_stay(at, part, day) { continue }
+      if pasture.on_offer(at, part, day) >= herd.animals.daily_need() { return :occupied }
+    }
+
+    return none
+  }
+
+  if pasture.was_last_grazed_on(at, day)
+      or waiting.any(herd => pasture.may_stay(at, takeovers.stands_for(herd.id), day)) {
+    :occupied
+  } else if pasture.was_last_grazed_on(at, day - 1) and pasture.has_reached_max_stay(at) {
+    :max_stay_reached
+  } else {
+    :not_recovered
+  }
+}
+
+// Whether the herd is in the paddock that it was sent to, in these rations of one day.
+pub fn Order.is_met(self, rations: [Ration]) -> Bool {
+  rations.any(ration => {
+    ration.herd_name == @move.herd and ration.place is :paddock(visit) and visit.field == @field
+  })
 }

@@ -18,6 +18,7 @@ pub data Ration {
   place: Place,
   eaten: Kg,
   short: Kg,
+  is_sent: Bool = false,  // One of the farm's moves picked its place, and not the planner.
 }
 
 pub type Place = yard | paddock(Visit)
@@ -136,9 +137,11 @@ spec fn is_ready(field: Field, at: Int, rations: [Ration], day: Int) -> Bool {
 }
 
 // A herd is only short if no paddock that was open to it had more, whether its own or a ready one.
+// One that was sent may have left more behind in its own.
 spec fn is_best_open(fields: [Field], earlier: [Ration], ration: Ration) -> Bool {
   ration.short <= 0 or every at, field in fields {
     grams_open(field, at, earlier, ration.stands_for, ration.day) <= ration.eaten.units
+      or (ration.is_sent and not is_ready(field, at, earlier, ration.day))
   }
 }
 
@@ -292,7 +295,12 @@ internal fn Pasture.forage(self, at: Size, day: Day) -> Kg {
   field.forage_on(@grass[at], day)
 }
 
-fn Pasture.has_recovered(self, at: Size, day: Day) -> Bool {
+internal spec fn Pasture.is_ready(self, at: Int, day: Day) -> Bool {
+  field = @fields.get(at) else return false
+  is_ready(field, at, @rations, day)
+}
+
+internal fn Pasture.has_recovered(self, at: Size, day: Day) -> Bool {
   claim if @has_started(day) { result == is_ready(@fields[at], at, @rations, day) }
 
   field = @fields[at]
@@ -314,12 +322,21 @@ internal fn Pasture.may_stay(self, at: Size, herd: HerdId, day: Day) -> Bool {
   last.herd == herd
     and last.day == day - 1
     and not @wear[at].ran_out
-    and not (@fields[at].max_stay is some(most) and @wear[at].days_in_a_row >= most)
+    and not @has_reached_max_stay(at)
 }
 
 internal spec fn Pasture.keeps_place(self, at: Int, herd: HerdId, day: Day) -> Bool {
   field = @fields.get(at) else return false
   keeps_place(field, at, @rations, herd, day)
+}
+
+internal fn Pasture.was_last_grazed_on(self, at: Size, day: Day) -> Bool {
+  @wear[at].last_grazing?.day == day
+}
+
+// The paddock's latest grazing has gone on for as long as it may.
+internal fn Pasture.has_reached_max_stay(self, at: Size) -> Bool {
+  @fields[at].max_stay is some(most) and @wear[at].days_in_a_row >= most
 }
 
 // The most that a herd could eat in a paddock on this day, which is 0 if it's closed to the herd.
@@ -373,17 +390,44 @@ internal spec fn Pasture.avoids_needless_move(
   }
 }
 
+// The paddock is open to the herd, and either feeds it fully or has as much as any that's ready.
+internal spec fn Pasture.can_send(
+  self,
+  herd: Herd,
+  stands_for: HerdId,
+  day: Day,
+  to: Size,
+) -> Bool {
+  offered = @grams_offered(to, stands_for, day)
+  (@keeps_place(to, stands_for, day) or @is_ready(to, day))
+    and (offered >= herd.animals.exact_grams() or every at in 0..@fields.size {
+      not @is_ready(at, day) or @grams_offered(at, stands_for, day) <= offered
+    })
+}
+
 // Records a herd's day in a paddock, or in the yard if `choice` is none.
-internal fn Pasture.feed(edit self, herd: Herd, stands_for: HerdId, day: Day, choice: Size?) {
+internal fn Pasture.feed(
+  edit self,
+  herd: Herd,
+  stands_for: HerdId,
+  day: Day,
+  choice: Size?,
+  is_sent: Bool = false,
+) {
   proved require @has_started(day) and is_due(@rations, herd.id, stands_for, herd.name, day)
-  proved require @is_good_choice(herd, stands_for, day, choice)
-    and @avoids_needless_move(herd, stands_for, day, choice)
+  proved require if is_sent {
+    choice is some(at) and @can_send(herd, stands_for, day, at)
+  } else {
+    @is_good_choice(herd, stands_for, day, choice)
+      and @avoids_needless_move(herd, stands_for, day, choice)
+  }
 
   claim @fields == old @fields and @has_started(day)
   claim @rations.last() is some(ration)
     and @rations == old @rations + [ration]
     and accounts_for(ration, herd, day)
     and ration.stands_for == stands_for
+    and ration.is_sent == is_sent
     and if ration.place is :paddock(visit) { choice == visit.field } else { choice is none }
 
   need = herd.animals.daily_need()
@@ -411,6 +455,7 @@ internal fn Pasture.feed(edit self, herd: Herd, stands_for: HerdId, day: Day, ch
     place,
     eaten,
     short: need - eaten,
+    is_sent,
   })
 
   proof invents_no_grass(@fields, @rations)

@@ -4,7 +4,7 @@ part proofs/planner
 import time
 import ./farm { Farm, FarmError }
 import ./herds { Herd, HerdId, Herds, Regrouping }
-import ./moves { checked_orders }
+import ./moves { LeftOutMove, LeftOutReason, Order, checked_orders, obstacle }
 import ./opening {
   Opening, grams_of, has_all_animals, has_all_paddocks, head_of, is_consistent, is_countable,
 }
@@ -47,7 +47,7 @@ pub fn plan(farm: Farm) -> Plan {
   opening = Opening(farm)
   regroupings = farm.regroupings.group_by(regrouping => farm.day_of(regrouping.date()))
   moves_by_day = farm.moves.group_by(move => farm.day_of(move.date))
-  var pasture = Pasture(opening.fields), herds = opening.herds
+  var pasture = Pasture(opening.fields), herds = opening.herds, left_out = List<LeftOutMove>()
   for day in 0..farm.day_count() {
     invariant has_all_paddocks(pasture.fields, farm) and has_all_animals(herds, farm)
     invariant herds.roll() == roll_on(farm, day - 1) and pasture.can_start(day)
@@ -70,11 +70,14 @@ pub fn plan(farm: Farm) -> Plan {
       is_part_of(takeovers.stands_for(herd.id), herd.id, farm, day)
     }
 
-    if moves_by_day.get(day) is some(due) { _ = checked_orders(due, herds, pasture.fields) }
-    feed_all(edit pasture, herds, takeovers, day)
+    var orders = List<Order>()
+    if moves_by_day.get(day) is some(due) { orders = checked_orders(due, herds, pasture.fields) }
+    left_out.append(feed_all(edit pasture, herds, takeovers, orders, day))
   }
 
-  Plan { start: farm.start, pasture }
+  late = farm.moves.filter(move => move.date > farm.end).sorted_by(move => move.date)
+  left_out.append(late.map(move => LeftOutMove { move, reason: :after_end }))
+  Plan { start: farm.start, pasture, left_out }
 }
 
 spec fn stand_for_parts(rations: [Ration], farm: Farm) -> Bool {
@@ -232,7 +235,14 @@ fn regroup_all(edit herds: Herds, due: [Regrouping], pasture: Pasture, today: Da
   takeovers
 }
 
-fn feed_all(edit pasture: Pasture, herds: Herds, takeovers: Takeovers, today: Day) {
+// Gives every herd its place for the day, and returns the moves that were left out.
+fn feed_all(
+  edit pasture: Pasture,
+  herds: Herds,
+  takeovers: Takeovers,
+  orders: [Order],
+  today: Day,
+) -> List<LeftOutMove> {
   proved require pasture.has_started(today) and is_up_to_date(pasture.rations, herds, today)
   proved require can_take_over(pasture.rations, herds, takeovers, today)
 
@@ -246,9 +256,23 @@ fn feed_all(edit pasture: Pasture, herds: Herds, takeovers: Takeovers, today: Da
     if day == today { is_permutation(after, before + herds.roll().herds) } else { after == before }
   }
 
-  // Herds that needn't move go first, so that nobody takes their paddock. Then the hungriest
-  // choose, since fewer paddocks can feed them.
-  var turns = herds.all.map(herd => {
+  first_ration = pasture.rations.size
+  var waiting = copy herds.all, blocked = List<(Order, LeftOutReason)>()
+  for order in orders {
+    at = waiting.find_where(herd => herd.name == order.move.herd)
+      else panic("each order is for a different herd of this morning")
+    if obstacle(pasture, waiting[at], order.field, waiting, takeovers, today) is some(reason) {
+      blocked.push((order, reason))
+      continue
+    }
+
+    herd = waiting.remove(at)
+    pasture.feed(herd, takeovers.stands_for(herd.id), today, order.field, is_sent: true)
+  }
+
+  // Of the rest, herds that needn't move go first, so that nobody takes their paddock. Then the
+  // hungriest choose, since fewer paddocks can feed them.
+  var turns = waiting.map(herd => {
     (herd, settled_in(pasture, herd, takeovers.stands_for(herd.id), today) is none)
   })
 
@@ -286,6 +310,10 @@ fn feed_all(edit pasture: Pasture, herds: Herds, takeovers: Takeovers, today: Da
       else best_paddock(pasture, herd, stands_for, today)
     pasture.feed(herd, stands_for, today, choice)
   }
+
+  // A herd that couldn't be sent may have ended up there anyway, once the others had chosen.
+  blocked.retain(((order, _)) => not order.is_met(pasture.rations[first_ration..]))
+  blocked.map(((order, reason)) => LeftOutMove { move: order.move, reason })
 }
 
 spec fn adds_takeovers(

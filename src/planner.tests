@@ -1,6 +1,7 @@
-import ./farm { Paddock, StartingHerd }
+import ./farm { Move, Paddock, StartingHerd }
 import ./herds { Regrouping, Rename, Split }
-import ./samples { april, farm_of, herd, merge_on, paddock, split_on }
+import ./samples { april, farm_of, herd, merge_on, move_on, paddock, split_on }
+import ./units { KgPerHectare }
 
 // One item for each day, such as "cows A, ewes yard -20", where the ewes are 20 kg short.
 fn diary(farm: Farm) -> List<Text> {
@@ -161,4 +162,93 @@ test "regroupings go by date, and those after the end have no effect" {
 
   expect diary(farm_of(3, [paddock("P", 99)], [herd("a", 1)], renames)) == ["b P", "b P", "c P"]
   expect plan(farm_of(3, [], [herd("z", 1)], renames)) fails :bad_regrouping(_, :unknown_herd("a"))
+}
+
+// Listed last, the move is left out for this reason, and the plan is as it would be without it.
+fn expect_left_out(farm: Farm, move: Move, reason: LeftOutReason) {
+  result = plan(Farm { ..farm, moves: farm.moves + [move] })
+  expect result.left_out == [LeftOutMove { move, reason }]
+  expect result.pasture.rations == plan(farm).pasture.rations
+}
+
+fn expect_made(farm: Farm, moves: List<Move>, days: List<Text>) {
+  asked = Farm { ..farm, moves }
+  expect diary(asked) == days and plan(asked).left_out.is_empty()
+}
+
+test "a herd isn't sent to a paddock that lacks its rest days or its regrowth" {
+  resting = each(
+    paddock("B", 50, rest_days: 2, last_grazed: april(0)),
+    paddock("B", 50, growth: 5, rest_days: 0, regrowth: 10, last_grazed: april(0)),
+  )
+
+  farm = farm_of(3, [paddock("A", 99), resting], [herd("x", 1, "A")])
+  expect_left_out(farm, move_on(2, "x", "B"), :not_recovered)
+  expect_made(farm, [move_on(3, "x", "B")], ["x A", "x A", "x B"])
+}
+
+test "a herd isn't sent in with another, or in behind one that has just left" {
+  paddocks: List<Paddock> = [paddock("A", 99), paddock("B", 99), paddock("C", 99)]
+  var farm = farm_of(2, paddocks, [herd("big", 2, "A"), herd("small", 1, "B")])
+  expect_left_out(farm, move_on(2, "big", "B"), :occupied)
+
+  farm.moves = [move_on(2, "small", "C")]
+  expect_left_out(farm, move_on(2, "big", "C"), :occupied)
+  expect_left_out(farm, move_on(2, "big", "B"), :not_recovered)
+}
+
+test "a move doesn't keep a herd past max_stay, or where it ran short" {
+  (home, reason) = each(
+    (Paddock { ..paddock("A", 99), max_stay: 1 }, LeftOutReason.max_stay_reached),
+    (paddock("A", 0, growth: 9), LeftOutReason.not_recovered),
+  )
+
+  expect_left_out(farm_of(2, [home], [herd("x", 1, "A")]), move_on(2, "x", "A"), reason)
+}
+
+test "a herd isn't sent to run short while a ready paddock has more" {
+  (home, better) = each(("A", "C"), ("B", "A"))
+  farm = farm_of(1, [paddock("A", 99), paddock("B", 8), paddock("C", 9)], [herd("x", 1, home)])
+  expect_left_out(farm, move_on(1, "x", "B"), :too_little_feed(better))
+}
+
+test "with nothing better ready, a herd leaves its feed to go where it's sent" {
+  (forage, day) = each((8, "x B -2"), (0, "x B -10"))
+  poor = paddock("B", KgPerHectare(forage))
+  farm = farm_of(1, [paddock("A", 99), Paddock { ..poor, name: "C" }, poor], [herd("x", 1, "A")])
+  expect_made(farm, [move_on(1, "x", "B")], [day])
+}
+
+test "a move isn't listed as left out if the herd ends up there anyway" {
+  farm = farm_of(1, [paddock("A", 99), paddock("B", 8)], [herd("big", 2), herd("small", 1)])
+  expect_made(farm, [move_on(1, "small", "B")], ["big A, small B -2"])
+}
+
+test "a herd makes way for one that's sent to a paddock that needs no rest" {
+  paddocks: List<Paddock> = [paddock("A", 99, rest_days: 0), paddock("B", 99)]
+  farm = farm_of(1, paddocks, [herd("big", 2, "A"), herd("small", 1)])
+  expect_made(farm, [move_on(1, "small", "A")], ["big B, small A"])
+}
+
+test "a merged herd only leaves the paddock that it took over if it's sent away itself" {
+  farm = farm_of(
+    1,
+    [paddock("A", 99, rest_days: 0), paddock("B", 50), paddock("C", 20)],
+    [herd("x", 1, "A"), herd("y", 1, "B"), herd("other", 1)],
+    [merge_on(1, ["x", "y"], "z")],
+  )
+
+  expect_left_out(farm, move_on(1, "other", "A"), :occupied)
+  expect_left_out(farm, move_on(1, "z", "B"), :not_recovered)
+  expect_made(farm, [move_on(1, "z", "A")], ["other C, z A"])
+  expect_made(farm, [move_on(1, "z", "C"), move_on(1, "other", "A")], ["other A, z C"])
+}
+
+test "moves after the end aren't checked, and all that are left out are listed by date" {
+  far = move_on(900_000, "goats", "")
+  soon = move_on(3, "x", "Hill")
+  back = move_on(2, "x", "A")
+  farm = Farm { ..farm_of(2, [paddock("A", 5)], [herd("x", 1)]), moves: [far, soon, back, soon] }
+  expect plan(farm).left_out.map(each => (each.move, each.reason))
+    == [(back, :not_recovered), (soon, :after_end), (soon, :after_end), (far, :after_end)]
 }

@@ -1,6 +1,6 @@
 // Small farms for tests. Their plans start on 1 April 2027.
 import time { Date }
-import ./farm { Farm, Paddock, Season, StartingHerd }
+import ./farm { Farm, Move, Paddock, Season, StartingHerd }
 import ./herds { Merge, MergedNames, Regrouping, Split }
 import ./units { Cover, Head, Name, Percent, RestDays }
 
@@ -35,6 +35,10 @@ pub fn merge_on(day: Int, herds: MergedNames, into: Name) -> Regrouping {
 
 pub fn split_on(day: Int, from: Name, head: Head, into: Name) -> Regrouping {
   :split(Split { date: april(day), herd: from, head, into })
+}
+
+pub fn move_on(day: Int, sent: Text, to: Text) -> Move {
+  Move { date: april(day), herd: sent, paddock: to }
 }
 
 pub fn farm_of(
