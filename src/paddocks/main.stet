@@ -1,7 +1,7 @@
 // The command, which reads a farm file and prints its plan.
 import cli
 import io
-import paddocks { Farm }
+import paddocks { Farm, LeftOutMove }
 import system
 
 // Plans herd moves that let every paddock recover. Exits with 1 if a herd runs short.
@@ -22,6 +22,7 @@ fn main() -> u8 {
   plan = paddocks.plan(farm) catch e { return complain(bad_input, "{e}") }
 
   warn_of_late_regroupings(farm)
+  for left_out in plan.left_out { warn_of_move(left_out) }
   io.write_stdout(paddocks.render(plan)) catch e {
     return complain(output_lost, "the plan wasn't all written: {e}")
   }
@@ -36,6 +37,12 @@ fn warn_of_late_regroupings(farm: Farm) {
     date = system.unquoted_line("{regrouping.date()}")
     Log.line("paddocks: warning: the regrouping on {date} is after the end, and was left out")
   }
+}
+
+fn warn_of_move(left_out: LeftOutMove) {
+  LeftOutMove { move, reason } = left_out
+  what = "the move of \"{move.herd}\" to \"{move.paddock}\" on {move.date}"
+  Log.line(system.unquoted_line("paddocks: warning: {what} was left out, because {reason}"))
 }
 
 fn complain(exit_code: u8, message: Str) -> u8 {

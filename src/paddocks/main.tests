@@ -541,3 +541,110 @@ test "a second move for one herd on one date is refused" with scenarios {
   farm = farm_with_moves([("05-03", "Cows", "Pen"), ("05-03", "Cows", each("Ridge", "Pen"))])
   expect_refusal(farm, `for the move on 2027-05-03, "Cows" already has a move that day`)
 }
+
+test "a herd goes where it's sent, though its own paddock still has feed" with scenarios {
+  expect_plan(farm_with_moves([("05-03", "Cows", "Pen")]), 0, [
+    "05-01 05-02 2 Cows 10 stays in Creek 5,000 4,800",
+    "05-03 05-06 4 Cows 10 to Pen 1,000 600",
+    "No herd runs short.",
+  ])
+}
+
+test "a herd that was sent moves on when the feed runs low" with scenarios {
+  expect_plan(farm_with_moves([("05-03", "Cows", "Pen")], paddock("Pen", 250)), 0, [
+    "05-01 05-02 2 Cows 10 stays in Creek 5,000 4,800",
+    "05-03 05-04 2 Cows 10 to Pen 250 50",
+    "05-05 05-06 2 Cows 10 to Ridge 3,000 2,800",
+    "No herd runs short.",
+  ])
+}
+
+test "a herd that was sent moves on at max_stay" with scenarios {
+  pen = having(paddock("Pen", 1000), `"max_stay": 1`)
+  expect_plan(farm_with_moves([("05-03", "Cows", "Pen")], pen), 0, [
+    "05-01 05-02 2 Cows 10 stays in Creek 5,000 4,800",
+    "05-03 05-03 1 Cows 10 to Pen 1,000 900",
+    "05-04 05-06 3 Cows 10 to Ridge 3,000 2,700",
+    "No herd runs short.",
+  ])
+}
+
+test "a move is made before a hungrier herd chooses" with scenarios {
+  herds: List<Text> = [herd("Cows", 10), herd("Calves", 2)]
+  expect_plan(farm_with_moves([("05-01", "Calves", "Creek")], herds: herds), 0, [
+    "05-01 05-06 6 Calves 2 to Creek 5,000 4,880",
+    "05-01 05-06 6 Cows 10 to Ridge 3,000 2,400",
+    "No herd runs short.",
+  ])
+}
+
+test "a move goes by the names that the morning's regroupings give" with scenarios {
+  moves = [("05-03", "Sale", "Pen"), ("05-03", "Dams", "Ridge")]
+  expect_plan(farm_with_moves(moves, regroupings: sale_and_dams), 0, [
+    "05-01 05-02 2 Cows 10 stays in Creek 5,000 4,800",
+    "05-03 05-06 4 Dams 8 to Ridge 3,000 2,680",
+    "05-03 05-06 4 Sale 2 to Pen 1,000 920",
+    "No herd runs short.",
+  ])
+}
+
+const cows_stay_in_creek: List<Text> = [
+  "05-01 05-06 6 Cows 10 stays in Creek 5,000 4,400",
+  "No herd runs short.",
+]
+
+test "a herd that's sent to where it is carries on" with scenarios {
+  expect_plan(farm_with_moves([("05-03", "Cows", "Creek")]), 0, cows_stay_in_creek)
+}
+
+test "moves needn't be listed in date order" with scenarios {
+  expect_plan(farm_with_moves([("05-05", "Cows", "Ridge"), ("05-01", "Cows", "Pen")]), 0, [
+    "05-01 05-04 4 Cows 10 to Pen 1,000 600",
+    "05-05 05-06 2 Cows 10 to Ridge 3,000 2,800",
+    "No herd runs short.",
+  ])
+}
+
+fn move_warning(day: Str, sent: Str, to: Str, reason: Str) -> Text {
+  what = "the move of \"{sent}\" to \"{to}\" on 2027-{day}"
+  "paddocks: warning: {what} was left out, because {reason}\n"
+}
+
+test "a move after the end is left out, with a warning of one line" with scenarios {
+  (name, shown) = each(("Goats", "Goats"), (`Go\nats`, `Go\x0aats`), ("", ""))
+  warning = move_warning("05-07", shown, "Hill", "it is after the end")
+  expect_plan(farm_with_moves([("05-07", name, "Hill")]), 0, cows_stay_in_creek, warning)
+}
+
+test "the library lists a move after the end as left out" {
+  farm = Farm.from_json(farm_with_moves([("05-07", "Goats", "Hill")]))
+  expect paddocks.plan(farm).left_out == [LeftOutMove { move: farm.moves[0], reason: :after_end }]
+}
+
+test "each move that would break a rule gets a warning that says why" with scenarios {
+  farm = farm_with_moves(
+    [
+      ("05-01", "Cows", "Pen"),
+      ("05-01", "Bull", "Pen"),
+      ("05-02", "Bull", "Pen"),
+      ("05-03", "Cows", "Pen"),
+      ("05-06", "Bull", "Creek"),
+    ],
+    having(paddock("Pen", 50), `"max_stay": 1`),
+    [herd("Cows", 10, "Creek"), herd("Bull", 1)],
+  )
+
+  rows: List<Text> = [
+    "05-01 05-01 1 Bull 1 to Pen 50 40",
+    "05-01 05-06 6 Cows 10 stays in Creek 5,000 4,400",
+    "05-02 05-06 5 Bull 1 to Ridge 3,000 2,950",
+    "No herd runs short.",
+  ]
+
+  too_little = `the herd would run short, while "Ridge" is ready and has more`
+  stderr = move_warning("05-01", "Cows", "Pen", too_little)
+    + move_warning("05-02", "Bull", "Pen", "the paddock has reached its max_stay")
+    + move_warning("05-03", "Cows", "Pen", "the paddock hasn't recovered")
+    + move_warning("05-06", "Bull", "Creek", "another herd is in the paddock")
+  expect_plan(farm, 0, rows, stderr)
+}
