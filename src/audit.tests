@@ -1,11 +1,11 @@
 // Walks random farms through their plans an animal at a time, and checks the rules in NOTES.md.
 // It reads only the stays and shortfalls, as a rancher would, and shares no logic with the planner.
 import random { Rng }
-import ./farm { Farm, Paddock, Season, StartingHerd }
+import ./farm { Farm, Move, Paddock, Season, StartingHerd }
 import ./herds { Merge, Regrouping, Rename, Split }
 import ./planner { plan }
 import ./plans { Shortfall, Stay }
-import ./samples { april, farm_of, season }
+import ./samples { april, farm_of, move_on, season }
 import ./units { Appetite, Hectares, Kg, KgPerHectare, Name }
 
 const day_count = 25
@@ -48,6 +48,20 @@ pub fn random_story(seed: u64) -> Story {
   }
 
   Story { farm, rolls }
+}
+
+// The same story, with moves in no order of date. A few are after the end.
+fn story_with_moves(seed: u64) -> Story {
+  var story = random_story(seed), rng = random.new(~seed)
+  for day in 1..=day_count + 1 {
+    for herd in Set.of(story.rolls[min(day, day_count)].map(animal => animal.herd)) {
+      if rng.below(4) > 0 { continue }
+      to = rng.choice(story.farm.paddocks)?.name else continue
+      story.farm.moves.insert(rng.below(story.farm.moves.size + 1), move_on(day, herd, to))
+    }
+  }
+
+  story
 }
 
 // The numbers are small and round, so that amounts often tie or just reach a limit.
@@ -194,12 +208,15 @@ fn Ground.feed(self) -> Kg { @grass + @growth() }
 fn Ground.cover(self) -> Int { @grass.units / @paddock.area.units }
 
 // `places` has each animal's paddock, and `fed_in` has it too unless the animal ran short there.
-// `homes` has the paddock that each herd may stay in, by the herd's name.
+// `homes` has the paddock that each herd may stay in, by the herd's name, and `made` has the
+// morning's moves that no rule stopped.
 data Walk {
   grounds: List<Ground>,
   places: List<Name?>,
   fed_in: List<Name?>,
   homes: Map<Name, Name> = Map(),
+  merged: Set<Name> = Set(),  // The paddocks that were taken over this morning.
+  made: List<Move> = [],
   shortfalls: List<Shortfall> = [],
 }
 
@@ -209,6 +226,7 @@ data Turn { stay: Stay, need: Kg, home: Name? }
 // Passes yesterday's paddocks from name to name, through the morning's regroupings.
 fn Walk.find_homes(edit self, yesterday: [Animal], regroupings: [Regrouping]) {
   var homes = Map<Name, Name>()
+  @merged = Set()
   for at, animal in yesterday {
     name = @fed_in[at] else continue
     if not @ground(name).is_used_up() { homes[animal.herd] = name }
@@ -225,7 +243,9 @@ fn Walk.find_homes(edit self, yesterday: [Animal], regroupings: [Regrouping]) {
         brought = merge.herds.filter_map(part => homes.swap_remove(part))
         var choices = @grounds.filter(ground => brought.has(ground.paddock.name))
         choices.sort_by(ground => -ground.feed())
-        if choices.first() is some(richest) { homes[merge.into] = richest.paddock.name }
+        richest = choices.first() else continue
+        homes[merge.into] = richest.paddock.name
+        @merged.add(richest.paddock.name)
       }
     }
   }
@@ -242,11 +262,47 @@ fn Walk.turn_of(self, stay: Stay, animals: [Animal]) -> Turn {
 }
 
 fn Walk.is_settled(self, turn: Turn) -> Bool {
-  turn.home is some(name) and @ground(name).feed() >= turn.need
+  turn.home is some(name) and @ground(name).feed() >= turn.need and not @is_moved_on(turn)
+}
+
+fn Walk.is_sent(self, turn: Turn) -> Bool { @made.any(move => move.herd == turn.stay.herd) }
+
+// A move has given the herd a paddock, or given its paddock to another.
+fn Walk.is_moved_on(self, turn: Turn) -> Bool {
+  @is_sent(turn) or @made.any(move => turn.home is some(name) and name == move.paddock)
+}
+
+// Each move has to be made in its turn, unless that would break one of the rules.
+fn Walk.check_moves(edit self, due: [Move], turns: [Turn]) {
+  @made = []
+  for move in due {
+    turn = turns.first_where(other => other.stay.herd == move.herd) else panic("it has no stay")
+    if @breaks_a_rule(turn, @ground(move.paddock), turns) { continue }
+    expect turn.stay.paddock is some(grazed) and grazed.name == move.paddock
+    @made.push(move)
+  }
+}
+
+fn Walk.breaks_a_rule(self, turn: Turn, to: Ground, turns: [Turn]) -> Bool {
+  name = to.paddock.name
+  if @made.any(move => move.paddock == name) { return true }
+  if turn.home != name {
+    if not to.is_ready() { return true }
+    if @merged.has(name) and turns.any(other => other.home == name and @is_settled(other)) {
+      return true
+    }
+  }
+
+  to.feed() < turn.need and @grounds.any(ground => {
+    ground.is_ready()
+      and ground.feed() > to.feed()
+      and @made.all(move => move.paddock != ground.paddock.name)
+  })
 }
 
 // Checks the choice against README.md's "How paddocks are chosen".
 fn Walk.check_choice(self, turn: Turn, turns: [Turn]) {
+  if @is_sent(turn) { return }
   place = turn.stay.paddock?.name
   if @is_settled(turn) {
     expect place == turn.home
@@ -259,7 +315,7 @@ fn Walk.check_choice(self, turn: Turn, turns: [Turn]) {
     is_home = turn.home == ground.paddock.name
     is_taken = turns.any(other => {
       other.stay.paddock?.name == ground.paddock.name
-        and (@is_settled(other) or other.need >= turn.need)
+        and (@is_sent(other) or @is_settled(other) or other.need >= turn.need)
     })
 
     if is_taken or not (is_home or ground.is_ready()) { continue }
@@ -271,12 +327,13 @@ fn Walk.check_choice(self, turn: Turn, turns: [Turn]) {
 }
 
 // Whichever paddock a merge picks, no animal is moved or goes hungry while the one that it was fed
-// in yesterday could feed its whole herd. Only a split or `max_stay` may turn it out.
+// in yesterday could feed its whole herd. Only a split, `max_stay` or a move may turn it out.
 fn Walk.check_none_turned_out(self, animals: [Animal], turns: [Turn], day: Int) {
   for at, animal in animals {
     behind = @fed_in[at] else continue
     turn = turns.first_where(other => other.stay.herd == animal.herd) else panic("it has no stay")
     if @ground(behind).feed() < turn.need or @ground(behind).is_used_up() { continue }
+    if @is_sent(turn) or (@is_moved_on(turn) and animal.joined_on != day) { continue }
     expect turn.stay.first_day < april(day) or not turn.stay.is_move
     expect turn.stay.paddock is some(grazed) and @ground(grazed.name).feed() >= turn.need
   }
@@ -331,8 +388,15 @@ fn is_idle(ground: Ground, stays: [Stay]) -> Bool {
   stays.all(stay => stay.paddock?.name != ground.paddock.name)
 }
 
+fn shows(stay: Stay, move: Move) -> Bool {
+  stay.herd == move.herd
+    and stay.first_day <= move.date <= stay.last_day
+    and stay.paddock is some(grazed)
+    and grazed.name == move.paddock
+}
+
 test "a rancher who follows the plan finds that it keeps every rule" (seed: u64) {
-  Story { farm, rolls } = random_story(seed)
+  Story { farm, rolls } = each(random_story(seed), story_with_moves(seed))
   result = plan(farm)
   all_stays = result.stays()
   places = farm.herds.flat_map(herd => List.filled(herd.head, herd.paddock))
@@ -350,6 +414,7 @@ test "a rancher who follows the plan finds that it keeps every rule" (seed: u64)
     walk.move_animals(day, rolls[day], stays)
 
     turns = stays.map(stay => walk.turn_of(stay, rolls[day]))
+    walk.check_moves(farm.moves.filter(move => move.date == april(day)), turns)
     for turn in turns { walk.check_choice(turn, turns) }
     if not due.any(regrouping => regrouping is :split(_)) {
       walk.check_none_turned_out(rolls[day], turns, day)
@@ -375,7 +440,24 @@ test "a rancher who follows the plan finds that it keeps every rule" (seed: u64)
     }
   }
 
+  missing = farm.moves.filter(move => not all_stays.any(stay => shows(stay, move)))
+  expect result.left_out.map(entry => entry.move) == missing.sorted_by(move => move.date)
   expect result.shortfalls() == walk.shortfalls
   expect all_stays.sum(stay => stay.eaten) + walk.shortfalls.sum(shortfall => shortfall.short)
     == rolls[0].sum(animal => animal.appetite) * day_count
+}
+
+test "a move changes nothing before its date, and nothing at all if it's left out" (seed: u64) {
+  farm = story_with_moves(seed).farm
+  asked = plan(farm)
+  for move in farm.moves {
+    without = plan(Farm { ..farm, moves: farm.moves.filter(other => other != move) })
+    if asked.left_out.any(entry => entry.move == move) {
+      expect without.pasture.rations == asked.pasture.rations
+      expect without.left_out == asked.left_out.filter(entry => entry.move != move)
+    } else {
+      earlier = asked.pasture.rations.count(ration => april(ration.day + 1) < move.date)
+      expect without.pasture.rations[..earlier] == asked.pasture.rations[..earlier]
+    }
+  }
 }
