@@ -62,6 +62,12 @@ pub fn obstacle(
 ) -> LeftOutReason? {
   proved require pasture.has_started(day)
 
+  // Nothing else stops a move.
+  claim (result is none)
+    == (pasture.can_send(herd, takeovers.stands_for(herd.id), day, to)
+      and (pasture.keeps_place(to, takeovers.stands_for(herd.id), day)
+        or not feeds_merged_herd(pasture, to, waiting, takeovers, day)))
+
   stands_for = takeovers.stands_for(herd.id)
   if not pasture.may_stay(to, stands_for, day)
       and why_closed(pasture, to, waiting, takeovers, day) is some(reason) {
@@ -89,6 +95,9 @@ fn why_closed(
 ) -> LeftOutReason? {
   proved require pasture.has_started(day)
 
+  claim (result is none)
+    == (pasture.is_ready(at, day) and not feeds_merged_herd(pasture, at, waiting, takeovers, day))
+
   if pasture.has_recovered(at, day) {
     // With no rest days, it can be ready with a herd in it, which then has to make way. But one
     // that has just been merged gave up its other paddocks for this one, and a merge mustn't turn
@@ -109,6 +118,22 @@ fn why_closed(
     :max_stay_reached
   } else {
     :not_recovered
+  }
+}
+
+// One of the herds took the paddock over this morning, and has a whole day's feed there.
+spec fn feeds_merged_herd(
+  pasture: Pasture,
+  at: Int,
+  herds: [Herd],
+  takeovers: Takeovers,
+  day: Day,
+) -> Bool {
+  any herd in herds {
+    part = takeovers.stands_for(herd.id)
+    part != herd.id
+      and pasture.keeps_place(at, part, day)
+      and pasture.grams_offered(at, part, day) >= herd.animals.exact_grams()
   }
 }
 

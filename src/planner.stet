@@ -8,7 +8,7 @@ import ./moves { LeftOutMove, LeftOutReason, Order, checked_orders, obstacle }
 import ./opening {
   Opening, grams_of, has_all_animals, has_all_paddocks, head_of, is_consistent, is_countable,
 }
-import ./pasture { Pasture, Ration, is_due, last_day_of }
+import ./pasture { Pasture, Ration, accounts_for, is_due, last_day_of }
 import ./plans { Plan }
 import ./rolls { Tally, due_on, roll_on }
 import ./takeovers { Takeovers, is_as_well_placed }
@@ -21,13 +21,14 @@ pub fn plan(farm: Farm) -> Plan {
   claim if succeeds { is_consistent(farm) }
   claim if fails and is_consistent(farm) {
     fails FarmError.bad_regrouping(_, _)
+      or fails FarmError.bad_move(_, _)
       or fails FarmError.too_much_demand
       or fails FarmError.too_much_forage(_)
   }
 
   // A farm is only called too large if it is.
   claim if fails and is_consistent(farm) and is_countable(farm) {
-    fails FarmError.bad_regrouping(_, _)
+    fails FarmError.bad_regrouping(_, _) or fails FarmError.bad_move(_, _)
   }
 
   // Pasture's rules are about this farm's paddocks.
@@ -258,7 +259,13 @@ fn feed_all(
 
   first_ration = pasture.rations.size
   var waiting = copy herds.all, blocked = List<(Order, LeftOutReason)>()
+  spec dawn = pasture.rations
+  spec var sent = herds.all[..0]
   for order in orders {
+    invariant pasture.fields == old pasture.fields and pasture.has_started(today)
+    invariant is_permutation(sent + waiting, herds.all)
+    invariant has_fed(dawn, pasture.rations, sent, herds, takeovers, today)
+
     at = waiting.find_where(herd => herd.name == order.move.herd)
       else panic("each order is for a different herd of this morning")
     if obstacle(pasture, waiting[at], order.field, waiting, takeovers, today) is some(reason) {
@@ -266,49 +273,53 @@ fn feed_all(
       continue
     }
 
+    proof is_waiting(sent, waiting, at, herds)
     herd = waiting.remove(at)
+    spec earlier = pasture.rations
+    proof is_next(dawn, earlier, sent, herd, herds, takeovers, today)
     pasture.feed(herd, takeovers.stands_for(herd.id), today, order.field, is_sent: true)
+    proof one_more_fed(dawn, earlier, pasture.rations, sent, herd, herds, takeovers, today)
+    spec sent = sent + [herd]
   }
 
   // Of the rest, herds that needn't move go first, so that nobody takes their paddock. Then the
   // hungriest choose, since fewer paddocks can feed them.
-  var turns = waiting.map(herd => {
-    (herd, settled_in(pasture, herd, takeovers.stands_for(herd.id), today) is none)
-  })
+  spec rest = waiting
+  var turns = List<(Herd, Bool)>()
+  for at, herd in take waiting {
+    invariant turns.map(((each, _)) => each) == rest[..at]
+
+    must_move = settled_in(pasture, herd, takeovers.stands_for(herd.id), today) is none
+    turns.push((herd, must_move))
+  }
 
   turns.sort_by(((herd, must_move)) => (must_move, -herd.animals.daily_need()))
   in_order = turns.map(((herd, _)) => herd)
-  prove is_permutation(in_order, herds.all)
-  proof permutation_map(in_order, herds.all, herd => herd.tally())
-  prove in_order.all_distinct(herd => herd.id) and in_order.all_distinct(herd => herd.name)
+  prove is_permutation(in_order, rest)
+  prove is_permutation(sent + in_order, herds.all)
+  proof permutation_map(sent + in_order, herds.all, herd => herd.tally())
   for at, herd in in_order {
-    invariant every ration in pasture.rations {
-      ration.day < today
-        or (ration.day == today and in_order[..at].any(each => each.name == ration.herd_name))
-    }
-
-    invariant every id: HerdId {
-      last_day_of(id, pasture.rations)
-        == if in_order[..at].any(each => each.id == id) {
-          today
-        } else {
-          last_day_of(id, old pasture.rations)
-        }
-    }
-
     invariant pasture.fields == old pasture.fields and pasture.has_started(today)
-    invariant adds_takeovers(old pasture.rations, pasture.rations, herds, takeovers, today)
-    invariant adds_herds(old pasture.rations, pasture.rations, in_order[..at], today)
-    invariant every day: Int {
-      fed_on(pasture.rations, day)
-        == fed_on(old pasture.rations, day)
-          + if day == today { in_order[..at].map(each => each.tally()) } else { [] }
-    }
+    invariant has_fed(dawn, pasture.rations, sent + in_order[..at], herds, takeovers, today)
 
+    proof is_waiting(sent, in_order, at, herds)
+    spec earlier = pasture.rations
+    proof is_next(dawn, earlier, sent + in_order[..at], herd, herds, takeovers, today)
     stands_for = takeovers.stands_for(herd.id)
     choice = settled_in(pasture, herd, stands_for, today)
       else best_paddock(pasture, herd, stands_for, today)
     pasture.feed(herd, stands_for, today, choice)
+    proof one_more_fed(
+      dawn,
+      earlier,
+      pasture.rations,
+      sent + in_order[..at],
+      herd,
+      herds,
+      takeovers,
+      today,
+    )
+    prove sent + in_order[..at + 1] == sent + in_order[..at] + [herd]
   }
 
   // A herd that couldn't be sent may have ended up there anyway, once the others had chosen.

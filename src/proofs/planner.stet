@@ -1,4 +1,4 @@
-// Why `regroup_all` keeps its claims.
+// Why `regroup_all` and `feed_all` keep their claims.
 part of planner
 
 // A merge's parts become the one new herd, and are gone. Every other herd carries on as itself.
@@ -56,4 +56,80 @@ proof fn still_best_homes(
   }
 
   claim keeps_best_homes(dawn, done + [regrouping], after, later, pasture, today)
+}
+
+// Since `dawn`, the record has gained today's ration for each of the herds in `fed`, and no other.
+spec fn has_fed(
+  dawn: [Ration],
+  rations: [Ration],
+  fed: [Herd],
+  herds: Herds,
+  takeovers: Takeovers,
+  today: Day,
+) -> Bool {
+  (every ration in rations {
+    ration.day < today or (ration.day == today and fed.any(each => each.name == ration.herd_name))
+  })
+    and (every id: HerdId {
+      last_day_of(id, rations)
+        == if fed.any(each => each.id == id) { today } else { last_day_of(id, dawn) }
+    })
+    and adds_takeovers(dawn, rations, herds, takeovers, today)
+    and adds_herds(dawn, rations, fed, today)
+    and every day: Int {
+      fed_on(rations, day)
+        == fed_on(dawn, day) + if day == today { fed.map(each => each.tally()) } else { [] }
+    }
+}
+
+// A herd that's waiting isn't one that was sent, or one that's ahead of it.
+proof fn is_waiting(sent: [Herd], waiting: [Herd], at: Int, herds: Herds) {
+  require is_permutation(sent + waiting, herds.all), 0 <= at < waiting.size
+
+  claim is_unfed(waiting[at], sent, herds) and is_unfed(waiting[at], sent + waiting[..at], herds)
+
+  all = sent + waiting
+  prove all.all_distinct(herd => herd.id) and all.all_distinct(herd => herd.name)
+  prove all[sent.size + at] == waiting[at] and all[..sent.size + at] == sent + waiting[..at]
+  prove all[..sent.size] == sent
+}
+
+spec fn is_unfed(herd: Herd, fed: [Herd], herds: Herds) -> Bool {
+  herds.all.has(herd) and every other in fed {
+    herds.all.has(other) and other.id != herd.id and other.name != herd.name
+  }
+}
+
+proof fn is_next(
+  dawn: [Ration],
+  rations: [Ration],
+  fed: [Herd],
+  herd: Herd,
+  herds: Herds,
+  takeovers: Takeovers,
+  today: Day,
+) {
+  require is_up_to_date(dawn, herds, today), can_take_over(dawn, herds, takeovers, today)
+  require has_fed(dawn, rations, fed, herds, takeovers, today), is_unfed(herd, fed, herds)
+
+  claim is_due(rations, herd.id, takeovers.stands_for(herd.id), herd.name, today)
+}
+
+proof fn one_more_fed(
+  dawn: [Ration],
+  earlier: [Ration],
+  rations: [Ration],
+  fed: [Herd],
+  herd: Herd,
+  herds: Herds,
+  takeovers: Takeovers,
+  today: Day,
+) {
+  require has_fed(dawn, earlier, fed, herds, takeovers, today), herds.all.has(herd)
+  require rations.last() is some(ration)
+    and rations == earlier + [ration]
+    and accounts_for(ration, herd, today)
+    and ration.stands_for == takeovers.stands_for(herd.id)
+
+  claim has_fed(dawn, rations, fed + [herd], herds, takeovers, today)
 }
