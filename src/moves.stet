@@ -3,6 +3,7 @@ import ./farm { FarmError, Move }
 import ./grass { Field }
 import ./herds { Herd, Herds }
 import ./pasture { Pasture, Ration }
+import ./rolls { Roll }
 import ./takeovers { Takeovers }
 import ./units { Day, Name }
 
@@ -32,8 +33,19 @@ pub data Order { move: Move, field: Size }
 
 // Checks one morning's moves, against the herds as they stand after its regroupings.
 pub fn checked_orders(due: [Move], herds: Herds, fields: [Field]) -> List<Order> {
+  spec names = fields.map(field => field.name)
+
+  claim succeeds or fails FarmError.bad_move(_, _)
+  claim succeeds == are_possible(due, herds.roll(), names)
+  claim if succeeds {
+    result.map(order => order.move) == due and are_placed(result, fields)
+  }
+
   var orders = List<Order>()
   for at, move in due {
+    invariant are_possible(due[..at], herds.roll(), names)
+    invariant orders.map(order => order.move) == due[..at] and are_placed(orders, fields)
+
     field = fields.find_where(each => each.name == move.paddock)
       else fail FarmError.bad_move(move.date, :unknown_paddock(move.paddock))
     if not herds.all.any(herd => herd.name == move.herd) {
@@ -48,6 +60,30 @@ pub fn checked_orders(due: [Move], herds: Herds, fields: [Field]) -> List<Order>
   }
 
   orders
+}
+
+// Each names a paddock, and a herd that no other does.
+pub spec fn are_possible(moves: [Move], roll: Roll, paddocks: [Name]) -> Bool {
+  moves.all_distinct(move => move.herd) and every move in moves {
+    paddocks.any(name => name == move.paddock) and roll.herds.any(herd => herd.name == move.herd)
+  }
+}
+
+pub spec fn are_placed(orders: [Order], fields: [Field]) -> Bool {
+  every order in orders {
+    order.field < fields.size and fields[order.field].name == order.move.paddock
+  }
+}
+
+// On that day, the record has the move's herd in its paddock.
+pub spec fn is_made(move: Move, day: Int, fields: [Field], rations: [Ration]) -> Bool {
+  any ration in rations { ration.day == day and obeys(ration, move, fields) }
+}
+
+pub spec fn obeys(ration: Ration, move: Move, fields: [Field]) -> Bool {
+  :paddock(visit) = ration.place else return false
+  field = fields.get(visit.field) else return false
+  ration.herd_name == move.herd and field.name == move.paddock
 }
 
 // Why the herd can't be sent to this paddock, or none if it can. `waiting` has the herds that have
@@ -137,9 +173,46 @@ spec fn feeds_merged_herd(
   }
 }
 
-// Whether the herd is in the paddock that it was sent to, in these rations of one day.
-pub fn Order.is_met(self, rations: [Ration]) -> Bool {
-  rations.any(ration => {
-    ration.herd_name == @move.herd and ration.place is :paddock(visit) and visit.field == @field
-  })
+// Those whose herd isn't in their paddock, in these rations of one day.
+pub fn unmet(blocked: [(Order, LeftOutReason)], rations: [Ration]) -> List<LeftOutMove> {
+  claim lists_unmet(result, blocked, rations)
+
+  var left_out = List<LeftOutMove>()
+  for at, (order, reason) in blocked {
+    invariant lists_unmet(left_out, blocked[..at], rations)
+
+    is_there = rations.any(ration => {
+      ration.place is :paddock(visit)
+        and visit.field == order.field
+        and ration.herd_name == order.move.herd
+    })
+
+    prove is_there == is_met(order, rations)
+    if not is_there { left_out.push(LeftOutMove { move: order.move, reason }) }
+  }
+
+  left_out
+}
+
+pub spec fn lists_unmet(
+  left_out: [LeftOutMove],
+  blocked: [(Order, LeftOutReason)],
+  rations: [Ration],
+) -> Bool {
+  every move: Move {
+    is_listed(move, left_out)
+      == any entry in blocked { entry.0.move == move and not is_met(entry.0, rations) }
+  }
+}
+
+pub spec fn is_met(order: Order, rations: [Ration]) -> Bool {
+  any ration in rations {
+    ration.herd_name == order.move.herd
+      and ration.place is :paddock(visit)
+      and visit.field == order.field
+  }
+}
+
+pub spec fn is_listed(move: Move, left_out: [LeftOutMove]) -> Bool {
+  any entry in left_out { entry.move == move }
 }

@@ -1,10 +1,14 @@
 // Decides where each herd goes, one day at a time.
-part proofs/planner
+part proofs/planner, proofs/answers
 
 import time
-import ./farm { Farm, FarmError }
+import ./farm { Farm, FarmError, Move }
+import ./grass { Field }
 import ./herds { Herd, HerdId, Herds, Regrouping }
-import ./moves { LeftOutMove, LeftOutReason, Order, checked_orders, obstacle }
+import ./moves {
+  LeftOutMove, LeftOutReason, Order, are_placed, are_possible, checked_orders, is_listed, is_made,
+  is_met, lists_unmet, obeys, obstacle, unmet,
+}
 import ./opening {
   Opening, grams_of, has_all_animals, has_all_paddocks, head_of, is_consistent, is_countable,
 }
@@ -45,14 +49,34 @@ pub fn plan(farm: Farm) -> Plan {
   // A herd only stands for itself, or for one that was merged into it that morning.
   claim if succeeds { stand_for_parts(result.pasture.rations, farm) }
 
+  // Each move is either in the plan or listed as left out, and never both.
+  claim if succeeds {
+    answers_moves(result.pasture.fields, result.pasture.rations, result.left_out, farm)
+  }
+
+  // A herd only counts as sent on the date of a move, and to that move's paddock.
+  claim if succeeds {
+    sends_as_asked(result.pasture.fields, result.pasture.rations, farm)
+  }
+
+  // A move is only checked if it's within the plan's dates, and only refused if it has a mistake.
+  claim if succeeds { has_possible_moves(farm, day_count) }
+  claim if is_consistent(farm) and fails FarmError.bad_move(_, _) {
+    not has_possible_moves(farm, day_count)
+  }
+
   opening = Opening(farm)
   regroupings = farm.regroupings.group_by(regrouping => farm.day_of(regrouping.date()))
-  moves_by_day = farm.moves.group_by(move => farm.day_of(move.date))
+  moves_by_day = group_moves(farm)
   var pasture = Pasture(opening.fields), herds = opening.herds, left_out = List<LeftOutMove>()
   for day in 0..farm.day_count() {
     invariant has_all_paddocks(pasture.fields, farm) and has_all_animals(herds, farm)
     invariant herds.roll() == roll_on(farm, day - 1) and pasture.can_start(day)
     invariant stand_for_parts(pasture.rations, farm)
+
+    invariant answers_moves_before(pasture.fields, pasture.rations, left_out, farm, day)
+    invariant sends_as_asked(pasture.fields, pasture.rations, farm)
+    invariant has_possible_moves(farm, day)
 
     // The record is complete up to last night.
     invariant covers(pasture.rations, farm, day)
@@ -71,14 +95,67 @@ pub fn plan(farm: Farm) -> Plan {
       is_part_of(takeovers.stands_for(herd.id), herd.id, farm, day)
     }
 
+    prove pasture.fields.map(field => field.name) == farm.paddocks.map(paddock => paddock.name)
     var orders = List<Order>()
     if moves_by_day.get(day) is some(due) { orders = checked_orders(due, herds, pasture.fields) }
-    left_out.append(feed_all(edit pasture, herds, takeovers, orders, day))
+    prove orders.map(order => order.move) == moves_on(farm, day)
+    spec dawn = pasture.rations
+    missed = feed_all(edit pasture, herds, takeovers, orders, day)
+    proof one_more_morning(
+      farm, day, orders, pasture.fields, dawn, pasture.rations, left_out, missed,
+    )
+    left_out.append(missed)
   }
 
+  late = late_moves(farm)
+  proof all_answered(farm, pasture.fields, pasture.rations, left_out, late)
+  Plan { start: farm.start, pasture, left_out: left_out + late }
+}
+
+fn group_moves(farm: Farm) -> Map<Day, List<Move>> {
+  claim every day: Day {
+    if result.get(day) is some(due) {
+      due == moves_on(farm, day)
+    } else {
+      moves_on(farm, day).size == 0
+    }
+  }
+
+  farm.moves.group_by(move => farm.day_of(move.date))
+}
+
+fn late_moves(farm: Farm) -> List<LeftOutMove> {
+  claim lists_late_moves(result, farm)
+
   late = farm.moves.filter(move => move.date > farm.end).sorted_by(move => move.date)
-  left_out.append(late.map(move => LeftOutMove { move, reason: :after_end }))
-  Plan { start: farm.start, pasture, left_out }
+  late.map(move => LeftOutMove { move, reason: :after_end })
+}
+
+spec fn moves_on(farm: Farm, day: Int) -> [Move] {
+  farm.moves.filter(move => time.days_between(farm.start, move.date) == day)
+}
+
+spec fn answers_moves(
+  fields: [Field],
+  rations: [Ration],
+  left_out: [LeftOutMove],
+  farm: Farm,
+) -> Bool {
+  every move: Move {
+    day = time.days_between(farm.start, move.date)
+    is_listed(move, left_out) == (farm.moves.has(move) and not is_made(move, day, fields, rations))
+  }
+}
+
+spec fn sends_as_asked(fields: [Field], rations: [Ration], farm: Farm) -> Bool {
+  every ration in rations {
+    not ration.is_sent or any move in moves_on(farm, ration.day) { obeys(ration, move, fields) }
+  }
+}
+
+spec fn has_possible_moves(farm: Farm, day_count: Int) -> Bool {
+  names = farm.paddocks.map(paddock => paddock.name)
+  every day in 0..day_count { are_possible(moves_on(farm, day), roll_on(farm, day), names) }
 }
 
 spec fn stand_for_parts(rations: [Ration], farm: Farm) -> Bool {
@@ -246,7 +323,10 @@ fn feed_all(
 ) -> List<LeftOutMove> {
   proved require pasture.has_started(today) and is_up_to_date(pasture.rations, herds, today)
   proved require can_take_over(pasture.rations, herds, takeovers, today)
+  proved require are_placed(orders, pasture.fields)
 
+  claim answers_orders(pasture.fields, pasture.rations, result, orders, today)
+  claim adds_orders(pasture.fields, old pasture.rations, pasture.rations, orders, today)
   claim is_up_to_date(pasture.rations, herds, today + 1)
   claim adds_takeovers(old pasture.rations, pasture.rations, herds, takeovers, today)
   claim pasture.fields == old pasture.fields and pasture.has_started(today)
@@ -261,7 +341,9 @@ fn feed_all(
   var waiting = copy herds.all, blocked = List<(Order, LeftOutReason)>()
   spec dawn = pasture.rations
   spec var sent = herds.all[..0]
-  for order in orders {
+  for count, order in orders {
+    invariant has_tried(pasture.fields, pasture.rations, blocked, orders[..count], today)
+    invariant adds_orders(pasture.fields, dawn, pasture.rations, orders, today)
     invariant pasture.fields == old pasture.fields and pasture.has_started(today)
     invariant is_permutation(sent + waiting, herds.all)
     invariant has_fed(dawn, pasture.rations, sent, herds, takeovers, today)
@@ -299,6 +381,8 @@ fn feed_all(
   prove is_permutation(sent + in_order, herds.all)
   proof permutation_map(sent + in_order, herds.all, herd => herd.tally())
   for at, herd in in_order {
+    invariant has_tried(pasture.fields, pasture.rations, blocked, orders, today)
+    invariant adds_orders(pasture.fields, dawn, pasture.rations, orders, today)
     invariant pasture.fields == old pasture.fields and pasture.has_started(today)
     invariant has_fed(dawn, pasture.rations, sent + in_order[..at], herds, takeovers, today)
 
@@ -323,8 +407,9 @@ fn feed_all(
   }
 
   // A herd that couldn't be sent may have ended up there anyway, once the others had chosen.
-  blocked.retain(((order, _)) => not order.is_met(pasture.rations[first_ration..]))
-  blocked.map(((order, reason)) => LeftOutMove { move: order.move, reason })
+  left_out = unmet(blocked, pasture.rations[first_ration..])
+  proof all_tried(pasture.fields, dawn, pasture.rations, blocked, left_out, orders, today)
+  left_out
 }
 
 spec fn adds_takeovers(
