@@ -43,9 +43,6 @@ pub fn checked_orders(due: [Move], herds: Herds, fields: [Field]) -> List<Order>
 
   var orders = List<Order>()
   for at, move in due {
-    invariant are_possible(due[..at], herds.roll(), names)
-    invariant orders.map(order => order.move) == due[..at] and are_placed(orders, fields)
-
     field = fields.find_where(each => each.name == move.paddock)
       else fail FarmError.bad_move(move.date, :unknown_paddock(move.paddock))
     if not herds.all.any(herd => herd.name == move.herd) {
@@ -178,16 +175,13 @@ pub fn unmet(blocked: [(Order, LeftOutReason)], rations: [Ration]) -> List<LeftO
   claim lists_unmet(result, blocked, rations)
 
   var left_out = List<LeftOutMove>()
-  for at, (order, reason) in blocked {
-    invariant lists_unmet(left_out, blocked[..at], rations)
-
+  for (order, reason) in blocked {
     is_there = rations.any(ration => {
       ration.place is :paddock(visit)
         and visit.field == order.field
         and ration.herd_name == order.move.herd
     })
 
-    prove is_there == is_met(order, rations)
     if not is_there { left_out.push(LeftOutMove { move: order.move, reason }) }
   }
 

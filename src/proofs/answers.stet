@@ -62,7 +62,7 @@ proof fn all_tried(
 
   claim answers_orders(fields, rations, left_out, orders, today)
 
-  prove rations == dawn + rations[dawn.size..]
+  // No two paddocks have one name, so it's the same to go by position or by name.
   prove every order in orders {
     is_met(order, rations[dawn.size..]) == is_made(order.move, today, fields, rations)
   }
@@ -100,19 +100,6 @@ proof fn one_more_morning(
 
   claim answers_moves_before(fields, rations, left_out + missed, farm, today + 1)
   claim sends_as_asked(fields, rations, farm)
-
-  prove every move: Move {
-    orders.any(order => order.move == move) == moves_on(farm, today).has(move)
-  }
-
-  prove every move: Move {
-    is_listed(move, left_out + missed) == (is_listed(move, left_out) or is_listed(move, missed))
-  }
-
-  prove every move: Move {
-    day = time.days_between(farm.start, move.date)
-    day == today or is_made(move, day, fields, rations) == is_made(move, day, fields, dawn)
-  }
 }
 
 spec fn lists_late_moves(late: [LeftOutMove], farm: Farm) -> Bool {

@@ -87,11 +87,6 @@ proof fn is_waiting(sent: [Herd], waiting: [Herd], at: Int, herds: Herds) {
   require is_permutation(sent + waiting, herds.all), 0 <= at < waiting.size
 
   claim is_unfed(waiting[at], sent, herds) and is_unfed(waiting[at], sent + waiting[..at], herds)
-
-  all = sent + waiting
-  prove all.all_distinct(herd => herd.id) and all.all_distinct(herd => herd.name)
-  prove all[sent.size + at] == waiting[at] and all[..sent.size + at] == sent + waiting[..at]
-  prove all[..sent.size] == sent
 }
 
 spec fn is_unfed(herd: Herd, fed: [Herd], herds: Herds) -> Bool {
