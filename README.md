@@ -38,8 +38,9 @@ The yard is wherever you hold and feed animals off the pasture, and a shortfall 
 you'd have to bring in. The command exits with 0 if every herd is fed, 1 if one runs short, 2 for a
 mistake in the farm file or the arguments, and 3 if the plan couldn't be written.
 
-A regrouping that's dated after the end is left out of the plan. The command warns of each one on
-standard error, which doesn't change its exit code. The library prints nothing.
+A regrouping that's dated after the end is left out of the plan, and so is a move that can't be made.
+The command warns of each one on standard error, which doesn't change its exit code. The library
+prints nothing.
 
 ## The farm file
 
@@ -86,6 +87,7 @@ This is examples/farm.json.
 | `head`, `appetite` | How many animals, and the kg that each eats in a day, to 3 places |
 | `paddock` | Optional. Where a herd is already grazing |
 | `since` | Optional, and only with `paddock`. The first date that the herd grazed there, which has to be before the start |
+| `moves` | Optional. See [Sending a herd to a paddock](#sending-a-herd-to-a-paddock) |
 
 Regroupings are optional. They happen in the morning, and those with the same date go in the order
 that they're listed.
@@ -163,12 +165,62 @@ The herds are 780 kg short in all.
   the herd has to leave, even for the yard, and brings no paddock to a merge. The count begins at
   `since`, or without that at the start, and begins again with the next grazing.
 
+## Sending a herd to a paddock
+
+This is examples/moves.json. The cows go to Pen for the vet, but can't go back to Creek the next day.
+
+```json
+{
+  "start": "2027-05-01",
+  "end": "2027-05-06",
+  "paddocks": [
+    {"name": "Creek", "area": 1, "forage": 5000, "growth": 0, "rest_days": 30, "regrowth": 0},
+    {"name": "Ridge", "area": 1, "forage": 3000, "growth": 0, "rest_days": 30, "regrowth": 0},
+    {"name": "Pen", "area": 1, "forage": 250, "growth": 0, "rest_days": 30, "regrowth": 0}
+  ],
+  "herds": [{"name": "Cows", "head": 10, "appetite": 10, "paddock": "Creek"}],
+  "moves": [
+    {"date": "2027-05-03", "herd": "Cows", "paddock": "Pen"},
+    {"date": "2027-05-04", "herd": "Cows", "paddock": "Creek"}
+  ]
+}
+```
+
+```
+paddocks: warning: the move of "Cows" to "Creek" on 2027-05-04 was left out, because the paddock hasn't recovered
+Moves, with the kg of forage in the paddock before and after each stay:
+
+From        To          Days  Herd  Head  Move            Before  After
+2027-05-01  2027-05-02     2  Cows    10  stays in Creek   5,000  4,800
+2027-05-03  2027-05-04     2  Cows    10  to Pen             250     50
+2027-05-05  2027-05-06     2  Cows    10  to Ridge         3,000  2,800
+
+No herd runs short.
+```
+
+That morning, after the regroupings, the herd that then has that exact name goes to that paddock, even
+if its own still has feed or another ranks higher. One that's already there carries on. From the next
+morning, it stays or moves on as usual. The list needn't be in date order, and moves on one date go in
+the order listed.
+
+A farm is refused if a move is before the start, names no paddock or no herd of that morning, or is the
+second for one herd on one date. A move is left out, and the plan is as it would be without it, for
+these reasons:
+
+| Reason | When its turn comes |
+|-|-|
+| `after_end` | It's dated after the end, and so isn't checked at all |
+| `occupied` | Another herd is in the paddock. But if that needs no rest and is ready, the other herd makes way, unless it was sent there that morning, or has just merged and has a whole day's feed there |
+| `not_recovered` | The paddock lacks its rest days or its regrowth, and isn't one that the herd may stay in |
+| `max_stay_reached` | The paddock reached its `max_stay` the day before |
+| `too_little_feed` | The herd would run short there, while an empty paddock is ready and has more |
+
 ## How paddocks are chosen
 
-A herd stays while its paddock has a whole day's feed, up to `max_stay`. Herds that have to move
-choose in turn, hungriest first. Each takes the ready paddock with the most forage per hectare, of
-those that can feed it for a day. If none can, it goes or stays wherever it gets the most, and failing
-that waits in the yard.
+Your moves are made first. Any other herd stays while its paddock has a whole day's feed, up to
+`max_stay`. Herds that have to move choose in turn, hungriest first. Each takes the ready paddock with
+the most forage per hectare, of those that can feed it for a day. If none can, it goes or stays
+wherever it gets the most, and failing that waits in the yard.
 
 The planner doesn't look ahead, so a cleverer rotation may run short less often. Without `seasons` and
 `max_forage`, grass grows evenly for ever, so a long plan can hide a real shortfall.
@@ -178,8 +230,9 @@ The planner doesn't look ahead, so a cleverer rotation may run short less often.
 Add this folder to your project with `stet add DIR ranch/paddocks`, and write `import ranch/paddocks`.
 Then call `paddocks.plan` with a `Farm` that you build, or read with `Farm.from_json`. It fails with a
 `FarmError` if the farm has a mistake. The plan has `stays()` and `shortfalls()`, in exact kg, and
-`plan.pasture.rations` is the daily record that they come from. `paddocks.render` gives the tables
-that the command prints. paddocks.stet lists all that you can use.
+`plan.pasture.rations` is the daily record that they come from. `plan.left_out` lists each `move` that
+was left out, with its `reason`. `paddocks.render` gives the tables that the command prints.
+paddocks.stet lists all that you can use.
 
 This is examples/ewes.stet. It's inside the library, so its import has no `ranch/`.
 
@@ -243,8 +296,14 @@ These are proved, from the `Farm` that you give `plan` through to `stays()` and 
   seasons let grow. No day's grazing counts on more than its ceiling, or than its starting forage if
   that's more.
 - A herd is only short if nothing is left where it is, and when its turn came, neither a ready
-  paddock nor the one that it could stay in had more.
-- A herd doesn't move if, when its turn comes, it can stay in a paddock that has a whole day's feed.
+  paddock nor, unless you sent it away, the one that it could stay in had more.
+- Unless you send it, a herd doesn't move if, when its turn comes, it can stay in a paddock that has a
+  whole day's feed.
+
+**Your moves**
+
+- A move is listed as left out just when its herd isn't in its paddock on its date. Nothing else is listed.
+- A herd only counts as sent on the date of one of its moves, and in that move's paddock.
 
 **What you read**
 
@@ -261,6 +320,8 @@ These are proved, from the `Farm` that you give `plan` through to `stays()` and 
   looks like another's or the yard's, or whose `forage_left` is above `forage` or has no `last_grazed`.
 - So is one whose seasons are out of order, with a `max_forage` below `regrowth`, with a `max_stay`
   and no rest days, or with a `since` that has no `paddock` or isn't before the start.
+- So is one with a move that's before the start, or that's within the plan and names no paddock, no
+  herd of that morning, or a herd that has another move that day.
 - Any other farm is only refused for a regrouping, or for an amount that really is too large to count.
 - The check on a regrouping finds fault just when it can't be done to the herds as they stand.
 
@@ -273,6 +334,10 @@ stop the program and not give a wrong plan. These are only tested:
   tested, end to end, that a merge doesn't turn animals out of a paddock that could feed them all.
 - That a merged herd takes over nothing if no part brings a paddock, so that its first row is a move,
   even to the yard.
+- That a move changes nothing before its date, and nothing at all if it's left out.
+- That moves go first and in the order listed, and that one is only left out for the reason given. The
+  check on a single move is proved to stop it just when the paddock is closed to the herd, feeds a
+  newly merged one, or would leave the herd short while a ready one has more.
 - That nothing overflows in a farm that's accepted.
 - The order of turns, and the ranking of paddocks that would feed a herd equally well. If a paddock
   needs no rest, and is full or needs no regrowth, only that order stops one herd from pushing another
@@ -280,11 +345,11 @@ stop the program and not give a wrong plan. These are only tested:
 - Reading the farm file, which is what refuses a negative percent or a `max_stay` of 0, and printing
   the plan with its day counts and rounding, the messages, the warnings and the exit codes.
 
-One test follows the plans of random farms an animal at a time, and checks every rule and each choice
-of paddock against its own model of the grass. Others read those plans back from the printed tables,
-and try amounts that are close to overflowing. A script plans ten years for 1,000 paddocks and 50
-herds, with and without seasons, ceilings and longest stays, which takes a few seconds in all. Another
-uses the library from a separate project.
+One test follows the plans of random farms an animal at a time, and checks every rule, each move and
+each choice of paddock against its own model of the grass. Others plan them again without each move,
+read plans back from the printed tables, and try amounts that are close to overflowing. A script plans
+ten years for 1,000 paddocks and 50 herds, with and without seasons, ceilings, longest stays and moves,
+which takes a few seconds in all. Another uses the library from a separate project.
 
 The claims stand beside the code, starting with `plan` in src/planner.stet, which `paddocks.plan` just
 calls. src/rolls.stet says which herds a farm should have on each day, src/grass.stet says how much

@@ -43,13 +43,15 @@ def check_plan():
     assert run.returncode == 1, f"the farm is overstocked, so it should run short: {run.stderr}"
 
     paddocks = {paddock["name"]: paddock for paddock in farm["paddocks"]}
-    animal_days, last_grazed, days_in_a_row = 0, {}, {}
+    animal_days, last_grazed, days_in_a_row, grazed = 0, {}, {}, set()
     for row in run.stdout.split("\n\n")[1].splitlines()[1:]:
-        first, last, days, _, head, *move = row.split()
+        first, last, days, herd, head, *move = row.split()
         animal_days += int(days) * int(head)
         if move[-1] == "yard":
             continue
         name = move[-3]
+        first_day = (date.fromisoformat(first) - START).days
+        grazed.update((day(first_day + n), herd, name) for n in range(int(days)))
         if name in last_grazed:
             rested = (date.fromisoformat(first) - last_grazed[name]).days - 1
             assert rested >= REST_DAYS if move[0] == "to" else rested == 0, row
@@ -64,6 +66,12 @@ def check_plan():
 
     assert animal_days == DAYS * HERDS * HEAD
 
+    missing = [move for move in farm.get("moves", []) if tuple(move.values()) not in grazed]
+    warnings = run.stderr.splitlines()
+    assert len(warnings) == len(missing)
+    for move, warning in zip(missing, warnings):
+        assert '"{herd}" to "{paddock}" on {date}'.format(**move) in warning, warning
+
 
 check_plan()
 
@@ -71,5 +79,13 @@ check_plan()
 farm["seasons"] = [{"from": day(n), "percent": abs(n % 365 - 182)} for n in range(-DAYS, DAYS)]
 for n, paddock in enumerate(farm["paddocks"]):
     paddock.update(max_forage=2000, max_stay=2 + n % 5, last_grazed=day(-DAYS))
+
+check_plan()
+
+# And with a move for every herd on every day, most of which can't be made.
+farm["moves"] = [
+    {"date": day(n), "herd": f"H{herd}", "paddock": f"P{(211 * n + 7 * herd) % PADDOCKS}"}
+    for n in range(DAYS) for herd in range(HERDS)
+]
 
 check_plan()

@@ -5,6 +5,8 @@ const example_farm: Str = embed "../../examples/farm.json"
 const example_plan: Str = embed "../../examples/plan.txt"
 const season_farm: Str = embed "../../examples/season.json"
 const season_plan: Str = embed "../../examples/season.txt"
+const moves_farm: Str = embed "../../examples/moves.json"
+const moves_plan: Str = embed "../../examples/moves.txt"
 
 fn expect_run(farm_file: Str, expected: CommandResult) {
   scenarios.run(main, autostart: false, files: [("farm.json", farm_file)], () => {
@@ -28,6 +30,11 @@ test "a plan with a shortfall is printed in full, and exits with 1" with scenari
 
 test "a whole season is planned as README.md shows" with scenarios {
   expect_run(season_farm, CommandResult { exit_code: 1, stdout: season_plan })
+}
+
+test "moves are planned as README.md shows" with scenarios {
+  stderr = move_warning("05-04", "Cows", "Creek", "the paddock hasn't recovered")
+  expect_run(moves_farm, CommandResult { stdout: moves_plan, stderr })
 }
 
 test "a plan that feeds every herd exits with 0" with scenarios {
@@ -67,7 +74,7 @@ test "a mistake in the farm is named, and exits with 2" with scenarios {
 }
 
 test "a damaged file is planned or refused, without a panic" (position: u16, new_byte: u8?) {
-  var input = copy each(example_farm, season_farm).bytes
+  var input = copy each(example_farm, season_farm, moves_farm).bytes
   index = Int(position) % input.size
   if new_byte is some(byte) { input[index] = byte } else { input.truncate(index) }
   _ = paddocks.plan(Farm.from_json(input)) catch _ { return }
