@@ -51,3 +51,53 @@ costliest come first. The owner has since had 1, 2, 3 and 6 changed, and settled
    alternative is to refuse names that differ only in spaces or case.
 7. **A new herd's first row says "to", even if its animals were already there.** Animals that are
    split off or merged in the yard get a row that says "to the yard". The alternative is "stays in".
+
+## 2027-01-06, after seasons and moves
+
+**Tried.** I compared the command with a day-by-day model on 8,000 random farms that have moves,
+regroupings, seasons, ceilings, longest stays and many ties. Every row, shortfall, warning and exit
+code agreed, but for the bug below. Each farm got the same plan without its left-out moves. I also
+tried mistaken and repeated moves, odd names and dates, the largest percents and day counts, a plan
+that ends in 9999 (1 s), ten years of 2,000 paddocks with their own seasons (5 s), the library from
+another project, and the gaps that README.md and NOTES.md name. No plan grazed a paddock too soon,
+lost an animal or dropped a move without listing it.
+
+The farms below are as in the ticket's cases: May 1 to 6, with `area` 1, `growth` 0, `rest_days` 30 and
+`regrowth` 0, and 10 Cows that eat 10 kg each and start in Creek, which has `forage` 5000.
+
+### Bugs
+
+1. **A move is left out for the sake of a paddock that another herd is in.** Add Home, with `forage`
+   3000 and `rest_days` 0, where 2 Bulls start, and Pen, with `forage` 50. Send Cows to Pen on May 3.
+   README.md and NOTES.md only leave a move out for feed while an *empty* paddock is ready and has
+   more, and none is empty. So Cows should go "to Pen" on May 3 and be 50 kg short that day, with exit 1.
+   That's what happens if Home has `rest_days` 1, or if Bulls are first sent to Home, where they already
+   are. Instead Cows stay in Creek, the exit code is 0, and the warning says that `"Home" is ready and
+   has more`, though Bulls are in Home on all six days. It takes a paddock with no rest days.
+
+### For the owner to decide
+
+The program did what README.md or NOTES.md says in each of these. The costliest come first.
+
+1. **Cows can't be sent to a bare pen for the vet.** With Pen at 99.9 kg, for a need of 100, the move is
+   left out if Ridge is ready and has more. The ticket says that the herd goes "even if another ranks
+   higher". NOTES.md's rule 6 overrides that, but it came from the builder, and not from SPEC.md or a
+   ticket. The alternative is to make the move and report the shortfall.
+2. **Sending one bull to a herd's paddock turns that herd out.** Cows start in Home, which has `forage`
+   3000 and `rest_days` 0, and Bull is sent there from Creek on May 3. Cows spend four days in the yard,
+   400 kg short, and no warning links that to the move. Had Cows merged that morning, the move would be
+   left out instead. The alternative is to leave out any move into an occupied paddock.
+3. **Weaned calves can't stay while the cows leave.** Split Calves from Cows on May 3, and send Cows to
+   Ridge and Calves to Creek. The second move is left out, as Creek "hasn't recovered", though the calves
+   are standing in it, and they go to a paddock that the planner picks. Likewise, a herd that's merged
+   from Cows and a bull in Pen can't be sent to Pen. The alternative is to let a move choose which herd
+   carries on a grazing.
+4. **The order of two moves to different paddocks can decide whether one is made.** On May 1, send Cows
+   to Pen (50 kg) and then 2 new Calves to Ridge, the only other ready paddock. The first is left out
+   because Ridge has more, though Calves take Ridge. Listed the other way round, both are made, and Cows
+   are 550 kg short. The alternative in 1 would settle this too.
+5. **The planner can use up a paddock that a later move needs.** It grazes Pen on May 2 and 3, so the
+   move to Pen on May 5 is left out. The ticket says not to look ahead. The alternative is a paddock
+   that's only ever used by a move.
+6. **A warning can be lost.** If standard error is on a full disk, the command still exits with 0, and
+   nothing in the tables shows that a move was left out. The alternative is exit 3, as for a lost plan.
