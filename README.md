@@ -297,13 +297,15 @@ These are proved, from the `Farm` that you give `plan` through to `stays()` and 
   that's more.
 - A herd is only short if nothing is left where it is, and when its turn came, neither a ready
   paddock nor, unless you sent it away, the one that it could stay in had more.
-- Unless you send it, a herd doesn't move if, when its turn comes, it can stay in a paddock that has a
-  whole day's feed.
+- Unless you send it, a herd stays in a paddock that has a whole day's feed and is still open to it
+  when its turn comes. In a paddock with no rest days, a herd that you send there can take its place.
 
 **Your moves**
 
-- A move is listed as left out just when its herd isn't in its paddock on its date. Nothing else is listed.
-- A herd only counts as sent on the date of one of its moves, and in that move's paddock.
+- Each move is either in the plan, with its herd in its paddock on its date, or in `plan.left_out`,
+  and never both. Nothing else is in that list. That a move is made whenever it can be is only tested.
+- The exceptions under Feed for a herd that you send only apply on the date of its move, and only if
+  it's in the paddock that you named.
 
 **What you read**
 
@@ -335,13 +337,15 @@ stop the program and not give a wrong plan. These are only tested:
 - That a merged herd takes over nothing if no part brings a paddock, so that its first row is a move,
   even to the yard.
 - That a move changes nothing before its date, and nothing at all if it's left out.
-- That moves go first and in the order listed, and that one is only left out for the reason given. The
-  check on a single move is proved to stop it just when the paddock is closed to the herd, feeds a
-  newly merged one, or would leave the herd short while a ready one has more.
+- That moves go first and in the order listed, that `plan` makes each one that passes its check, and
+  that the reason given for any other is right. The check itself is proved to stop a move just when the
+  herd may not graze that paddock, a herd that merged that morning has a day's feed there, or the herd
+  would run short while a ready paddock has more. A paddock with no rest days can count as ready for
+  this even with a herd in it.
 - That nothing overflows in a farm that's accepted.
 - The order of turns, and the ranking of paddocks that would feed a herd equally well. If a paddock
-  needs no rest, and is full or needs no regrowth, only that order stops one herd from pushing another
-  out of it, even a merged herd that has just taken it over.
+  needs no rest, and is full or needs no regrowth, only that order stops a herd that you didn't send
+  from pushing another out of it, even a merged herd that has just taken it over.
 - Reading the farm file, which is what refuses a negative percent or a `max_stay` of 0, and printing
   the plan with its day counts and rounding, the messages, the warnings and the exit codes.
 
