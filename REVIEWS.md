@@ -101,3 +101,48 @@ The program did what README.md or NOTES.md says in each of these. The costliest 
    that's only ever used by a move.
 6. **A warning can be lost.** If standard error is on a full disk, the command still exits with 0, and
    nothing in the tables shows that a move was left out. The alternative is exit 3, as for a lost plan.
+
+## 2027-01-06, where the last review didn't look
+
+**Tried.** The last two reviews used models, so I compared the program with itself, on 5,000 random
+farms with every feature. Each plan agreed with itself when it was ended early, planned again from a
+day in the middle (by `since`, `last_grazed` and `forage_left`), given back as a shuffled list of
+moves, scaled to other areas and appetites, or shifted to other years. Without moves, and then without
+seasons, ceilings and longest stays, each farm printed just what it did before those tickets.
+
+I also tried ties among 600 herds and paddocks, 8,000 herds that are merged, split or renamed (6 s at
+most), 100,000 paddocks (1 s), other encodings and ways to write a number, mistakes inside a regrouping,
+pipes that stall for 40 s, closed outputs, and signals. From another project, I built a farm with every
+field, wrote it as JSON, read it back and got the same plan.
+
+### Bugs
+
+I found no new one. The last review's bug is still there, as no code has changed. A case that looks like
+it is right as it stands: if Creek has `rest_days` 0, a move of Cows from there to Pen (50 kg) is left
+out because `"Creek" is ready and has more`. The move would leave Creek empty, so rule 6 does apply.
+
+### For the owner to decide
+
+The program did what a ticket, README.md or NOTES.md says in each of these. The costliest come first.
+The farms are as in the last review, unless they say otherwise.
+
+1. **One day with the vet can lose a winter's grass.** Plan to July 31, give Creek `forage` 20000 and
+   `regrowth` 800, and add Pen with `forage` 100. Cows are fed throughout. Send them to Pen on May 3, and
+   they spend the other 89 days in the yard, 8,900 kg short. Creek's 19,800 kg are never grazed, since
+   nothing grows on top of them, and a move back on May 4 is left out. The alternative is a visit that
+   doesn't end the herd's grazing. For now, a `max_forage` that Creek is still above reopens it after its
+   rest days.
+2. **Seasons don't come round again.** With the end of examples/season.json changed to 2028-10-31, grass
+   grows at September's 70 percent for 14 months, through a winter and a dry summer, with no warning.
+   The alternative is to repeat the seasons each year, or warn when the last one runs for over a year.
+3. **A merge can pick a paddock that has one day left.** Give Creek `max_stay` 3, start one Bull in Pen
+   with `forage` 4000, and merge them on May 3. They take over Creek for its last day, and then spend
+   three days in the yard, 330 kg short, while Pen rests with 3,980 kg. Merged on May 4, they're all fed.
+   The alternative is to count only the feed that `max_stay` leaves time to eat.
+4. **The library's callers aren't told of a regrouping after the end.** A rename that's dated after the
+   end, even of a herd that doesn't exist, leaves no trace in the `Plan`. Only the command warns of it,
+   though a late move is in `plan.left_out`. The alternative is to list both.
+5. **One paddock can still be listed twice.** "North 1" with a plain space and with a no-break space
+   are two paddocks, and so are "Río" with its accent as one character and as two. Such names can come
+   from pasted text. They print alike, so the plan seems to go from North 1 to North 1 with no rest. The
+   alternative is to ignore those differences too when names are checked.
