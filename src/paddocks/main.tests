@@ -507,19 +507,23 @@ test "since is refused if it isn't before the start, or has no paddock" with sce
   expect_refusal(six_day_farm([creek_for_3_days], [cows]), message)
 }
 
-// Each move is a day of 2027, such as "05-03", a herd and a paddock.
+// Each is a day of 2027, such as "05-03", a herd and a paddock.
+fn sending(moves: [(Str, Str, Str)]) -> Text {
+  listed = moves.map(((day, sent, to)) => {
+    "\{\"date\": \"2027-{day}\", \"herd\": \"{sent}\", \"paddock\": \"{to}\"}"
+  })
+
+  "\"moves\": [{listed.join(", ")}]"
+}
+
 fn farm_with_moves(
   moves: [(Str, Str, Str)],
   pen: Text = paddock("Pen", 1000),
   herds: List<Text> = [herd("Cows", 10, "Creek")],
   regroupings: [Text] = [],
 ) -> Text {
-  listed = moves.map(((day, sent, to)) => {
-    "\{\"date\": \"2027-{day}\", \"herd\": \"{sent}\", \"paddock\": \"{to}\"}"
-  })
-
   fields = [paddock("Creek", 5000), paddock("Ridge", 3000), pen]
-  six_day_farm(fields, herds, regroupings, "\"moves\": [{listed.join(", ")}]")
+  six_day_farm(fields, herds, regroupings, sending(moves))
 }
 
 const sale_and_dams: List<Text> = [
@@ -654,4 +658,24 @@ test "each move that would break a rule gets a warning that says why" with scena
     + move_warning("05-03", "Cows", "Pen", "the paddock hasn't recovered")
     + move_warning("05-06", "Bull", "Creek", "another herd is in the paddock")
   expect_plan(farm, 0, rows, stderr)
+}
+
+fn cows_to_pen(pen: Text) -> Text { farm_with_moves([("05-03", "Cows", "Pen")], pen) }
+
+test "a herd that's sent to a bare pen goes, and its shortfall is reported" with scenarios {
+  forage = each(50, 0)
+  expect_plan(cows_to_pen(paddock("Pen", forage)), 1, [
+    "05-01 05-02 2 Cows 10 stays in Creek 5,000 4,800",
+    "05-03 05-03 1 Cows 10 to Pen {forage} 0",
+    "05-04 05-06 3 Cows 10 to Ridge 3,000 2,700",
+    "05-03 Cows 100 {100 - forage}",
+    "The herds are {100 - forage} kg short in all.",
+  ])
+}
+
+const resting_pen: Text = having(paddock("Pen", 50), `"last_grazed": "2027-04-20"`)
+
+test "a bare pen still has to recover before a herd is sent there" with scenarios {
+  warning = move_warning("05-03", "Cows", "Pen", "the paddock hasn't recovered")
+  expect_plan(cows_to_pen(resting_pen), 0, cows_stay_in_creek, warning)
 }
