@@ -679,3 +679,24 @@ test "a bare pen still has to recover before a herd is sent there" with scenario
   warning = move_warning("05-03", "Cows", "Pen", "the paddock hasn't recovered")
   expect_plan(cows_to_pen(resting_pen), 0, cows_stay_in_creek, warning)
 }
+
+// Cows start in Creek, and Ewes in Home, which needs no rest.
+fn farm_with_home(others: List<Text>, moves: [(Str, Str, Str)], forage: Int = 3000) -> Text {
+  home = paddock("Home", forage).replace(`"rest_days": 30`, `"rest_days": 0`)
+  herds = [herd("Cows", 10, "Creek"), herd("Ewes", 5, "Home")]
+  six_day_farm([paddock("Creek", 5000), home] + others, herds, more: sending(moves))
+}
+
+test "a move isn't left out for the sake of a paddock that another herd is in" with scenarios {
+  expect_plan(farm_with_home([paddock("Pen", 50)], [("05-03", "Cows", "Pen")]), 1, [
+    "05-01 05-02 2 Cows 10 stays in Creek 5,000 4,800",
+    "05-01 05-06 6 Ewes 5 stays in Home 3,000 2,700",
+    "05-03 05-03 1 Cows 10 to Pen 50 0",
+    "05-04 05-06 3 Cows 10 to the yard",
+    "05-03 Cows 100 50",
+    "05-04 Cows 100 100",
+    "05-05 Cows 100 100",
+    "05-06 Cows 100 100",
+    "The herds are 350 kg short in all.",
+  ])
+}
