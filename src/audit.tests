@@ -3,6 +3,7 @@
 import random { Rng }
 import ./farm { Farm, Move, Paddock, Season, StartingHerd }
 import ./herds { Merge, Regrouping, Rename, Split }
+import ./moves { LeftOutMove, LeftOutReason }
 import ./planner { plan }
 import ./plans { Shortfall, Stay }
 import ./samples { april, farm_of, move_on, season }
@@ -272,32 +273,38 @@ fn Walk.is_moved_on(self, turn: Turn) -> Bool {
   @is_sent(turn) or @made.any(move => turn.home is some(name) and name == move.paddock)
 }
 
-// Each move has to be made in its turn, unless that would break one of the rules.
-fn Walk.check_moves(edit self, due: [Move], turns: [Turn]) {
+// Each move has to be made if its paddock is open at its turn, however little there is to eat.
+fn Walk.check_moves(edit self, due: [Move], turns: [Turn], left_out: [LeftOutMove]) {
   @made = []
   for move in due {
     turn = turns.first_where(other => other.stay.herd == move.herd) else panic("it has no stay")
-    if @breaks_a_rule(turn, @ground(move.paddock), turns) { continue }
-    expect turn.stay.paddock is some(grazed) and grazed.name == move.paddock
-    @made.push(move)
+    if @is_open(turn, @ground(move.paddock), turns) {
+      expect turn.stay.paddock is some(grazed) and grazed.name == move.paddock
+      @made.push(move)
+    } else if left_out.first_where(entry => entry.move == move) is some(entry) {
+      expect @is_true(entry.reason, turn, @ground(move.paddock), turns)
+    }
   }
 }
 
-fn Walk.breaks_a_rule(self, turn: Turn, to: Ground, turns: [Turn]) -> Bool {
+fn Walk.is_open(self, turn: Turn, to: Ground, turns: [Turn]) -> Bool {
   name = to.paddock.name
-  if @made.any(move => move.paddock == name) { return true }
-  if turn.home != name {
-    if not to.is_ready() { return true }
-    if @merged.has(name) and turns.any(other => other.home == name and @is_settled(other)) {
-      return true
-    }
-  }
+  if @made.any(move => move.paddock == name) { return false }
+  if turn.home == name { return true }
+  to.is_ready()
+    and not (@merged.has(name) and turns.any(other => other.home == name and @is_settled(other)))
+}
 
-  to.feed() < turn.need and @grounds.any(ground => {
-    ground.is_ready()
-      and ground.feed() > to.feed()
-      and @made.all(move => move.paddock != ground.paddock.name)
-  })
+// Whether someone who stood in the paddock at the move's turn would agree with its warning.
+fn Walk.is_true(self, reason: LeftOutReason, turn: Turn, to: Ground, turns: [Turn]) -> Bool {
+  name = to.paddock.name
+  match reason {
+    :occupied => @made.any(move => move.paddock == name)
+      or turns.any(other => other != turn and other.home == name and not @is_sent(other))
+    :not_recovered => not to.is_ready()
+    :max_stay_reached => to.is_used_up()
+    else => false
+  }
 }
 
 // Checks the choice against README.md's "How paddocks are chosen".
@@ -363,7 +370,8 @@ fn Walk.move_animals(edit self, day: Int, animals: [Animal], stays: [Stay]) {
   }
 }
 
-fn Walk.graze(edit self, day: Int, stay: Stay, need: Kg, idle: [Ground]) {
+fn Walk.graze(edit self, day: Int, turn: Turn, idle: [Ground]) {
+  Turn { stay, need, .. } = turn
   var eaten: Kg = 0
   if stay.paddock is some(grazed) {
     edit ground = @ground(grazed.name)
@@ -380,7 +388,7 @@ fn Walk.graze(edit self, day: Int, stay: Stay, need: Kg, idle: [Ground]) {
 
   if eaten < need {
     @shortfalls.push(Shortfall { date: april(day), herd: stay.herd, need, short: need - eaten })
-    expect not idle.any(ground => ground.is_ready() and ground.grass + ground.growth() > eaten)
+    expect @is_sent(turn) or not idle.any(ground => ground.is_ready() and ground.feed() > eaten)
   }
 }
 
@@ -414,16 +422,14 @@ test "a rancher who follows the plan finds that it keeps every rule" (seed: u64)
     walk.move_animals(day, rolls[day], stays)
 
     turns = stays.map(stay => walk.turn_of(stay, rolls[day]))
-    walk.check_moves(farm.moves.filter(move => move.date == april(day)), turns)
+    walk.check_moves(farm.moves.filter(move => move.date == april(day)), turns, result.left_out)
     for turn in turns { walk.check_choice(turn, turns) }
     if not due.any(regrouping => regrouping is :split(_)) {
       walk.check_none_turned_out(rolls[day], turns, day)
     }
 
     idle = walk.grounds.filter(ground => is_idle(ground, stays))
-    for turn in turns.sorted_by(other => other.stay.herd[..]) {
-      walk.graze(day, turn.stay, turn.need, idle)
-    }
+    for turn in turns.sorted_by(other => other.stay.herd[..]) { walk.graze(day, turn, idle) }
 
     for at, animal in rolls[day] {
       is_short =

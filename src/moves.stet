@@ -97,7 +97,7 @@ pub fn obstacle(
 
   // Nothing else stops a move.
   claim (result is none)
-    == (pasture.can_send(herd, takeovers.stands_for(herd.id), day, to)
+    == (pasture.may_graze(to, takeovers.stands_for(herd.id), day)
       and (pasture.keeps_place(to, takeovers.stands_for(herd.id), day)
         or not feeds_merged_herd(pasture, to, waiting, takeovers, day)))
 

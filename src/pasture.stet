@@ -137,11 +137,10 @@ spec fn is_ready(field: Field, at: Int, rations: [Ration], day: Int) -> Bool {
 }
 
 // A herd is only short if no paddock that was open to it had more, whether its own or a ready one.
-// One that was sent may have left more behind in its own.
+// The one exception is a herd that was sent there that morning.
 spec fn is_best_open(fields: [Field], earlier: [Ration], ration: Ration) -> Bool {
-  ration.short <= 0 or every at, field in fields {
+  ration.short <= 0 or ration.is_sent or every at, field in fields {
     grams_open(field, at, earlier, ration.stands_for, ration.day) <= ration.eaten.units
-      or (ration.is_sent and not is_ready(field, at, earlier, ration.day))
   }
 }
 
@@ -390,19 +389,9 @@ internal spec fn Pasture.avoids_needless_move(
   }
 }
 
-// The paddock is open to the herd, and either feeds it fully or has as much as any that's ready.
-internal spec fn Pasture.can_send(
-  self,
-  herd: Herd,
-  stands_for: HerdId,
-  day: Day,
-  to: Size,
-) -> Bool {
-  offered = @grams_offered(to, stands_for, day)
-  (@keeps_place(to, stands_for, day) or @is_ready(to, day))
-    and (offered >= herd.animals.exact_grams() or every at in 0..@fields.size {
-      not @is_ready(at, day) or @grams_offered(at, stands_for, day) <= offered
-    })
+// The herd may stay in the paddock, or it's ready, however little there is to eat.
+internal spec fn Pasture.may_graze(self, at: Int, herd: HerdId, day: Day) -> Bool {
+  @keeps_place(at, herd, day) or @is_ready(at, day)
 }
 
 // Records a herd's day in a paddock, or in the yard if `choice` is none.
@@ -416,7 +405,7 @@ internal fn Pasture.feed(
 ) {
   proved require @has_started(day) and is_due(@rations, herd.id, stands_for, herd.name, day)
   proved require if is_sent {
-    choice is some(at) and @can_send(herd, stands_for, day, at)
+    choice is some(at) and @may_graze(at, stands_for, day)
   } else {
     @is_good_choice(herd, stands_for, day, choice)
       and @avoids_needless_move(herd, stands_for, day, choice)
