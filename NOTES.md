@@ -6,9 +6,6 @@ rule is kept, and the move is left out with a warning. Should a move override an
 - **Recovery and `max_stay` (rules 1, 2 and 8).** A herd can't be sent into a paddock that hasn't
   recovered, even as another herd leaves it, or be kept in one that it has to leave. Moves come after
   the regroupings, so that includes the paddock of a merged herd's part that it didn't take over.
-- **Feed (rule 6).** A herd isn't sent to run short while a ready, empty paddock has more. That's judged
-  when the move's turn comes, though another herd may take the better paddock later that morning.
-  Otherwise a move would depend on later ones, and one that's left out could change the plan.
 - **A merge (rule 7).** A paddock with no rest days can be ready while a herd is in it. A herd that's
   sent there pushes that one out, unless it's a merged herd that took the paddock over that morning,
   has a whole day's feed there and hasn't been sent elsewhere yet. Should no herd be pushed out?
@@ -20,12 +17,15 @@ rule is kept, and the move is left out with a warning. Should a move override an
 3. Splitting, merging and renaming never change how many animals there are, or how much they eat.
 4. The plan never counts on grass that isn't there, or that the season and the ceiling didn't let grow.
 5. When a herd runs short, the plan says which, on what day and by how much.
-6. No herd runs short while a ready paddock that would feed it better stands empty.
+6. No herd runs short while a ready paddock that would feed it better stands empty. The one
+   exception is a herd that's sent, in the paddock that its move names, on the date of that move.
 7. A merge never turns animals out while a paddock that one of its parts was entitled to stay in has a
    whole day's feed for them all.
 8. The plan never grazes a paddock beyond its `max_stay`, however the herds are split, merged or renamed.
 9. Each move that's asked for is in the plan, or the user is told that it isn't.
 10. A move never changes where a herd is, or what it eats, before the move's date.
+11. A move within the plan is made whenever its paddock is open to that herd at its turn, however
+    little there is to eat.
 
 ## Other rules
 - Grass grows while it's grazed, and a day's growth can be eaten that day. A day's growth or feed
@@ -41,8 +41,6 @@ rule is kept, and the move is left out with a warning. Should a move override an
 - A paddock that's taken over is the merged herd's own at once, even for that morning's regroupings.
 - After the morning's moves, the hungriest herd chooses first, even where another order would lessen
   the total shortfall.
-- If no ready paddock has more, a herd goes where it's sent even if there's nothing to eat there, and
-  its own paddock would have fed it.
 - A move that's left out isn't tried again on a later day, and still counts as its herd's one move for
   that date. If the herd ends up in that paddock that day anyway, the move is in the plan, with no warning.
 - Moves that are left out are listed by date, and then in the order given. The command warns of them

@@ -199,9 +199,10 @@ No herd runs short.
 ```
 
 That morning, after the regroupings, the herd that then has that exact name goes to that paddock, even
-if its own still has feed or another ranks higher. One that's already there carries on. From the next
-morning, it stays or moves on as usual. The list needn't be in date order, and moves on one date go in
-the order listed.
+if its own still has feed or another ranks higher. One that's already there carries on. It goes however
+little there is to eat, and its shortfall is the hay that you'd have to take. From the next morning, it
+stays or moves on as usual, so running short ends its stay. The list needn't be in date order, and
+moves on one date go in the order listed.
 
 A farm is refused if a move is before the start, names no paddock or no herd of that morning, or is the
 second for one herd on one date. A move is left out, and the plan is as it would be without it, for
@@ -213,7 +214,6 @@ these reasons:
 | `occupied` | Another herd is in the paddock. But if that needs no rest and is ready, the other herd makes way, unless it was sent there that morning, or has just merged and has a whole day's feed there |
 | `not_recovered` | The paddock lacks its rest days or its regrowth, and isn't one that the herd may stay in |
 | `max_stay_reached` | The paddock reached its `max_stay` the day before |
-| `too_little_feed` | The herd would run short there, while an empty paddock is ready and has more |
 
 ## How paddocks are chosen
 
@@ -295,8 +295,8 @@ These are proved, from the `Farm` that you give `plan` through to `stays()` and 
 - What has been eaten from a paddock, plus what's left, is never more than it began with plus what the
   seasons let grow. No day's grazing counts on more than its ceiling, or than its starting forage if
   that's more.
-- A herd is only short if nothing is left where it is, and when its turn came, neither a ready
-  paddock nor, unless you sent it away, the one that it could stay in had more.
+- A herd is only short if nothing is left where it is. Unless you sent it there, neither a ready
+  paddock nor the one that it could stay in had more when its turn came.
 - Unless you send it, a herd stays in a paddock that has a whole day's feed and is still open to it
   when its turn comes. In a paddock with no rest days, a herd that you send there can take its place.
 
@@ -339,9 +339,7 @@ stop the program and not give a wrong plan. These are only tested:
 - That a move changes nothing before its date, and nothing at all if it's left out.
 - That moves go first and in the order listed, that `plan` makes each one that passes its check, and
   that the reason given for any other is right. The check itself is proved to stop a move just when the
-  herd may not graze that paddock, a herd that merged that morning has a day's feed there, or the herd
-  would run short while a ready paddock has more. A paddock with no rest days can count as ready for
-  this even with a herd in it.
+  herd may not graze that paddock, or a herd that merged that morning has a day's feed there.
 - That nothing overflows in a farm that's accepted.
 - The order of turns, and the ranking of paddocks that would feed a herd equally well. If a paddock
   needs no rest, and is full or needs no regrowth, only that order stops a herd that you didn't send

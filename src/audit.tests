@@ -303,7 +303,7 @@ fn Walk.is_true(self, reason: LeftOutReason, turn: Turn, to: Ground, turns: [Tur
       or turns.any(other => other != turn and other.home == name and not @is_sent(other))
     :not_recovered => not to.is_ready()
     :max_stay_reached => to.is_used_up()
-    else => false
+    :after_end => false
   }
 }
 

@@ -9,12 +9,7 @@ import ./units { Day, Name }
 
 pub data LeftOutMove { move: Move, reason: LeftOutReason }
 
-pub type LeftOutReason =
-  | after_end
-  | occupied
-  | not_recovered
-  | max_stay_reached
-  | too_little_feed(Name)  // The first ready paddock that has more.
+pub type LeftOutReason = after_end | occupied | not_recovered | max_stay_reached
 
 LeftOutReason is Shown {
   fn text(self) -> Text {
@@ -23,7 +18,6 @@ LeftOutReason is Shown {
       :occupied => "another herd is in the paddock"
       :not_recovered => "the paddock hasn't recovered"
       :max_stay_reached => "the paddock has reached its max_stay"
-      :too_little_feed(name) => "the herd would run short, while \"{name}\" is ready and has more"
     }
   }
 }
@@ -102,20 +96,8 @@ pub fn obstacle(
         or not feeds_merged_herd(pasture, to, waiting, takeovers, day)))
 
   stands_for = takeovers.stands_for(herd.id)
-  if not pasture.may_stay(to, stands_for, day)
-      and why_closed(pasture, to, waiting, takeovers, day) is some(reason) {
-    return reason
-  }
-
-  offered = pasture.on_offer(to, stands_for, day)
-  if offered >= herd.animals.daily_need() { return none }
-  for at, field in pasture.fields {
-    if pasture.has_recovered(at, day) and pasture.on_offer(at, stands_for, day) > offered {
-      return :too_little_feed(field.name)
-    }
-  }
-
-  none
+  if pasture.may_stay(to, stands_for, day) { return none }
+  why_closed(pasture, to, waiting, takeovers, day)
 }
 
 // Why no herd can be sent into this paddock from outside, or none if one can.

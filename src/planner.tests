@@ -206,10 +206,15 @@ test "a move doesn't keep a herd past max_stay, or where it ran short" {
   expect_left_out(farm_of(2, [home], [herd("x", 1, "A")]), move_on(2, "x", "A"), reason)
 }
 
-test "a herd isn't sent to run short while a ready paddock has more" {
-  (home, better) = each(("A", "C"), ("B", "A"))
+test "a herd that's sent, or kept where it is, runs short though a ready paddock has more" {
+  home = each("A", "B")
   farm = farm_of(1, [paddock("A", 99), paddock("B", 8), paddock("C", 9)], [herd("x", 1, home)])
-  expect_left_out(farm, move_on(1, "x", "B"), :too_little_feed(better))
+  expect_made(farm, [move_on(1, "x", "B")], ["x B -2"])
+}
+
+test "running short ends the stay of a herd that was sent, though the grass grows" {
+  farm = farm_of(2, [paddock("A", 0, growth: 6), paddock("B", 1)], [herd("x", 1)])
+  expect_made(farm, [move_on(1, "x", "A")], ["x A -4", "x B -9"])
 }
 
 test "with nothing better ready, a herd leaves its feed to go where it's sent" {
@@ -220,8 +225,14 @@ test "with nothing better ready, a herd leaves its feed to go where it's sent" {
 }
 
 test "a move isn't listed as left out if the herd ends up there anyway" {
-  farm = farm_of(1, [paddock("A", 99), paddock("B", 8)], [herd("big", 2), herd("small", 1)])
-  expect_made(farm, [move_on(1, "small", "B")], ["big A, small B -2"])
+  farm = farm_of(
+    1,
+    [paddock("A", 99, rest_days: 0), paddock("B", 50)],
+    [herd("x", 1, "A"), herd("y", 1), herd("other", 1)],
+    [merge_on(1, ["x", "y"], "z")],
+  )
+
+  expect_made(farm, [move_on(1, "other", "A"), move_on(1, "z", "B")], ["other A, z B"])
 }
 
 test "a herd makes way for one that's sent to a paddock that needs no rest" {

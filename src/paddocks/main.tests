@@ -635,8 +635,8 @@ test "the library lists a move after the end as left out" {
 test "each move that would break a rule gets a warning that says why" with scenarios {
   farm = farm_with_moves(
     [
-      ("05-01", "Cows", "Pen"),
       ("05-01", "Bull", "Pen"),
+      ("05-01", "Cows", "Pen"),
       ("05-02", "Bull", "Pen"),
       ("05-03", "Cows", "Pen"),
       ("05-06", "Bull", "Creek"),
@@ -652,8 +652,7 @@ test "each move that would break a rule gets a warning that says why" with scena
     "No herd runs short.",
   ]
 
-  too_little = `the herd would run short, while "Ridge" is ready and has more`
-  stderr = move_warning("05-01", "Cows", "Pen", too_little)
+  stderr = move_warning("05-01", "Cows", "Pen", "another herd is in the paddock")
     + move_warning("05-02", "Bull", "Pen", "the paddock has reached its max_stay")
     + move_warning("05-03", "Cows", "Pen", "the paddock hasn't recovered")
     + move_warning("05-06", "Bull", "Creek", "another herd is in the paddock")
