@@ -699,3 +699,55 @@ test "a move isn't left out for the sake of a paddock that another herd is in" w
     "The herds are 350 kg short in all.",
   ])
 }
+
+const home_is_occupied: Text =
+  move_warning("05-03", "Cows", "Home", "another herd is in the paddock")
+
+test "a move doesn't turn another herd out of a paddock that needs no rest" with scenarios {
+  rows: List<Text> = [
+    "05-01 05-06 6 Cows 10 stays in Creek 5,000 4,400",
+    "05-01 05-06 6 Ewes 5 stays in Home 3,000 2,700",
+    "No herd runs short.",
+  ]
+
+  expect_plan(farm_with_home([], [("05-03", "Cows", "Home")]), 0, rows, home_is_occupied)
+}
+
+test "a herd can follow one whose move is listed first" with scenarios {
+  moves = [("05-03", "Ewes", "Ridge"), ("05-03", "Cows", "Home")]
+  expect_plan(farm_with_home([paddock("Ridge", 3000)], moves), 0, [
+    "05-01 05-02 2 Cows 10 stays in Creek 5,000 4,800",
+    "05-01 05-02 2 Ewes 5 stays in Home 3,000 2,900",
+    "05-03 05-06 4 Cows 10 to Home 2,900 2,500",
+    "05-03 05-06 4 Ewes 5 to Ridge 3,000 2,800",
+    "No herd runs short.",
+  ])
+}
+
+test "a herd can't follow one whose move is listed later" with scenarios {
+  moves = [("05-03", "Cows", "Home"), ("05-03", "Ewes", "Ridge")]
+  rows: List<Text> = [
+    "05-01 05-06 6 Cows 10 stays in Creek 5,000 4,400",
+    "05-01 05-02 2 Ewes 5 stays in Home 3,000 2,900",
+    "05-03 05-06 4 Ewes 5 to Ridge 3,000 2,800",
+    "No herd runs short.",
+  ]
+
+  expect_plan(farm_with_home([paddock("Ridge", 3000)], moves), 0, rows, home_is_occupied)
+}
+
+test "a herd that lacks a whole day's feed doesn't keep a move out" with scenarios {
+  farm = farm_with_home([paddock("Ridge", 3000)], [("05-03", "Cows", "Home")], forage: 120)
+  expect_plan(farm, 1, [
+    "05-01 05-02 2 Cows 10 stays in Creek 5,000 4,800",
+    "05-01 05-02 2 Ewes 5 stays in Home 120 20",
+    "05-03 05-03 1 Cows 10 to Home 20 0",
+    "05-03 05-06 4 Ewes 5 to Ridge 3,000 2,800",
+    "05-04 05-06 3 Cows 10 to the yard",
+    "05-03 Cows 100 80",
+    "05-04 Cows 100 100",
+    "05-05 Cows 100 100",
+    "05-06 Cows 100 100",
+    "The herds are 380 kg short in all.",
+  ])
+}
