@@ -216,7 +216,6 @@ data Walk {
   places: List<Name?>,
   fed_in: List<Name?>,
   homes: Map<Name, Name> = Map(),
-  merged: Set<Name> = Set(),  // The paddocks that were taken over this morning.
   made: List<Move> = [],
   shortfalls: List<Shortfall> = [],
 }
@@ -227,7 +226,6 @@ data Turn { stay: Stay, need: Kg, home: Name? }
 // Passes yesterday's paddocks from name to name, through the morning's regroupings.
 fn Walk.find_homes(edit self, yesterday: [Animal], regroupings: [Regrouping]) {
   var homes = Map<Name, Name>()
-  @merged = Set()
   for at, animal in yesterday {
     name = @fed_in[at] else continue
     if not @ground(name).is_used_up() { homes[animal.herd] = name }
@@ -246,7 +244,6 @@ fn Walk.find_homes(edit self, yesterday: [Animal], regroupings: [Regrouping]) {
         choices.sort_by(ground => -ground.feed())
         richest = choices.first() else continue
         homes[merge.into] = richest.paddock.name
-        @merged.add(richest.paddock.name)
       }
     }
   }
@@ -263,15 +260,10 @@ fn Walk.turn_of(self, stay: Stay, animals: [Animal]) -> Turn {
 }
 
 fn Walk.is_settled(self, turn: Turn) -> Bool {
-  turn.home is some(name) and @ground(name).feed() >= turn.need and not @is_moved_on(turn)
+  turn.home is some(name) and @ground(name).feed() >= turn.need and not @is_sent(turn)
 }
 
 fn Walk.is_sent(self, turn: Turn) -> Bool { @made.any(move => move.herd == turn.stay.herd) }
-
-// A move has given the herd a paddock, or given its paddock to another.
-fn Walk.is_moved_on(self, turn: Turn) -> Bool {
-  @is_sent(turn) or @made.any(move => turn.home is some(name) and name == move.paddock)
-}
 
 // Each move has to be made if its paddock is open at its turn, however little there is to eat.
 fn Walk.check_moves(edit self, due: [Move], turns: [Turn], left_out: [LeftOutMove]) {
@@ -291,8 +283,7 @@ fn Walk.is_open(self, turn: Turn, to: Ground, turns: [Turn]) -> Bool {
   name = to.paddock.name
   if @made.any(move => move.paddock == name) { return false }
   if turn.home == name { return true }
-  to.is_ready()
-    and not (@merged.has(name) and turns.any(other => other.home == name and @is_settled(other)))
+  to.is_ready() and not turns.any(other => other.home == name and @is_settled(other))
 }
 
 // Whether someone who stood in the paddock at the move's turn would agree with its warning.
@@ -334,13 +325,13 @@ fn Walk.check_choice(self, turn: Turn, turns: [Turn]) {
 }
 
 // Whichever paddock a merge picks, no animal is moved or goes hungry while the one that it was fed
-// in yesterday could feed its whole herd. Only a split, `max_stay` or a move may turn it out.
+// in yesterday could feed its whole herd. Only a split, `max_stay` or its own move may turn it out.
 fn Walk.check_none_turned_out(self, animals: [Animal], turns: [Turn], day: Int) {
   for at, animal in animals {
     behind = @fed_in[at] else continue
     turn = turns.first_where(other => other.stay.herd == animal.herd) else panic("it has no stay")
     if @ground(behind).feed() < turn.need or @ground(behind).is_used_up() { continue }
-    if @is_sent(turn) or (@is_moved_on(turn) and animal.joined_on != day) { continue }
+    if @is_sent(turn) { continue }
     expect turn.stay.first_day < april(day) or not turn.stay.is_move
     expect turn.stay.paddock is some(grazed) and @ground(grazed.name).feed() >= turn.need
   }

@@ -92,8 +92,7 @@ pub fn obstacle(
   // Nothing else stops a move.
   claim (result is none)
     == (pasture.may_graze(to, takeovers.stands_for(herd.id), day)
-      and (pasture.keeps_place(to, takeovers.stands_for(herd.id), day)
-        or not feeds_merged_herd(pasture, to, waiting, takeovers, day)))
+      and not feeds_another(pasture, to, herd, waiting, takeovers, day))
 
   stands_for = takeovers.stands_for(herd.id)
   if pasture.may_stay(to, stands_for, day) { return none }
@@ -133,6 +132,23 @@ fn why_closed(
     :max_stay_reached
   } else {
     :not_recovered
+  }
+}
+
+// One of the other herds may stay in the paddock, and has a whole day's feed there.
+spec fn feeds_another(
+  pasture: Pasture,
+  at: Int,
+  herd: Herd,
+  herds: [Herd],
+  takeovers: Takeovers,
+  day: Day,
+) -> Bool {
+  any other in herds {
+    part = takeovers.stands_for(other.id)
+    other.id != herd.id
+      and pasture.keeps_place(at, part, day)
+      and pasture.grams_offered(at, part, day) >= other.animals.exact_grams()
   }
 }
 

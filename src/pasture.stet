@@ -40,6 +40,9 @@ pub type Pasture {
   // Every ration obeys the rules, given the ones that came before it.
   claim is_sound(@fields, @rations)
 
+  // No herd is sent to a paddock in which another may stay, and has a whole day's feed.
+  claim turns_none_out(@fields, @rations)
+
   // It never counts on grass that the season and the ceiling didn't let grow.
   claim has_only_what_grew(@fields, @rations)
 
@@ -142,6 +145,34 @@ spec fn is_best_open(fields: [Field], earlier: [Ration], ration: Ration) -> Bool
   ration.short <= 0 or ration.is_sent or every at, field in fields {
     grams_open(field, at, earlier, ration.stands_for, ration.day) <= ration.eaten.units
   }
+}
+
+spec fn turns_none_out(fields: [Field], rations: [Ration]) -> Bool {
+  ration = rations.last() else return true
+  earlier = rations[..rations.size - 1]
+  need = ration.eaten.units + ration.short.units
+  turns_none_out(fields, earlier)
+    and not is_turned_out(fields, earlier, ration.stands_for, need, ration.day)
+}
+
+// Earlier that morning, a move took a paddock where the herd could have stayed and eaten its
+// `need`.
+spec fn is_turned_out(
+  fields: [Field],
+  rations: [Ration],
+  herd: HerdId,
+  need: Int,
+  day: Int,
+) -> Bool {
+  ration = rations.last() else return false
+  if ration.day != day { return false }
+  earlier = rations[..rations.size - 1]
+  is_turned_out(fields, earlier, herd, need, day)
+    or (ration.is_sent
+      and ration.place is :paddock(visit)
+      and fields.get(visit.field) is some(field)
+      and keeps_place(field, visit.field, earlier, herd, day)
+      and grams_open(field, visit.field, earlier, herd, day) >= need)
 }
 
 spec fn grams_open(field: Field, at: Int, rations: [Ration], herd: HerdId, day: Int) -> Int {
@@ -394,6 +425,10 @@ internal spec fn Pasture.may_graze(self, at: Int, herd: HerdId, day: Day) -> Boo
   @keeps_place(at, herd, day) or @is_ready(at, day)
 }
 
+internal spec fn Pasture.has_turned_out(self, herd: Herd, stands_for: HerdId, day: Day) -> Bool {
+  is_turned_out(@fields, @rations, stands_for, herd.animals.exact_grams(), day)
+}
+
 // Records a herd's day in a paddock, or in the yard if `choice` is none.
 internal fn Pasture.feed(
   edit self,
@@ -404,6 +439,7 @@ internal fn Pasture.feed(
   is_sent: Bool = false,
 ) {
   proved require @has_started(day) and is_due(@rations, herd.id, stands_for, herd.name, day)
+  proved require not @has_turned_out(herd, stands_for, day)
   proved require if is_sent {
     choice is some(at) and @may_graze(at, stands_for, day)
   } else {

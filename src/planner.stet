@@ -347,6 +347,7 @@ fn feed_all(
     invariant pasture.fields == old pasture.fields and pasture.has_started(today)
     invariant is_permutation(sent + waiting, herds.all)
     invariant has_fed(dawn, pasture.rations, sent, herds, takeovers, today)
+    invariant are_undisturbed(pasture, waiting, takeovers, today)
 
     at = waiting.find_where(herd => herd.name == order.move.herd)
       else panic("each order is for a different herd of this morning")
@@ -385,6 +386,7 @@ fn feed_all(
     invariant adds_orders(pasture.fields, dawn, pasture.rations, orders, today)
     invariant pasture.fields == old pasture.fields and pasture.has_started(today)
     invariant has_fed(dawn, pasture.rations, sent + in_order[..at], herds, takeovers, today)
+    invariant are_undisturbed(pasture, in_order, takeovers, today)
 
     proof is_waiting(sent, in_order, at, herds)
     spec earlier = pasture.rations
@@ -410,6 +412,12 @@ fn feed_all(
   left_out = unmet(blocked, pasture.rations[first_ration..])
   proof all_tried(pasture.fields, dawn, pasture.rations, blocked, left_out, orders, today)
   left_out
+}
+
+spec fn are_undisturbed(pasture: Pasture, herds: [Herd], takeovers: Takeovers, today: Day) -> Bool {
+  every herd in herds {
+    not pasture.has_turned_out(herd, takeovers.stands_for(herd.id), today)
+  }
 }
 
 spec fn adds_takeovers(
