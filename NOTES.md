@@ -1,14 +1,7 @@
 # Notes
 
 ## Open questions
-The ticket for moves doesn't say what happens when one clashes with a rule that must always hold. The
-rule is kept, and the move is left out with a warning. Should a move override any of these?
-- **Recovery and `max_stay` (rules 1, 2 and 8).** A herd can't be sent into a paddock that hasn't
-  recovered, even as another herd leaves it, or be kept in one that it has to leave. Moves come after
-  the regroupings, so that includes the paddock of a merged herd's part that it didn't take over.
-- **A merge (rule 7).** A paddock with no rest days can be ready while a herd is in it. A herd that's
-  sent there pushes that one out, unless it's a merged herd that took the paddock over that morning,
-  has a whole day's feed there and hasn't been sent elsewhere yet. Should no herd be pushed out?
+None.
 
 ## Rules that must always hold
 1. Once a paddock is left, or a herd runs short in it, no animal grazes it until it has had its rest
@@ -25,7 +18,9 @@ rule is kept, and the move is left out with a warning. Should a move override an
 9. Each move that's asked for is in the plan, or the user is told that it isn't.
 10. A move never changes where a herd is, or what it eats, before the move's date.
 11. A move within the plan is made whenever its paddock is open to that herd at its turn, however
-    little there is to eat.
+    little there is to eat. No move overrides recovery or `max_stay`.
+12. A move never turns another herd out of a paddock that it may stay in and that has its whole day's
+    feed.
 
 ## Other rules
 - Grass grows while it's grazed, and a day's growth can be eaten that day. A day's growth or feed
@@ -41,6 +36,8 @@ rule is kept, and the move is left out with a warning. Should a move override an
 - A paddock that's taken over is the merged herd's own at once, even for that morning's regroupings.
 - After the morning's moves, the hungriest herd chooses first, even where another order would lessen
   the total shortfall.
+- Recovery closes a paddock to a move even as another herd leaves it. Moves come after the regroupings,
+  so that includes the paddock of a merged herd's part that it didn't take over.
 - A move that's left out isn't tried again on a later day, and still counts as its herd's one move for
   that date. If the herd ends up in that paddock that day anyway, the move is in the plan, with no warning.
 - Moves that are left out are listed by date, and then in the order given. The command warns of them

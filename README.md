@@ -202,7 +202,8 @@ That morning, after the regroupings, the herd that then has that exact name goes
 if its own still has feed or another ranks higher. One that's already there carries on. It goes however
 little there is to eat, and its shortfall is the hay that you'd have to take. From the next morning, it
 stays or moves on as usual, so running short ends its stay. The list needn't be in date order, and
-moves on one date go in the order listed.
+moves on one date are judged once each, in the order listed. So to send one herd in as another leaves a
+paddock that needs no rest, list the departing herd's move first.
 
 A farm is refused if a move is before the start, names no paddock or no herd of that morning, or is the
 second for one herd on one date. A move is left out, and the plan is as it would be without it, for
@@ -211,7 +212,7 @@ these reasons:
 | Reason | When its turn comes |
 |-|-|
 | `after_end` | It's dated after the end, and so isn't checked at all |
-| `occupied` | Another herd is in the paddock. But if that needs no rest and is ready, the other herd makes way, unless it was sent there that morning, or has just merged and has a whole day's feed there |
+| `occupied` | Another herd was sent there earlier that morning, or may stay there and hasn't been sent elsewhere. That herd only makes way if it lacks a whole day's feed there, and the paddock needs no rest and is ready |
 | `not_recovered` | The paddock lacks its rest days or its regrowth, and isn't one that the herd may stay in |
 | `max_stay_reached` | The paddock reached its `max_stay` the day before |
 
@@ -298,12 +299,14 @@ These are proved, from the `Farm` that you give `plan` through to `stays()` and 
 - A herd is only short if nothing is left where it is. Unless you sent it there, neither a ready
   paddock nor the one that it could stay in had more when its turn came.
 - Unless you send it, a herd stays in a paddock that has a whole day's feed and is still open to it
-  when its turn comes. In a paddock with no rest days, a herd that you send there can take its place.
+  when its turn comes.
 
 **Your moves**
 
 - Each move is either in the plan, with its herd in its paddock on its date, or in `plan.left_out`,
   and never both. Nothing else is in that list. That a move is made whenever it can be is only tested.
+- No herd is sent to a paddock in which another may stay and has a whole day's feed, unless that one has
+  already been given its place for the day.
 - The exceptions under Feed for a herd that you send only apply on the date of its move, and only if
   it's in the paddock that you named.
 
@@ -339,7 +342,7 @@ stop the program and not give a wrong plan. These are only tested:
 - That a move changes nothing before its date, and nothing at all if it's left out.
 - That moves go first and in the order listed, that `plan` makes each one that passes its check, and
   that the reason given for any other is right. The check itself is proved to stop a move just when the
-  herd may not graze that paddock, or a herd that merged that morning has a day's feed there.
+  herd may not graze that paddock, or another that's yet to be placed may stay and has a day's feed there.
 - That nothing overflows in a farm that's accepted.
 - The order of turns, and the ranking of paddocks that would feed a herd equally well. If a paddock
   needs no rest, and is full or needs no regrowth, only that order stops a herd that you didn't send

@@ -94,41 +94,20 @@ pub fn obstacle(
     == (pasture.may_graze(to, takeovers.stands_for(herd.id), day)
       and not feeds_another(pasture, to, herd, waiting, takeovers, day))
 
-  stands_for = takeovers.stands_for(herd.id)
-  if pasture.may_stay(to, stands_for, day) { return none }
-  why_closed(pasture, to, waiting, takeovers, day)
-}
-
-// Why no herd can be sent into this paddock from outside, or none if one can.
-fn why_closed(
-  pasture: Pasture,
-  at: Size,
-  waiting: [Herd],
-  takeovers: Takeovers,
-  day: Day,
-) -> LeftOutReason? {
-  proved require pasture.has_started(day)
-
-  claim (result is none)
-    == (pasture.is_ready(at, day) and not feeds_merged_herd(pasture, at, waiting, takeovers, day))
-
-  if pasture.has_recovered(at, day) {
-    // With no rest days, it can be ready with a herd in it, which then has to make way. But one
-    // that has just been merged gave up its other paddocks for this one, and a merge mustn't turn
-    // it out.
-    for herd in waiting {
-      part = takeovers.stands_for(herd.id)
-      if part == herd.id or not pasture.may_stay(at, part, day) { continue }
-      if pasture.on_offer(at, part, day) >= herd.animals.daily_need() { return :occupied }
-    }
-
-    return none
+  // Other herds are looked at first, since a paddock with no rest days can be ready with one in it.
+  var is_occupied = pasture.was_last_grazed_on(to, day)
+  for other in waiting {
+    part = takeovers.stands_for(other.id)
+    if other.id == herd.id or not pasture.may_stay(to, part, day) { continue }
+    if pasture.on_offer(to, part, day) >= other.animals.daily_need() { return :occupied }
+    is_occupied = true
   }
 
-  if pasture.was_last_grazed_on(at, day)
-      or waiting.any(herd => pasture.may_stay(at, takeovers.stands_for(herd.id), day)) {
+  if pasture.may_stay(to, takeovers.stands_for(herd.id), day) or pasture.has_recovered(to, day) {
+    none
+  } else if is_occupied {
     :occupied
-  } else if pasture.was_last_grazed_on(at, day - 1) and pasture.has_reached_max_stay(at) {
+  } else if pasture.was_last_grazed_on(to, day - 1) and pasture.has_reached_max_stay(to) {
     :max_stay_reached
   } else {
     :not_recovered
@@ -149,22 +128,6 @@ spec fn feeds_another(
     other.id != herd.id
       and pasture.keeps_place(at, part, day)
       and pasture.grams_offered(at, part, day) >= other.animals.exact_grams()
-  }
-}
-
-// One of the herds took the paddock over this morning, and has a whole day's feed there.
-spec fn feeds_merged_herd(
-  pasture: Pasture,
-  at: Int,
-  herds: [Herd],
-  takeovers: Takeovers,
-  day: Day,
-) -> Bool {
-  any herd in herds {
-    part = takeovers.stands_for(herd.id)
-    part != herd.id
-      and pasture.keeps_place(at, part, day)
-      and pasture.grams_offered(at, part, day) >= herd.animals.exact_grams()
   }
 }
 

@@ -225,20 +225,29 @@ test "with nothing better ready, a herd leaves its feed to go where it's sent" {
 }
 
 test "a move isn't listed as left out if the herd ends up there anyway" {
-  farm = farm_of(
-    1,
-    [paddock("A", 99, rest_days: 0), paddock("B", 50)],
-    [herd("x", 1, "A"), herd("y", 1), herd("other", 1)],
-    [merge_on(1, ["x", "y"], "z")],
-  )
-
-  expect_made(farm, [move_on(1, "other", "A"), move_on(1, "z", "B")], ["other A, z B"])
-}
-
-test "a herd makes way for one that's sent to a paddock that needs no rest" {
   paddocks: List<Paddock> = [paddock("A", 99, rest_days: 0), paddock("B", 99)]
   farm = farm_of(1, paddocks, [herd("big", 2, "A"), herd("small", 1)])
-  expect_made(farm, [move_on(1, "small", "A")], ["big B, small A"])
+  expect_made(farm, [move_on(1, "small", "A"), move_on(1, "big", "B")], ["big B, small A"])
+}
+
+test "a herd only makes way for one that's sent if it lacks a whole day's feed" {
+  herds: List<StartingHerd> = [herd("big", 2, "A"), herd("small", 1)]
+  fed = farm_of(1, [paddock("A", 15, growth: 5, rest_days: 0), paddock("B", 99)], herds)
+  expect_left_out(fed, move_on(1, "small", "A"), :occupied)
+
+  short = farm_of(1, [paddock("A", 15, growth: 4.9, rest_days: 0), paddock("B", 99)], herds)
+  expect_made(short, [move_on(1, "small", "A")], ["big B, small A"])
+}
+
+test "two herds can't swap paddocks, since a move that's left out sends no herd away" {
+  paddocks: List<Paddock> = [paddock("A", 99, rest_days: 0), paddock("B", 99, rest_days: 0)]
+  farm = Farm {
+    ..farm_of(1, paddocks, [herd("x", 1, "A"), herd("y", 1, "B")]),
+    moves: [move_on(1, "x", "B"), move_on(1, "y", "A")],
+  }
+
+  expect diary(farm) == ["x A, y B"]
+  expect plan(farm).left_out == farm.moves.map(move => LeftOutMove { move, reason: :occupied })
 }
 
 test "a merged herd only leaves the paddock that it took over if it's sent away itself" {
