@@ -28,3 +28,26 @@ expect_run fed.json 0 'No herd runs short.'
 expect_run short.json 1 '2028-03-01  Cows    100        50'
 expect_run missing.json 2 'no such file or folder'
 expect_run --help 0 usage
+
+# Runs the program with standard error on a full disk, and checks that it prints what it usually does.
+expect_run_on_full_disk() {
+  "$PROGRAM" "$1" > usual 2> /dev/null || true
+  code=0
+  "$PROGRAM" "$1" > out 2> /dev/full || code=$?
+  if [ "$code" != "$2" ] || ! cmp -s usual out; then
+    echo "$1, on a full disk: expected exit code $2 and the usual plan, but got $code: $(cat out)"
+    exit 1
+  fi
+}
+
+late_move='"moves": [{"date": "2029-01-01", "herd": "Cows", "paddock": "A"}]'
+late_rename='"regroupings": [{"date": "2029-01-01", "type": "rename", "herd": "Cows", "to": "Dams"}]'
+sed "s/\"herds\"/$late_move, &/" fed.json > late_move.json
+sed "s/\"herds\"/$late_rename, &/" short.json > late_rename.json
+sed 's/"head": 10/"head": 0/' late_move.json > refused.json
+
+expect_run_on_full_disk late_move.json 3
+expect_run_on_full_disk late_rename.json 3
+expect_run_on_full_disk fed.json 0
+expect_run_on_full_disk short.json 1
+expect_run_on_full_disk refused.json 2

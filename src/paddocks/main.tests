@@ -1,4 +1,5 @@
 // These tests run the real main on a simulated machine.
+import unix { FakeStderr, Stderr }
 import server/scenarios { CommandResult, run_command }
 
 const example_farm: Str = embed "../../examples/farm.json"
@@ -750,4 +751,33 @@ test "a herd that lacks a whole day's feed doesn't keep a move out" with scenari
     "05-06 Cows 100 100",
     "The herds are 380 kg short in all.",
   ])
+}
+
+fn late_regroupings(split_date: Str = "2072-05-03") -> Text {
+  six_day_farm(
+    [paddock("Creek", 5000)],
+    [herd("Cows", 10, "Creek")],
+    [
+      split_from_cows(split_date, 2, "Calves"),
+      `{"date": "2027-05-07", "type": "rename", "herd": "Goats", "to": "Does"}`,
+    ],
+  )
+}
+
+fn main_with_full_stderr() -> u8 {
+  with Stderr = FakeStderr { fails: true } { main() }
+}
+
+test "if a warning can't be written, the plan is printed and the exit code is 3" with scenarios {
+  (farm, exit_code) = each(
+    (cows_to_pen(resting_pen), 3),
+    (late_regroupings(), 3),
+    (cows_to_pen(paddock("Pen", 50)), 1),
+  )
+
+  stdout = paddocks.render(paddocks.plan(Farm.from_json(farm)))
+  scenarios.run(main_with_full_stderr, autostart: false, files: [("farm.json", farm)], () => {
+    run = run_command("farm.json")
+    expect run.exit_code == exit_code and run.stdout == stdout
+  })
 }
