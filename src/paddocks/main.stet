@@ -3,6 +3,7 @@ import cli
 import io
 import paddocks { Farm, LeftOutMove }
 import system
+import unix { Stderr }
 
 // Plans herd moves that let every paddock recover. Exits with 1 if a herd runs short.
 data Options {
@@ -17,6 +18,14 @@ const bad_input: u8 = 2
 const output_lost: u8 = 3
 
 fn main() -> u8 {
+  // A run only looks clean if a whole line was written for each thing that its plan leaves out.
+  claim if result == all_fed or result == runs_short {
+    every paddocks.plan(farm) returned plan {
+      Stderr.write.calls.count(call => call.result is :done)
+        == farm.regroupings.count(regrouping => regrouping.date() > farm.end) + plan.left_out.size
+    }
+  }
+
   options = cli.read<Options>("paddocks") catch e { return cli.report(e) }
   farm = Farm.from_json(io.read(options.farm.path())) catch e { return complain(bad_input, "{e}") }
   plan = paddocks.plan(farm) catch e { return complain(bad_input, "{e}") }
