@@ -21,6 +21,7 @@ None.
     little there is to eat. No move overrides recovery or `max_stay`.
 12. A move never turns another herd out of a paddock that it may stay in and that has its whole day's
     feed.
+13. The command never exits with 0 or 1 unless every warning was written.
 
 ## Other rules
 - Grass grows while it's grazed, and a day's growth can be eaten that day. A day's growth or feed
@@ -42,6 +43,7 @@ None.
   that date. If the herd ends up in that paddock that day anyway, the move is in the plan, with no warning.
 - Moves that are left out are listed by date, and then in the order given. The command warns of them
   after any late regroupings and before the plan, and of none if it refuses the farm.
+- If one warning can't be written, the command still tries the rest.
 - A paddock with `forage_left` has regrown by exactly `forage` less that. It's refused if it's negative,
   is above `forage` or comes without `last_grazed`.
 - A paddock with only `last_grazed` has regrown by its growth on each day since, at that day's season's

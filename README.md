@@ -36,11 +36,12 @@ The herds are 2,063 kg short in all.
 
 The yard is wherever you hold and feed animals off the pasture, and a shortfall is the feed that
 you'd have to bring in. The command exits with 0 if every herd is fed, 1 if one runs short, 2 for a
-mistake in the farm file or the arguments, and 3 if the plan couldn't be written.
+mistake in the farm file or the arguments, and 3 if the plan or a warning couldn't be written.
 
 A regrouping that's dated after the end is left out of the plan, and so is a move that can't be made.
-The command warns of each one on standard error, which doesn't change its exit code. The library
-prints nothing.
+The command warns of each one on standard error, which doesn't change its exit code. But if a warning
+can't be written whole, it still prints the plan, and then exits with 3, even if a herd runs short. The
+library prints nothing.
 
 ## The farm file
 
@@ -330,6 +331,11 @@ These are proved, from the `Farm` that you give `plan` through to `stays()` and 
 - Any other farm is only refused for a regrouping, or for an amount that really is too large to count.
 - The check on a regrouping finds fault just when it can't be done to the herds as they stand.
 
+**The command**
+
+- Once it has a plan, it only exits with 0 or 1 if it made as many whole writes to standard error as
+  there are regroupings after the end and moves that were left out. What they say is only tested.
+
 The proofs say nothing of a call that panics. Arithmetic is checked at run time, so an overflow would
 stop the program and not give a wrong plan. These are only tested:
 
@@ -348,7 +354,7 @@ stop the program and not give a wrong plan. These are only tested:
   needs no rest, and is full or needs no regrowth, only that order stops a herd that you didn't send
   from pushing another out of it, even a merged herd that has just taken it over.
 - Reading the farm file, which is what refuses a negative percent or a `max_stay` of 0, and printing
-  the plan with its day counts and rounding, the messages, the warnings and the exit codes.
+  the plan with its day counts and rounding, the messages, and which exit code a run gets.
 
 One test follows the plans of random farms an animal at a time, and checks every rule, each move and
 each choice of paddock against its own model of the grass. Others plan them again without each move,

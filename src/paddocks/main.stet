@@ -1,7 +1,7 @@
 // The command, which reads a farm file and prints its plan.
 import cli
 import io
-import paddocks { Farm, LeftOutMove }
+import paddocks { Farm, LeftOutMove, Regrouping }
 import system
 import unix { Stderr }
 
@@ -30,28 +30,38 @@ fn main() -> u8 {
   farm = Farm.from_json(io.read(options.farm.path())) catch e { return complain(bad_input, "{e}") }
   plan = paddocks.plan(farm) catch e { return complain(bad_input, "{e}") }
 
-  warn_of_late_regroupings(farm)
-  for left_out in plan.left_out { warn_of_move(left_out) }
+  late = farm.regroupings.filter(regrouping => regrouping.date() > farm.end)
+  has_warned = warn(late.map(warning_of_regrouping) + plan.left_out.map(warning_of_move))
   io.write_stdout(paddocks.render(plan)) catch e {
     return complain(output_lost, "the plan wasn't all written: {e}")
   }
 
+  if not has_warned { return output_lost }
   if plan.shortfalls().is_empty() { all_fed } else { runs_short }
 }
 
 // Such a date may be a slip, or the plan may just cover a part of a longer file.
-fn warn_of_late_regroupings(farm: Farm) {
-  for regrouping in farm.regroupings {
-    if regrouping.date() <= farm.end { continue }
-    date = system.unquoted_line("{regrouping.date()}")
-    Log.line("paddocks: warning: the regrouping on {date} is after the end, and was left out")
-  }
+fn warning_of_regrouping(regrouping: Regrouping) -> Text {
+  "the regrouping on {regrouping.date()} is after the end, and was left out"
 }
 
-fn warn_of_move(left_out: LeftOutMove) {
+fn warning_of_move(left_out: LeftOutMove) -> Text {
   LeftOutMove { move, reason } = left_out
   what = "the move of \"{move.herd}\" to \"{move.paddock}\" on {move.date}"
-  Log.line(system.unquoted_line("paddocks: warning: {what} was left out, because {reason}"))
+  "{what} was left out, because {reason}"
+}
+
+// Returns false if one of them couldn't be written whole, which `Log.line` wouldn't report.
+fn warn(warnings: [Text]) -> Bool {
+  claim result == (Stderr.write.calls.count(call => call.result is :done) == warnings.size)
+
+  var written = 0
+  for warning in warnings {
+    line = system.unquoted_line("paddocks: warning: {warning}").unquoted()
+    if Stderr.write("{line}\n") is :done { written += 1 }
+  }
+
+  written == warnings.size
 }
 
 fn complain(exit_code: u8, message: Str) -> u8 {
