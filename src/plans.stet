@@ -3,13 +3,21 @@ part proofs/plans
 
 import time { Date }
 import ./grass { Field }
-import ./herds { HerdId }
+import ./herds { HerdId, Regrouping }
 import ./moves { LeftOutMove }
 import ./pasture { Pasture, Ration, Visit, is_daily, is_due, is_grazed_on, is_spaced, last_day_of }
 import ./units { Day, Kg, Name }
 
-// `left_out` has the farm's moves that aren't in the plan, by date and then in the order listed.
-pub data Plan { start: Date, pasture: Pasture, left_out: List<LeftOutMove> = [] }
+pub data Plan {
+  start: Date,
+  pasture: Pasture,
+
+  // The farm's moves that aren't in the plan, by date and then in the order listed.
+  left_out: List<LeftOutMove> = [],
+
+  // The farm's regroupings that are after the end, in the order listed.
+  left_out_regroupings: List<Regrouping> = [],
+}
 
 // A run of days that a herd spends in one place, under one name and with the same animals.
 pub data Stay {

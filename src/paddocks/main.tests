@@ -781,3 +781,18 @@ test "if a warning can't be written, the plan is printed and the exit code is 3"
     expect run.exit_code == exit_code and run.stdout == stdout
   })
 }
+
+test "the library lists the regroupings after the end, in the farm's order" {
+  farm = Farm.from_json(late_regroupings())
+  plan = paddocks.plan(farm)
+  expect plan.left_out_regroupings == farm.regroupings and plan.left_out.is_empty()
+}
+
+test "the library doesn't list a regrouping on the last day" {
+  farm = Farm.from_json(late_regroupings(split_date: "2027-05-06"))
+  expect paddocks.plan(farm).left_out_regroupings == [farm.regroupings[1]]
+}
+
+test "the command warns of the regroupings that the library lists" with scenarios {
+  expect_plan(late_regroupings(), 0, cows_stay_in_creek, warnings(["2072-05-03", "2027-05-07"]))
+}
