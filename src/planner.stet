@@ -49,6 +49,11 @@ pub fn plan(farm: Farm) -> Plan {
   // A herd only stands for itself, or for one that was merged into it that morning.
   claim if succeeds { stand_for_parts(result.pasture.rations, farm) }
 
+  // Each regrouping is either due on a day of the plan or listed as left out, and never both.
+  claim if succeeds {
+    answers_regroupings(result.left_out_regroupings, farm, day_count)
+  }
+
   // Each move is either in the plan or listed as left out, and never both.
   claim if succeeds {
     answers_moves(result.pasture.fields, result.pasture.rations, result.left_out, farm)
@@ -133,6 +138,13 @@ fn late_moves(farm: Farm) -> List<LeftOutMove> {
 
 spec fn moves_on(farm: Farm, day: Int) -> [Move] {
   farm.moves.filter(move => time.days_between(farm.start, move.date) == day)
+}
+
+// Those that no day of the plan applies are listed in the farm's order, and no others are.
+spec fn answers_regroupings(left_out: [Regrouping], farm: Farm, day_count: Int) -> Bool {
+  left_out == farm.regroupings.filter(regrouping => {
+    not (0 <= time.days_between(farm.start, regrouping.date()) < day_count)
+  })
 }
 
 spec fn answers_moves(
