@@ -15,7 +15,7 @@ None.
 7. A merge never turns animals out while a paddock that one of its parts was entitled to stay in has a
    whole day's feed for them all.
 8. The plan never grazes a paddock beyond its `max_stay`, however the herds are split, merged or renamed.
-9. Each move that's asked for is in the plan, or the user is told that it isn't.
+9. Each move or regrouping that's asked for is in the plan, or the user is told that it isn't.
 10. A move never changes where a herd is, or what it eats, before the move's date.
 11. A move within the plan is made whenever its paddock is open to that herd at its turn, however
     little there is to eat. No move overrides recovery or `max_stay`.

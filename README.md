@@ -233,8 +233,9 @@ Add this folder to your project with `stet add DIR ranch/paddocks`, and write `i
 Then call `paddocks.plan` with a `Farm` that you build, or read with `Farm.from_json`. It fails with a
 `FarmError` if the farm has a mistake. The plan has `stays()` and `shortfalls()`, in exact kg, and
 `plan.pasture.rations` is the daily record that they come from. `plan.left_out` lists each `move` that
-was left out, with its `reason`. `paddocks.render` gives the tables that the command prints.
-paddocks.stet lists all that you can use.
+was left out, with its `reason`, and `plan.left_out_regroupings` lists the regroupings that are after
+the end, in the farm's order. `paddocks.render` gives the tables that the command prints. paddocks.stet
+lists all that you can use.
 
 This is examples/ewes.stet. It's inside the library, so its import has no `ranch/`.
 
@@ -285,6 +286,8 @@ These are proved, from the `Farm` that you give `plan` through to `stays()` and 
 
 - Each day has each herd that the farm should have by then exactly once, with the right name, head
   count and daily need, and no other herd. So each regrouping takes effect on its date, in the order
+  listed.
+- `plan.left_out_regroupings` has just the regroupings that no day of the plan applies, in the order
   listed.
 - A split, merge or rename leaves each herd with the right number of animals of each appetite.
 - Each day's head counts add up to the farm's starting total, and what's eaten plus what's short adds

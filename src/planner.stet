@@ -114,7 +114,8 @@ pub fn plan(farm: Farm) -> Plan {
 
   late = late_moves(farm)
   proof all_answered(farm, pasture.fields, pasture.rations, left_out, late)
-  Plan { start: farm.start, pasture, left_out: left_out + late }
+  left_out_regroupings = farm.regroupings.filter(regrouping => regrouping.date() > farm.end)
+  Plan { start: farm.start, pasture, left_out: left_out + late, left_out_regroupings }
 }
 
 fn group_moves(farm: Farm) -> Map<Day, List<Move>> {

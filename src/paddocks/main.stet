@@ -30,8 +30,9 @@ fn main() -> u8 {
   farm = Farm.from_json(io.read(options.farm.path())) catch e { return complain(bad_input, "{e}") }
   plan = paddocks.plan(farm) catch e { return complain(bad_input, "{e}") }
 
-  late = farm.regroupings.filter(regrouping => regrouping.date() > farm.end)
-  has_warned = warn(late.map(warning_of_regrouping) + plan.left_out.map(warning_of_move))
+  has_warned =
+    warn(plan.left_out_regroupings.map(warning_of_regrouping) + plan.left_out.map(warning_of_move))
+
   io.write_stdout(paddocks.render(plan)) catch e {
     return complain(output_lost, "the plan wasn't all written: {e}")
   }
