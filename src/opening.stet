@@ -37,6 +37,7 @@ pub fn Opening.new(farm: Farm) -> Opening {
       occupants.has(name) == farm.paddocks[..at].any(each => each.name == name)
     }
 
+    // No herd has been placed yet.
     invariant every _, occupant in occupants { occupant is none }
 
     occupants[paddock.name] = none
@@ -44,6 +45,7 @@ pub fn Opening.new(farm: Farm) -> Opening {
 
   var herds = Herds()
   for at, herd in farm.herds {
+    // The herds so far have all of their animals, and all of their need.
     invariant herds.total_head() == head_of(farm.herds[..at])
     invariant herds.total_grams() == grams_of(farm.herds[..at])
     invariant Int(herds.next_id) == at and herds.roll() == starting_roll(farm.herds[..at])

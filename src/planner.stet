@@ -294,6 +294,7 @@ fn regroup_all(edit herds: Herds, due: [Regrouping], pasture: Pasture, today: Da
       }
     }
 
+    // No regrouping so far has left a herd worse placed than it was at dawn.
     invariant keeps_best_homes(old herds, due[..at], herds, takeovers, pasture, today)
 
     spec before = herds
