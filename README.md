@@ -213,7 +213,7 @@ these reasons:
 | Reason | When its turn comes |
 |-|-|
 | `after_end` | It's dated after the end, and so isn't checked at all |
-| `occupied` | Another herd was sent there earlier that morning, or may stay there and hasn't been sent elsewhere. That herd only makes way if it lacks a whole day's feed there, and the paddock needs no rest and is ready |
+| `occupied` | Another herd was sent there earlier that morning, or one may stay there and hasn't been sent elsewhere. The latter only makes way if it lacks a whole day's feed there, and the paddock needs no rest and is ready |
 | `not_recovered` | The paddock lacks its rest days or its regrowth, and isn't one that the herd may stay in |
 | `max_stay_reached` | The paddock reached its `max_stay` the day before |
 
@@ -351,7 +351,8 @@ stop the program and not give a wrong plan. These are only tested:
 - That a move changes nothing before its date, and nothing at all if it's left out.
 - That moves go first and in the order listed, that `plan` makes each one that passes its check, and
   that the reason given for any other is right. The check itself is proved to stop a move just when the
-  herd may not graze that paddock, or another that's yet to be placed may stay and has a day's feed there.
+  herd may not graze that paddock, or another that has no place yet may stay there and has a whole
+  day's feed. So it never stops one for too little feed.
 - That nothing overflows in a farm that's accepted.
 - The order of turns, and the ranking of paddocks that would feed a herd equally well. If a paddock
   needs no rest, and is full or needs no regrowth, only that order stops a herd that you didn't send
@@ -359,11 +360,12 @@ stop the program and not give a wrong plan. These are only tested:
 - Reading the farm file, which is what refuses a negative percent or a `max_stay` of 0, and printing
   the plan with its day counts and rounding, the messages, and which exit code a run gets.
 
-One test follows the plans of random farms an animal at a time, and checks every rule, each move and
-each choice of paddock against its own model of the grass. Others plan them again without each move,
-read plans back from the printed tables, and try amounts that are close to overflowing. A script plans
-ten years for 1,000 paddocks and 50 herds, with and without seasons, ceilings, longest stays and moves,
-which takes a few seconds in all. Another uses the library from a separate project.
+One test follows the plans of random farms an animal at a time, and checks every rule, each move,
+each reason for leaving one out and each choice of paddock against its own model of the grass. Others
+plan them again without each move, read plans back from the printed tables, and try amounts that are
+close to overflowing. A script plans ten years for 1,000 paddocks and 50 herds, with and without
+seasons, ceilings, longest stays and moves, which takes a few seconds in all. Others put standard error
+on a full disk, and use the library from a separate project.
 
 The claims stand beside the code, starting with `plan` in src/planner.stet, which `paddocks.plan` just
 calls. src/rolls.stet says which herds a farm should have on each day, src/grass.stet says how much

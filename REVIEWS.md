@@ -67,6 +67,8 @@ The farms below are as in the ticket's cases: May 1 to 6, with `area` 1, `growth
 
 ### Bugs
 
+It has since been fixed.
+
 1. **A move is left out for the sake of a paddock that another herd is in.** Add Home, with `forage`
    3000 and `rest_days` 0, where 2 Bulls start, and Pen, with `forage` 50. Send Cows to Pen on May 3.
    README.md and NOTES.md only leave a move out for feed while an *empty* paddock is ready and has
@@ -77,7 +79,8 @@ The farms below are as in the ticket's cases: May 1 to 6, with `area` 1, `growth
 
 ### For the owner to decide
 
-The program did what README.md or NOTES.md says in each of these. The costliest come first.
+The program did what README.md or NOTES.md says in each of these. The costliest come first. The owner
+has since had 1, 2, 4 and 6 changed, and settled the rest as they stand.
 
 1. **Cows can't be sent to a bare pen for the vet.** With Pen at 99.9 kg, for a need of 100, the move is
    left out if Ridge is ready and has more. The ticket says that the herd goes "even if another ranks
@@ -120,11 +123,13 @@ field, wrote it as JSON, read it back and got the same plan.
 I found no new one. The last review's bug is still there, as no code has changed. A case that looks like
 it is right as it stands: if Creek has `rest_days` 0, a move of Cows from there to Pen (50 kg) is left
 out because `"Creek" is ready and has more`. The move would leave Creek empty, so rule 6 does apply.
+Both moves are now made, since feed no longer keeps one out.
 
 ### For the owner to decide
 
 The program did what a ticket, README.md or NOTES.md says in each of these. The costliest come first.
-The farms are as in the last review, unless they say otherwise.
+The farms are as in the last review, unless they say otherwise. The owner has since had 4 changed, and
+settled the rest as they stand.
 
 1. **One day with the vet can lose a winter's grass.** Plan to July 31, give Creek `forage` 20000 and
    `regrowth` 800, and add Pen with `forage` 100. Cows are fed throughout. Send them to Pen on May 3, and
