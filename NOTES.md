@@ -24,46 +24,29 @@ None.
 13. The command never exits with 0 or 1 unless every warning was written.
 
 ## Other rules
-- Grass grows while it's grazed, and a day's growth can be eaten that day. A day's growth or feed
-  always means what's left after the season and the ceiling.
-- The ceiling goes by the morning's forage, so what a herd eats makes no room until the next day.
-- The farm's seasons have to be in order even if every paddock has its own.
-- A herd that runs short loses its place in the paddock, so that the paddock can start to rest.
+- Grass grows while it's grazed, and a day's growth, after the season and the ceiling, can be eaten
+  that day.
 - A shortfall isn't carried over. The herd needs the same the next day.
-- Unbroken grazing is one grazing, whoever joins it. A merged herd takes over the paddock with the most
-  kg to eat that day, or the first listed in a tie, of those that its parts were entitled to stay in.
-  The others are left. A part brings none if it ran short yesterday, has reached the paddock's
-  `max_stay`, is in the yard or was just split off.
-- A paddock that's taken over is the merged herd's own at once, even for that morning's regroupings.
-- After the morning's moves, the hungriest herd chooses first, even where another order would lessen
-  the total shortfall.
-- Recovery closes a paddock to a move even as another herd leaves it. Moves come after the regroupings,
-  so that includes the paddock of a merged herd's part that it didn't take over.
+- Regrowth that's estimated from `last_grazed` is never more than the paddock's `forage`.
+- A herd may go on grazing the paddock that it starts in, which counts as grazed on the day before the
+  start. If its `since` is longer ago than `max_stay` allows, it leaves on the first morning.
+- A herd that's in the yard, or was just split off, brings no paddock to a merge. A paddock that's
+  taken over is the merged herd's own at once, even for that morning's other regroupings.
+- Paddocks are ranked to 0.1 kg per hectare. In a tie, a herd stays put, or takes the first listed.
+  Of two equally hungry herds, the one that was listed or formed first goes first.
+- Recovery closes a paddock to a move even on the morning that a herd leaves it. That includes the
+  paddock of a merged herd's part that it didn't take over.
 - A move that's left out isn't tried again on a later day, and still counts as its herd's one move for
   that date. If the herd ends up in that paddock that day anyway, the move is in the plan, with no warning.
-- Moves that are left out are listed by date, and then in the order given. The command warns of them
-  after any late regroupings and before the plan, and of none if it refuses the farm.
-- If one warning can't be written, the command still tries the rest.
-- A paddock with `forage_left` has regrown by exactly `forage` less that. It's refused if it's negative,
-  is above `forage` or comes without `last_grazed`.
-- A paddock with only `last_grazed` has regrown by its growth on each day since, at that day's season's
-  rate, up to the forage that it has now. So with no growth and some `regrowth` to make, it never
-  becomes ready unless it's full.
-- A herd may go on grazing the paddock that it starts in, whose `last_grazed` and `forage_left` are
-  checked but have no effect. That paddock counts as grazed on the day before the start, though only
-  `since` makes that day count towards `max_stay`.
-- A `since` that's longer ago than `max_stay` allows isn't refused. The herd leaves on the first
-  morning. In a paddock with no `max_stay`, `since` is checked but has no effect.
-- Paddocks are ranked to 0.1 kg per hectare. In a tie, a herd stays put, or takes the first listed.
-  Of two equally hungry herds, the one that was listed or formed first chooses first.
-- A split has to leave at least one animal behind.
-- A paddock is refused if its name matches an earlier one's, or "the yard", once spaces at either end
-  and the case of A to Z are ignored. Only the plain space counts, and not a tab or a no-break space.
-- Herds' names, and a herd's `paddock`, are compared exactly. A herd's name can be used again once no
-  herd has it.
-- A regrouping before the start is refused. One after the end is neither applied nor checked against
-  the herds. The command warns of each before it prints the plan, and of none if it refuses the farm.
-- A `last_grazed` on or after the start is refused, and so is a field that the farm file doesn't have.
+- Warnings come before the plan: the regroupings in the order listed, and then the moves, by date and
+  then in the order listed, as in `plan.left_out`. If one can't be written, the command still tries the
+  rest. A farm that's refused gets none.
+- A farm is refused for a regrouping before the start, a split that leaves no animal behind, a
+  `last_grazed` on or after the start, or a field that the farm file doesn't have.
+- A field is checked even where it has no effect: the farm's `seasons` if every paddock has its own,
+  `last_grazed` and `forage_left` where a herd starts, and `since` in a paddock with no `max_stay`.
+- Herds' names, and the `paddock` of a herd or a move, are compared exactly. A herd's name can be used
+  again once no herd has it.
 - A split or a rename starts a new row of the plan, which says "stays in" if the herd doesn't move.
   So does a merge, if the herd stays in the paddock that it took over. Any other first row of a merged
   or split-off herd says "to", even if its animals were there, as in "to the yard".

@@ -74,14 +74,14 @@ This is examples/farm.json.
 | Field | Meaning |
 |-|-|
 | `start`, `end` | The first and last days of the plan |
-| `name` | A paddock's can't match another's, or "the yard", once spaces at either end and the case of A to Z are ignored |
+| `name` | A paddock's can't match another's, or "the yard", once spaces at either end and the case of A to Z are ignored. A tab or a no-break space isn't ignored |
 | `area` | Hectares, to 2 decimal places |
 | `forage` | Kg per hectare that's available to eat on the first morning, to 1 place. Leave out any stubble that you want to keep, since a herd may eat this down to 0 |
 | `growth` | Kg per hectare each day, to 1 place, in a season of 100 percent |
 | `rest_days` | The whole days without grazing that a paddock needs |
 | `regrowth` | Kg per hectare that also has to grow back, on top of what was left, to 1 place |
 | `last_grazed` | Optional. Without it, a paddock counts as rested, and all its forage as regrowth |
-| `forage_left` | Optional, and only with `last_grazed`. Kg per hectare that remained after that grazing, to 1 place, and no more than `forage`. The rest of `forage` is regrowth. Without it, regrowth since then is estimated from `growth` and each day's season, which is too little for summer grass if those only describe winter |
+| `forage_left` | Optional, and only with `last_grazed`. Kg per hectare that remained after that grazing, to 1 place, from 0 up to `forage`. The rest of `forage` is regrowth. Without it, regrowth since then is estimated from `growth` and each day's season, which is too little for summer grass if those only describe winter |
 | `seasons` | Optional, for the farm or a paddock. See [A whole season](#a-whole-season) |
 | `max_forage` | Optional. The kg per hectare at which grass stops growing, to 1 place, and no less than `regrowth` |
 | `max_stay` | Optional. The most days in a row that a paddock may be grazed, from 1 up. It needs `rest_days` of at least 1 |
@@ -91,12 +91,13 @@ This is examples/farm.json.
 | `moves` | Optional. See [Sending a herd to a paddock](#sending-a-herd-to-a-paddock) |
 
 Regroupings are optional. They happen in the morning, and those with the same date go in the order
-that they're listed.
+that they're listed. One that's dated after the end isn't checked against the herds.
 
 - A **split** takes `head` animals out of `herd`, to form a new one that needs its own paddock. The
   rest may stay where they are. If the herd's appetites differ, `appetite` says which animals go.
 - A **merge** joins two or more `herds`. Of the paddocks that they could have stayed in, the new herd
-  takes over the one with the most kg to eat that day, and the others start to rest.
+  takes over the one with the most kg to eat that day, or the first listed in a tie. The others start
+  to rest.
 - A **rename** changes only the name.
 
 ## A whole season
@@ -222,10 +223,12 @@ these reasons:
 Your moves are made first. Any other herd stays while its paddock has a whole day's feed, up to
 `max_stay`. Herds that have to move choose in turn, hungriest first. Each takes the ready paddock with
 the most forage per hectare, of those that can feed it for a day. If none can, it goes or stays
-wherever it gets the most, and failing that waits in the yard.
+wherever it gets the most, and failing that waits in the yard. A herd that runs short loses its place,
+so that the paddock can start to rest.
 
-The planner doesn't look ahead, so a cleverer rotation may run short less often. Without `seasons` and
-`max_forage`, grass grows evenly for ever, so a long plan can hide a real shortfall.
+The planner doesn't look ahead or try other orders of turns, so a cleverer rotation may run short less
+often. Without `seasons` and `max_forage`, grass grows evenly for ever, so a long plan can hide a real
+shortfall.
 
 ## The library
 
