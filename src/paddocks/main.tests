@@ -1,6 +1,8 @@
-// These tests run the real main on a simulated machine.
+// Runs the real main on a simulated machine, for these tests and the others in this folder.
+import json
 import unix { FakeStderr, Stderr }
 import server/scenarios { CommandResult, run_command }
+import ./farms { cows_unfed }
 
 const example_farm: Str = embed "../../examples/farm.json"
 const example_plan: Str = embed "../../examples/plan.txt"
@@ -15,8 +17,14 @@ fn expect_run(farm_file: Str, expected: CommandResult) {
   })
 }
 
-fn expect_refusal(farm_file: Str, message: Str) {
+pub fn expect_refusal(farm: Farm, message: Str) { expect_file_refusal(json.encode(farm), message) }
+
+pub fn expect_file_refusal(farm_file: Str, message: Str) {
   expect_run(farm_file, CommandResult { exit_code: 2, stderr: "paddocks: {message}\n" })
+}
+
+pub fn expect_plan(farm: Farm, exit_code: u8, rows: List<Text>, stderr: Str = "") {
+  expect_file_plan(json.encode(farm), exit_code, rows, stderr)
 }
 
 fn warnings(dates: [Str]) -> Text {
@@ -71,7 +79,7 @@ test "a mistake in the farm is named, and exits with 2" with scenarios {
     ),
   )
 
-  expect_refusal(example_farm.replace(from, to), message)
+  expect_file_refusal(example_farm.replace(from, to), message)
 }
 
 test "a damaged file is planned or refused, without a panic" (position: u16, new_byte: u8?) {
@@ -114,73 +122,13 @@ fn split_from_cows(date: Str, head: Int, into: Str) -> Text {
 }
 
 // `rows` are those of both tables, with single spaces and no year, and then the plan's last line.
-fn expect_plan(farm_file: Str, exit_code: u8, rows: List<Text>, stderr: Str = "") {
+fn expect_file_plan(farm_file: Str, exit_code: u8, rows: List<Text>, stderr: Str = "") {
   scenarios.run(main, autostart: false, files: [("farm.json", farm_file)], () => {
     run = run_command("farm.json")
     lines = run.stdout.lines().filter(line => line.starts_with("2027-") or line.ends_with("."))
     expect lines.map(line => line.words().list().join(" ").replace("2027-", "")) == rows
     expect run.exit_code == exit_code and run.stderr == stderr
   })
-}
-
-test "a bull joins the cows where they are" with scenarios {
-  farm = may_farm(
-    [paddock("Creek", 20000), paddock("Pen", 100)],
-    [herd("Cows", 60, "Creek"), herd("Bull", 1, "Pen")],
-    [merge_into_mob("2027-05-02", "Bull", "Cows")],
-  )
-
-  expect_plan(farm, 0, [
-    "05-01 05-01 1 Bull 1 stays in Pen 100 90",
-    "05-01 05-01 1 Cows 60 stays in Creek 20,000 19,400",
-    "05-02 05-03 2 Mob 61 stays in Creek 19,400 18,180",
-    "No herd runs short.",
-  ])
-}
-
-test "a merged herd takes the first listed of two paddocks with as much in all" with scenarios {
-  farm = may_farm(
-    [paddock("North", 500, area: 2), paddock("South", 1000), paddock("Ridge", 5000)],
-    [herd("A", 10, "South"), herd("B", 10, "North")],
-    [merge_into_mob("2027-05-01", "A", "B")],
-  )
-
-  expect_plan(farm, 0, ["05-01 05-03 3 Mob 20 stays in North 1,000 400", "No herd runs short."])
-}
-
-test "a part that ran short, or is in the yard, brings no paddock" with scenarios {
-  farm = may_farm(
-    [paddock("Creek", 0, growth: 60)],
-    [herd("Cows", 10, "Creek"), herd("Bull", 1)],
-    [merge_into_mob("2027-05-02", "Cows", "Bull")],
-  )
-
-  expect_plan(farm, 1, [
-    "05-01 05-01 1 Bull 1 to the yard",
-    "05-01 05-01 1 Cows 10 stays in Creek 0 0",
-    "05-02 05-03 2 Mob 11 to the yard",
-    "05-01 Bull 10 10",
-    "05-01 Cows 100 40",
-    "05-02 Mob 110 110",
-    "05-03 Mob 110 110",
-    "The herds are 270 kg short in all.",
-  ])
-}
-
-test "a part that has just been split off brings no paddock" with scenarios {
-  farm = may_farm(
-    [paddock("Creek", 5000), paddock("Ridge", 1000)],
-    [herd("Cows", 20, "Creek"), herd("Bull", 1, "Ridge")],
-    [split_from_cows("2027-05-02", 5, "Heifers"), merge_into_mob("2027-05-02", "Heifers", "Bull")],
-  )
-
-  expect_plan(farm, 0, [
-    "05-01 05-01 1 Bull 1 stays in Ridge 1,000 990",
-    "05-01 05-01 1 Cows 20 stays in Creek 5,000 4,800",
-    "05-02 05-03 2 Cows 15 stays in Creek 4,800 4,500",
-    "05-02 05-03 2 Mob 6 stays in Ridge 990 870",
-    "No herd runs short.",
-  ])
 }
 
 fn winter_farm(forage_left: Str, growth: Int = 0, last_grazed: Str = "2026-08-15") -> Text {
@@ -192,14 +140,14 @@ fn winter_farm(forage_left: Str, growth: Int = 0, last_grazed: Str = "2026-08-15
 }
 
 test "summer grass is ready in winter if enough has grown on top of what was left" with scenarios {
-  expect_plan(winter_farm("2200"), 0, [
+  expect_file_plan(winter_farm("2200"), 0, [
     "05-01 05-03 3 Cows 10 to Creek 3,000 2,700",
     "No herd runs short.",
   ])
 }
 
 test "with no growth, a paddock that's 0.1 kg short of its regrowth is never ready" with scenarios {
-  expect_plan(winter_farm("2200.1"), 1, [
+  expect_file_plan(winter_farm("2200.1"), 1, [
     "05-01 05-03 3 Cows 10 to the yard",
     "05-01 Cows 100 100",
     "05-02 Cows 100 100",
@@ -209,7 +157,7 @@ test "with no growth, a paddock that's 0.1 kg short of its regrowth is never rea
 }
 
 test "growth during the plan adds to the regrowth since forage_left" with scenarios {
-  expect_plan(winter_farm("2300", growth: 50), 1, [
+  expect_file_plan(winter_farm("2300", growth: 50), 1, [
     "05-01 05-02 2 Cows 10 to the yard",
     "05-03 05-03 1 Cows 10 to Creek 3,100 3,050",
     "05-01 Cows 100 100",
@@ -219,7 +167,7 @@ test "growth during the plan adds to the regrowth since forage_left" with scenar
 }
 
 test "a paddock with forage_left still needs its rest days" with scenarios {
-  expect_plan(winter_farm("0", last_grazed: "2027-04-01"), 1, [
+  expect_file_plan(winter_farm("0", last_grazed: "2027-04-01"), 1, [
     "05-01 05-01 1 Cows 10 to the yard",
     "05-02 05-03 2 Cows 10 to Creek 3,000 2,800",
     "05-01 Cows 100 100",
@@ -234,12 +182,12 @@ test "forage_left is refused if it's above forage, or has no date" with scenario
     (undated, `forage_left of "Creek" needs a last_grazed`),
   )
 
-  expect_refusal(farm, message)
+  expect_file_refusal(farm, message)
 }
 
 test "a regrouping after the end is left out, with a warning" with scenarios {
   sale = split_from_cows("2072-05-02", 2, "Sale")
-  expect_plan(
+  expect_file_plan(
     may_farm([paddock("Creek", 3000)], [herd("Cows", 10)], [sale]),
     0,
     ["05-01 05-03 3 Cows 10 to Creek 3,000 2,700", "No herd runs short."],
@@ -249,7 +197,7 @@ test "a regrouping after the end is left out, with a warning" with scenarios {
 
 test "warnings are in the order listed, and the last day gets none" with scenarios {
   splits = ["2072-05-02", "2027-05-03", "2027-05-04"].map(date => split_from_cows(date, 2, "Sale"))
-  expect_plan(
+  expect_file_plan(
     may_farm([paddock("Creek", 3000), paddock("Pen", 100)], [herd("Cows", 10)], splits),
     0,
     [
@@ -264,7 +212,7 @@ test "warnings are in the order listed, and the last day gets none" with scenari
 
 test "a farm that's refused gets no warning" with scenarios {
   farm = may_farm([], [herd("Cows", 10, "Creek")], [split_from_cows("2072-05-02", 2, "Sale")])
-  expect_refusal(farm, `no paddock is named "Creek"`)
+  expect_file_refusal(farm, `no paddock is named "Creek"`)
 }
 
 test "a paddock whose name looks like an earlier one's, or the yard's, is refused" with scenarios {
@@ -276,12 +224,12 @@ test "a paddock whose name looks like an earlier one's, or the yard's, is refuse
   )
 
   fields = ["Creek", "Ridge", name].map(field => paddock(field, 3000))
-  expect_refusal(may_farm(fields, [herd("Cows", 10)]), message)
+  expect_file_refusal(may_farm(fields, [herd("Cows", 10)]), message)
 }
 
 test "other names are planned, and print as they were given" with scenarios {
   fields = ["Yard", "North 1", "North1"].map(name => paddock(name, 100))
-  expect_plan(may_farm(fields, [herd("Cows", 10)]), 0, [
+  expect_file_plan(may_farm(fields, [herd("Cows", 10)]), 0, [
     "05-01 05-01 1 Cows 10 to Yard 100 0",
     "05-02 05-02 1 Cows 10 to North 1 100 0",
     "05-03 05-03 1 Cows 10 to North1 100 0",
@@ -320,15 +268,10 @@ test "grass grows by the farm's seasons, unless the paddock has its own" with sc
     (drying_farm(seasons([("05-06", 200)])), "24,062"),
   )
 
-  expect_plan(farm, 0, [
+  expect_file_plan(farm, 0, [
     "05-01 05-06 6 Cows 10 stays in Creek 20,000 {after}",
     "No herd runs short.",
   ])
-}
-
-// The shortfall rows for ten cows that have nothing on these days of May.
-fn cows_unfed(days: [Int]) -> List<Text> {
-  days.map(day => "05-0{day} Cows 100 100") + ["The herds are {100 * days.size} kg short in all."]
 }
 
 fn regrowing_farm(entries: [(Str, Int)]) -> Text {
@@ -340,7 +283,7 @@ fn regrowing_farm(entries: [(Str, Int)]) -> Text {
 }
 
 test "regrowth goes by the season, both before the start and after it" with scenarios {
-  expect_plan(
+  expect_file_plan(
     regrowing_farm([("04-26", 200)]),
     1,
     ["05-01 05-03 3 Cows 10 to the yard", "05-04 05-06 3 Cows 10 to Creek 1,120 940"]
@@ -349,7 +292,7 @@ test "regrowth goes by the season, both before the start and after it" with scen
 }
 
 test "a paddock doesn't regrow in a season of 0 percent" with scenarios {
-  expect_plan(
+  expect_file_plan(
     regrowing_farm([("04-26", 200), ("05-02", 0)]),
     1,
     ["05-01 05-06 6 Cows 10 to the yard"] + cows_unfed([1, 2, 3, 4, 5, 6]),
@@ -370,13 +313,13 @@ test "a season is refused if it's negative, or isn't later than the one before" 
     ),
   )
 
-  expect_refusal(farm, message)
+  expect_file_refusal(farm, message)
 }
 
 test "growth is cut to what fits under the ceiling that morning" with scenarios {
   (forage, amounts) = each((1000, "1,000 900"), (1250, "1,250 900"), (1550, "1,550 950"))
   creek = having(paddock("Creek", forage, growth: 300), `"max_forage": 1000`)
-  expect_plan(six_day_farm([creek], [herd("Cows", 10, "Creek")]), 0, [
+  expect_file_plan(six_day_farm([creek], [herd("Cows", 10, "Creek")]), 0, [
     "05-01 05-06 6 Cows 10 stays in Creek {amounts}",
     "No herd runs short.",
   ])
@@ -391,7 +334,7 @@ fn filling_farm(rest_days: Int = 1, max_forage: Str = "2000") -> Text {
 }
 
 test "a full paddock counts as having its regrowth" with scenarios {
-  expect_plan(
+  expect_file_plan(
     filling_farm(),
     1,
     ["05-01 05-02 2 Cows 10 to the yard", "05-03 05-06 4 Cows 10 to Creek 2,000 1,780"]
@@ -400,7 +343,7 @@ test "a full paddock counts as having its regrowth" with scenarios {
 }
 
 test "a full paddock still needs its rest days" with scenarios {
-  expect_plan(
+  expect_file_plan(
     filling_farm(rest_days: 4),
     1,
     ["05-01 05-04 4 Cows 10 to the yard", "05-05 05-06 2 Cows 10 to Creek 2,000 1,860"]
@@ -410,102 +353,7 @@ test "a full paddock still needs its rest days" with scenarios {
 
 test "a ceiling is refused if it's below the regrowth" with scenarios {
   message = `max_forage of "Creek" can't be less than its regrowth`
-  expect_refusal(filling_farm(max_forage: "499.9"), message)
-}
-
-const creek_for_3_days: Text =
-  having(paddock("Creek", 5000).replace(": 30", ": 2"), `"max_stay": 3`)
-
-fn cows_since(day: Str, starts_in: Str? = "Creek") -> Text {
-  having(herd("Cows", 10, starts_in), "\"since\": \"2027-{day}\"")
-}
-
-test "a herd leaves at max_stay, however much feed is behind it" with scenarios {
-  rows: List<Text> = [
-    "05-01 05-03 3 Cows 10 stays in Creek 5,000 4,700",
-    "05-04 05-05 2 Cows 10 to the yard",
-    "05-06 05-06 1 Cows 10 to Creek 4,700 4,600",
-  ]
-
-  farm = six_day_farm([creek_for_3_days], [herd("Cows", 10, "Creek")])
-  expect_plan(farm, 1, rows + cows_unfed([4, 5]))
-}
-
-test "the days from since count, and the next grazing starts afresh" with scenarios {
-  rows: List<Text> = [
-    "05-01 05-02 2 Cows 10 to the yard",
-    "05-03 05-05 3 Cows 10 to Creek 5,000 4,700",
-    "05-06 05-06 1 Cows 10 to the yard",
-  ]
-
-  farm = six_day_farm([creek_for_3_days], [cows_since("04-01")])
-  expect_plan(farm, 1, rows + cows_unfed([1, 2, 6]))
-}
-
-fn bull_joins_on(date: Str) -> Text {
-  six_day_farm(
-    [having(paddock("Creek", 9000), `"max_stay": 4`), paddock("Pen", 1000), paddock("Ridge", 2000)],
-    [cows_since("04-29"), herd("Bull", 1, "Pen")],
-    [merge_into_mob(date, "Cows", "Bull")],
-  )
-}
-
-test "a merge doesn't restart the count of a stay" with scenarios {
-  expect_plan(bull_joins_on("2027-05-02"), 0, [
-    "05-01 05-01 1 Bull 1 stays in Pen 1,000 990",
-    "05-01 05-01 1 Cows 10 stays in Creek 9,000 8,900",
-    "05-02 05-02 1 Mob 11 stays in Creek 8,900 8,790",
-    "05-03 05-06 4 Mob 11 to Ridge 2,000 1,560",
-    "No herd runs short.",
-  ])
-}
-
-test "a part that has reached max_stay brings no paddock" with scenarios {
-  expect_plan(bull_joins_on("2027-05-03"), 0, [
-    "05-01 05-02 2 Bull 1 stays in Pen 1,000 980",
-    "05-01 05-02 2 Cows 10 stays in Creek 9,000 8,800",
-    "05-03 05-06 4 Mob 11 stays in Pen 980 540",
-    "No herd runs short.",
-  ])
-}
-
-test "a rename or a split doesn't restart the count of a stay" with scenarios {
-  farm = six_day_farm(
-    [having(paddock("Creek", 9000), `"max_stay": 3`), paddock("Ridge", 2000), paddock("Pen", 1000)],
-    [herd("Cows", 10, "Creek")],
-    [
-      `{"date": "2027-05-02", "type": "rename", "herd": "Cows", "to": "Dams"}`,
-      `{"date": "2027-05-03", "type": "split", "herd": "Dams", "head": 2, "into": "Sale"}`,
-    ],
-  )
-
-  expect_plan(farm, 0, [
-    "05-01 05-01 1 Cows 10 stays in Creek 9,000 8,900",
-    "05-02 05-02 1 Dams 10 stays in Creek 8,900 8,800",
-    "05-03 05-03 1 Dams 8 stays in Creek 8,800 8,720",
-    "05-03 05-06 4 Sale 2 to Ridge 2,000 1,920",
-    "05-04 05-06 3 Dams 8 to Pen 1,000 760",
-    "No herd runs short.",
-  ])
-}
-
-test "max_stay is refused if it's 0, or the paddock needs no rest" with scenarios {
-  (from, to, message) = each(
-    (`"rest_days": 2`, `"rest_days": 0`, `max_stay of "Creek" needs rest_days of at least 1`),
-    (`"max_stay": 3`, `"max_stay": 0`, `"paddocks[0].max_stay": must be at least 1`),
-  )
-
-  farm = six_day_farm([creek_for_3_days.replace(from, to)], [herd("Cows", 10, "Creek")])
-  expect_refusal(farm, message)
-}
-
-test "since is refused if it isn't before the start, or has no paddock" with scenarios {
-  (cows, message) = each(
-    (cows_since("05-01"), `since of "Cows" has to be before the start`),
-    (cows_since("04-01", starts_in: none), `since of "Cows" needs a paddock`),
-  )
-
-  expect_refusal(six_day_farm([creek_for_3_days], [cows]), message)
+  expect_file_refusal(filling_farm(max_forage: "499.9"), message)
 }
 
 // Each is a day of 2027, such as "05-03", a herd and a paddock.
@@ -534,28 +382,28 @@ const sale_and_dams: List<Text> = [
 
 test "a move is refused if it's before the start" with scenarios {
   farm = farm_with_moves([("04-30", "Cows", "Pen")])
-  expect_refusal(farm, "the move on 2027-04-30 is before the start")
+  expect_file_refusal(farm, "the move on 2027-04-30 is before the start")
 }
 
 test "a move is refused unless it names a paddock exactly" with scenarios {
   name = each("pen", "the yard", "Pen ", "")
   farm = farm_with_moves([("05-03", "Cows", name)])
-  expect_refusal(farm, "for the move on 2027-05-03, no paddock is named \"{name}\"")
+  expect_file_refusal(farm, "for the move on 2027-05-03, no paddock is named \"{name}\"")
 }
 
 test "a move is refused if no herd has that name after the regroupings" with scenarios {
   name = each("Cows", "dams", "")
   farm = farm_with_moves([("05-03", name, "Pen")], regroupings: sale_and_dams)
-  expect_refusal(farm, "for the move on 2027-05-03, no herd is named \"{name}\" that morning")
+  expect_file_refusal(farm, "for the move on 2027-05-03, no herd is named \"{name}\" that morning")
 }
 
 test "a second move for one herd on one date is refused" with scenarios {
   farm = farm_with_moves([("05-03", "Cows", "Pen"), ("05-03", "Cows", each("Ridge", "Pen"))])
-  expect_refusal(farm, `for the move on 2027-05-03, "Cows" already has a move that day`)
+  expect_file_refusal(farm, `for the move on 2027-05-03, "Cows" already has a move that day`)
 }
 
 test "a herd goes where it's sent, though its own paddock still has feed" with scenarios {
-  expect_plan(farm_with_moves([("05-03", "Cows", "Pen")]), 0, [
+  expect_file_plan(farm_with_moves([("05-03", "Cows", "Pen")]), 0, [
     "05-01 05-02 2 Cows 10 stays in Creek 5,000 4,800",
     "05-03 05-06 4 Cows 10 to Pen 1,000 600",
     "No herd runs short.",
@@ -563,7 +411,7 @@ test "a herd goes where it's sent, though its own paddock still has feed" with s
 }
 
 test "a herd that was sent moves on when the feed runs low" with scenarios {
-  expect_plan(farm_with_moves([("05-03", "Cows", "Pen")], paddock("Pen", 250)), 0, [
+  expect_file_plan(farm_with_moves([("05-03", "Cows", "Pen")], paddock("Pen", 250)), 0, [
     "05-01 05-02 2 Cows 10 stays in Creek 5,000 4,800",
     "05-03 05-04 2 Cows 10 to Pen 250 50",
     "05-05 05-06 2 Cows 10 to Ridge 3,000 2,800",
@@ -573,7 +421,7 @@ test "a herd that was sent moves on when the feed runs low" with scenarios {
 
 test "a herd that was sent moves on at max_stay" with scenarios {
   pen = having(paddock("Pen", 1000), `"max_stay": 1`)
-  expect_plan(farm_with_moves([("05-03", "Cows", "Pen")], pen), 0, [
+  expect_file_plan(farm_with_moves([("05-03", "Cows", "Pen")], pen), 0, [
     "05-01 05-02 2 Cows 10 stays in Creek 5,000 4,800",
     "05-03 05-03 1 Cows 10 to Pen 1,000 900",
     "05-04 05-06 3 Cows 10 to Ridge 3,000 2,700",
@@ -583,7 +431,7 @@ test "a herd that was sent moves on at max_stay" with scenarios {
 
 test "a move is made before a hungrier herd chooses" with scenarios {
   herds: List<Text> = [herd("Cows", 10), herd("Calves", 2)]
-  expect_plan(farm_with_moves([("05-01", "Calves", "Creek")], herds: herds), 0, [
+  expect_file_plan(farm_with_moves([("05-01", "Calves", "Creek")], herds: herds), 0, [
     "05-01 05-06 6 Calves 2 to Creek 5,000 4,880",
     "05-01 05-06 6 Cows 10 to Ridge 3,000 2,400",
     "No herd runs short.",
@@ -592,7 +440,7 @@ test "a move is made before a hungrier herd chooses" with scenarios {
 
 test "a move goes by the names that the morning's regroupings give" with scenarios {
   moves = [("05-03", "Sale", "Pen"), ("05-03", "Dams", "Ridge")]
-  expect_plan(farm_with_moves(moves, regroupings: sale_and_dams), 0, [
+  expect_file_plan(farm_with_moves(moves, regroupings: sale_and_dams), 0, [
     "05-01 05-02 2 Cows 10 stays in Creek 5,000 4,800",
     "05-03 05-06 4 Dams 8 to Ridge 3,000 2,680",
     "05-03 05-06 4 Sale 2 to Pen 1,000 920",
@@ -606,11 +454,11 @@ const cows_stay_in_creek: List<Text> = [
 ]
 
 test "a herd that's sent to where it is carries on" with scenarios {
-  expect_plan(farm_with_moves([("05-03", "Cows", "Creek")]), 0, cows_stay_in_creek)
+  expect_file_plan(farm_with_moves([("05-03", "Cows", "Creek")]), 0, cows_stay_in_creek)
 }
 
 test "moves needn't be listed in date order" with scenarios {
-  expect_plan(farm_with_moves([("05-05", "Cows", "Ridge"), ("05-01", "Cows", "Pen")]), 0, [
+  expect_file_plan(farm_with_moves([("05-05", "Cows", "Ridge"), ("05-01", "Cows", "Pen")]), 0, [
     "05-01 05-04 4 Cows 10 to Pen 1,000 600",
     "05-05 05-06 2 Cows 10 to Ridge 3,000 2,800",
     "No herd runs short.",
@@ -625,7 +473,7 @@ fn move_warning(day: Str, sent: Str, to: Str, reason: Str) -> Text {
 test "a move after the end is left out, with a warning of one line" with scenarios {
   (name, shown) = each(("Goats", "Goats"), (`Go\nats`, `Go\x0aats`), ("", ""))
   warning = move_warning("05-07", shown, "Hill", "it is after the end")
-  expect_plan(farm_with_moves([("05-07", name, "Hill")]), 0, cows_stay_in_creek, warning)
+  expect_file_plan(farm_with_moves([("05-07", name, "Hill")]), 0, cows_stay_in_creek, warning)
 }
 
 test "the library lists a move after the end as left out" {
@@ -657,14 +505,14 @@ test "each move that would break a rule gets a warning that says why" with scena
     + move_warning("05-02", "Bull", "Pen", "the paddock has reached its max_stay")
     + move_warning("05-03", "Cows", "Pen", "the paddock hasn't recovered")
     + move_warning("05-06", "Bull", "Creek", "another herd is in the paddock")
-  expect_plan(farm, 0, rows, stderr)
+  expect_file_plan(farm, 0, rows, stderr)
 }
 
 fn cows_to_pen(pen: Text) -> Text { farm_with_moves([("05-03", "Cows", "Pen")], pen) }
 
 test "a herd that's sent to a bare pen goes, and its shortfall is reported" with scenarios {
   forage = each(50, 0)
-  expect_plan(cows_to_pen(paddock("Pen", forage)), 1, [
+  expect_file_plan(cows_to_pen(paddock("Pen", forage)), 1, [
     "05-01 05-02 2 Cows 10 stays in Creek 5,000 4,800",
     "05-03 05-03 1 Cows 10 to Pen {forage} 0",
     "05-04 05-06 3 Cows 10 to Ridge 3,000 2,700",
@@ -677,7 +525,7 @@ const resting_pen: Text = having(paddock("Pen", 50), `"last_grazed": "2027-04-20
 
 test "a bare pen still has to recover before a herd is sent there" with scenarios {
   warning = move_warning("05-03", "Cows", "Pen", "the paddock hasn't recovered")
-  expect_plan(cows_to_pen(resting_pen), 0, cows_stay_in_creek, warning)
+  expect_file_plan(cows_to_pen(resting_pen), 0, cows_stay_in_creek, warning)
 }
 
 // Cows start in Creek, and Ewes in Home, which needs no rest.
@@ -688,7 +536,7 @@ fn farm_with_home(others: List<Text>, moves: [(Str, Str, Str)], forage: Int = 30
 }
 
 test "a move isn't left out for the sake of a paddock that another herd is in" with scenarios {
-  expect_plan(farm_with_home([paddock("Pen", 50)], [("05-03", "Cows", "Pen")]), 1, [
+  expect_file_plan(farm_with_home([paddock("Pen", 50)], [("05-03", "Cows", "Pen")]), 1, [
     "05-01 05-02 2 Cows 10 stays in Creek 5,000 4,800",
     "05-01 05-06 6 Ewes 5 stays in Home 3,000 2,700",
     "05-03 05-03 1 Cows 10 to Pen 50 0",
@@ -711,12 +559,12 @@ test "a move doesn't turn another herd out of a paddock that needs no rest" with
     "No herd runs short.",
   ]
 
-  expect_plan(farm_with_home([], [("05-03", "Cows", "Home")]), 0, rows, home_is_occupied)
+  expect_file_plan(farm_with_home([], [("05-03", "Cows", "Home")]), 0, rows, home_is_occupied)
 }
 
 test "a herd can follow one whose move is listed first" with scenarios {
   moves = [("05-03", "Ewes", "Ridge"), ("05-03", "Cows", "Home")]
-  expect_plan(farm_with_home([paddock("Ridge", 3000)], moves), 0, [
+  expect_file_plan(farm_with_home([paddock("Ridge", 3000)], moves), 0, [
     "05-01 05-02 2 Cows 10 stays in Creek 5,000 4,800",
     "05-01 05-02 2 Ewes 5 stays in Home 3,000 2,900",
     "05-03 05-06 4 Cows 10 to Home 2,900 2,500",
@@ -734,12 +582,12 @@ test "a herd can't follow one whose move is listed later" with scenarios {
     "No herd runs short.",
   ]
 
-  expect_plan(farm_with_home([paddock("Ridge", 3000)], moves), 0, rows, home_is_occupied)
+  expect_file_plan(farm_with_home([paddock("Ridge", 3000)], moves), 0, rows, home_is_occupied)
 }
 
 test "a herd that lacks a whole day's feed doesn't keep a move out" with scenarios {
   farm = farm_with_home([paddock("Ridge", 3000)], [("05-03", "Cows", "Home")], forage: 120)
-  expect_plan(farm, 1, [
+  expect_file_plan(farm, 1, [
     "05-01 05-02 2 Cows 10 stays in Creek 5,000 4,800",
     "05-01 05-02 2 Ewes 5 stays in Home 120 20",
     "05-03 05-03 1 Cows 10 to Home 20 0",
@@ -794,5 +642,7 @@ test "the library doesn't list a regrouping on the last day" {
 }
 
 test "the command warns of the regroupings that the library lists" with scenarios {
-  expect_plan(late_regroupings(), 0, cows_stay_in_creek, warnings(["2072-05-03", "2027-05-07"]))
+  expect_file_plan(late_regroupings(), 0, cows_stay_in_creek, warnings([
+    "2072-05-03", "2027-05-07",
+  ]))
 }
