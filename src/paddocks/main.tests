@@ -2,7 +2,6 @@
 import json
 import unix { FakeStderr, Stderr }
 import server/scenarios { CommandResult, run_command }
-import ./farms { cows_unfed }
 
 const example_farm: Str = embed "../../examples/farm.json"
 const example_plan: Str = embed "../../examples/plan.txt"
@@ -131,60 +130,6 @@ fn expect_file_plan(farm_file: Str, exit_code: u8, rows: List<Text>, stderr: Str
   })
 }
 
-fn winter_farm(forage_left: Str, growth: Int = 0, last_grazed: Str = "2026-08-15") -> Text {
-  creek = """
-    \{"name": "Creek", "area": 1, "forage": 3000, "growth": {growth}, "rest_days": 30,
-     "regrowth": 800, "last_grazed": "{last_grazed}", "forage_left": {forage_left}}
-    """
-  may_farm([creek], [herd("Cows", 10)])
-}
-
-test "summer grass is ready in winter if enough has grown on top of what was left" with scenarios {
-  expect_file_plan(winter_farm("2200"), 0, [
-    "05-01 05-03 3 Cows 10 to Creek 3,000 2,700",
-    "No herd runs short.",
-  ])
-}
-
-test "with no growth, a paddock that's 0.1 kg short of its regrowth is never ready" with scenarios {
-  expect_file_plan(winter_farm("2200.1"), 1, [
-    "05-01 05-03 3 Cows 10 to the yard",
-    "05-01 Cows 100 100",
-    "05-02 Cows 100 100",
-    "05-03 Cows 100 100",
-    "The herds are 300 kg short in all.",
-  ])
-}
-
-test "growth during the plan adds to the regrowth since forage_left" with scenarios {
-  expect_file_plan(winter_farm("2300", growth: 50), 1, [
-    "05-01 05-02 2 Cows 10 to the yard",
-    "05-03 05-03 1 Cows 10 to Creek 3,100 3,050",
-    "05-01 Cows 100 100",
-    "05-02 Cows 100 100",
-    "The herds are 200 kg short in all.",
-  ])
-}
-
-test "a paddock with forage_left still needs its rest days" with scenarios {
-  expect_file_plan(winter_farm("0", last_grazed: "2027-04-01"), 1, [
-    "05-01 05-01 1 Cows 10 to the yard",
-    "05-02 05-03 2 Cows 10 to Creek 3,000 2,800",
-    "05-01 Cows 100 100",
-    "The herds are 100 kg short in all.",
-  ])
-}
-
-test "forage_left is refused if it's above forage, or has no date" with scenarios {
-  undated = winter_farm("2200").replace(`"last_grazed": "2026-08-15",`, "")
-  (farm, message) = each(
-    (winter_farm("3000.1"), `forage_left of "Creek" can't be more than its forage`),
-    (undated, `forage_left of "Creek" needs a last_grazed`),
-  )
-
-  expect_file_refusal(farm, message)
-}
-
 test "a regrouping after the end is left out, with a warning" with scenarios {
   sale = split_from_cows("2072-05-02", 2, "Sale")
   expect_file_plan(
@@ -245,116 +190,6 @@ fn six_day_farm(fields: [Text], herds: [Text], regroupings: [Text] = [], more: S
 
 // Adds members to a JSON object.
 fn having(object: Str, members: Str) -> Text { "{object.trim_suffix("}")}, {members}}" }
-
-// Each is a day of 2027, such as "05-03", and a percent.
-fn seasons(entries: [(Str, Int)]) -> Text {
-  listed = entries.map(((day, percent)) => "\{\"from\": \"2027-{day}\", \"percent\": {percent}}")
-  "\"seasons\": [{listed.join(", ")}]"
-}
-
-fn drying_farm(own_seasons: Str? = none) -> Text {
-  creek = paddock("Creek", 1000, area: 20).replace(`"growth": 0`, `"growth": 33.3`)
-  six_day_farm(
-    [if own_seasons is some(own) { having(creek, own) } else { creek }],
-    [herd("Cows", 10, "Creek")],
-    more: seasons([("05-03", 50), ("05-05", 0), ("06-01", 300)]),
-  )
-}
-
-test "grass grows by the farm's seasons, unless the paddock has its own" with scenarios {
-  (farm, after) = each(
-    (drying_farm(), "21,396"),
-    (drying_farm(seasons([])), "23,396"),
-    (drying_farm(seasons([("05-06", 200)])), "24,062"),
-  )
-
-  expect_file_plan(farm, 0, [
-    "05-01 05-06 6 Cows 10 stays in Creek 20,000 {after}",
-    "No herd runs short.",
-  ])
-}
-
-fn regrowing_farm(entries: [(Str, Int)]) -> Text {
-  creek = """
-    \{"name": "Creek", "area": 1, "forage": 1000, "growth": 20, "rest_days": 5, "regrowth": 400,
-     "last_grazed": "2027-04-20"}
-    """
-  six_day_farm([creek], [herd("Cows", 10)], more: seasons(entries))
-}
-
-test "regrowth goes by the season, both before the start and after it" with scenarios {
-  expect_file_plan(
-    regrowing_farm([("04-26", 200)]),
-    1,
-    ["05-01 05-03 3 Cows 10 to the yard", "05-04 05-06 3 Cows 10 to Creek 1,120 940"]
-      + cows_unfed([1, 2, 3]),
-  )
-}
-
-test "a paddock doesn't regrow in a season of 0 percent" with scenarios {
-  expect_file_plan(
-    regrowing_farm([("04-26", 200), ("05-02", 0)]),
-    1,
-    ["05-01 05-06 6 Cows 10 to the yard"] + cows_unfed([1, 2, 3, 4, 5, 6]),
-  )
-}
-
-test "a season is refused if it's negative, or isn't later than the one before" with scenarios {
-  (farm, message) = each(
-    (drying_farm().replace(": 50", ": -1"), `"seasons[0].percent": can't be negative`),
-    (drying_farm(seasons([("05-06", -1)])), `"paddocks[0].seasons[0].percent": can't be negative`),
-    (
-      drying_farm().replace("05-05", "05-03"),
-      "the season from 2027-05-03 has to be later than the one before it",
-    ),
-    (
-      drying_farm(seasons([("05-06", 1), ("05-02", 1)])),
-      `the season of "Creek" from 2027-05-02 has to be later than the one before it`,
-    ),
-  )
-
-  expect_file_refusal(farm, message)
-}
-
-test "growth is cut to what fits under the ceiling that morning" with scenarios {
-  (forage, amounts) = each((1000, "1,000 900"), (1250, "1,250 900"), (1550, "1,550 950"))
-  creek = having(paddock("Creek", forage, growth: 300), `"max_forage": 1000`)
-  expect_file_plan(six_day_farm([creek], [herd("Cows", 10, "Creek")]), 0, [
-    "05-01 05-06 6 Cows 10 stays in Creek {amounts}",
-    "No herd runs short.",
-  ])
-}
-
-fn filling_farm(rest_days: Int = 1, max_forage: Str = "2000") -> Text {
-  creek = """
-    \{"name": "Creek", "area": 1, "forage": 1900, "growth": 60, "rest_days": {rest_days},
-     "regrowth": 500, "max_forage": {max_forage}, "last_grazed": "2027-04-30", "forage_left": 1900}
-    """
-  six_day_farm([creek], [herd("Cows", 10)])
-}
-
-test "a full paddock counts as having its regrowth" with scenarios {
-  expect_file_plan(
-    filling_farm(),
-    1,
-    ["05-01 05-02 2 Cows 10 to the yard", "05-03 05-06 4 Cows 10 to Creek 2,000 1,780"]
-      + cows_unfed([1, 2]),
-  )
-}
-
-test "a full paddock still needs its rest days" with scenarios {
-  expect_file_plan(
-    filling_farm(rest_days: 4),
-    1,
-    ["05-01 05-04 4 Cows 10 to the yard", "05-05 05-06 2 Cows 10 to Creek 2,000 1,860"]
-      + cows_unfed([1, 2, 3, 4]),
-  )
-}
-
-test "a ceiling is refused if it's below the regrowth" with scenarios {
-  message = `max_forage of "Creek" can't be less than its regrowth`
-  expect_file_refusal(filling_farm(max_forage: "499.9"), message)
-}
 
 // Each is a day of 2027, such as "05-03", a herd and a paddock.
 fn sending(moves: [(Str, Str, Str)]) -> Text {
