@@ -217,7 +217,7 @@ test "running short ends the stay of a herd that was sent, though the grass grow
   expect_made(farm, [move_on(1, "x", "A")], ["x A -4", "x B -9"])
 }
 
-test "with nothing better ready, a herd leaves its feed to go where it's sent" {
+test "a herd leaves its feed to go where it's sent, however little is there" {
   (forage, day) = each((8, "x B -2"), (0, "x B -10"))
   poor = paddock("B", KgPerHectare(forage))
   farm = farm_of(1, [paddock("A", 99), Paddock { ..poor, name: "C" }, poor], [herd("x", 1, "A")])
