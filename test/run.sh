@@ -51,3 +51,18 @@ expect_run_on_full_disk late_rename.json 3
 expect_run_on_full_disk fed.json 0
 expect_run_on_full_disk short.json 1
 expect_run_on_full_disk refused.json 2
+
+cat > plain.json <<'END'
+{"start": "2027-05-01", "end": "2027-05-06",
+ "paddocks": [
+   {"name": "Creek", "area": 1, "forage": 5000, "growth": 0, "rest_days": 30, "regrowth": 0},
+   {"name": "Ridge", "area": 1, "forage": 3000, "growth": 0, "rest_days": 30, "regrowth": 0}],
+ "herds": [{"name": "Cows", "head": 10, "appetite": 10, "paddock": "Creek"}]}
+END
+
+code=0
+"$PROGRAM" plain.json > /dev/full 2> out || code=$?
+if [ "$code" != 3 ] || ! grep -q "^paddocks: the plan wasn't all written" out; then
+  echo "a plan on a full disk: expected exit code 3 and a message, but got $code: $(cat out)"
+  exit 1
+fi

@@ -4,7 +4,7 @@ import time { Date }
 import server/scenarios
 import ../samples { herd, paddock }
 import ./farms {
-  cows, cows_stay_in_creek, creek, farm_until, farm_with_moves, may, move, rename, split,
+  cows, cows_stay_in_creek, creek, farm_until, farm_with_moves, may, move, rename, ridge, split,
 }
 import ./main { expect_plan, expect_refusal, move_warning, regrouping_warnings }
 
@@ -101,4 +101,15 @@ test "each move that would break a rule gets a warning that says why" with scena
     + move_warning(move(may(3), "Cows", "Pen"), "the paddock hasn't recovered")
     + move_warning(move(may(6), "Bull", "Creek"), "another herd is in the paddock")
   expect_plan(farm, 0, rows, stderr)
+}
+
+test "regroupings are warned of first, and then moves by date" with scenarios {
+  late = move(may(7), "Cows", "Ridge")
+  early = move(may(3), "Cows", "Ridge")
+  fields: List<Paddock> = [creek, Paddock { ..ridge, regrowth: 3000.1 }]
+  farm = farm_until(may(6), fields, [cows], [rename(may(9), "Cows", "Dams")], [late, early])
+  stderr = regrouping_warnings([may(9)])
+    + move_warning(early, "the paddock hasn't recovered")
+    + move_warning(late, "it is after the end")
+  expect_plan(farm, 0, cows_stay_in_creek, stderr)
 }

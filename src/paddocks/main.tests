@@ -1,11 +1,14 @@
 // Runs the real main on a simulated machine, for these tests and the others in this folder.
 import json
-import paddocks { Move }
+import paddocks { Move, Paddock }
 import time { Date }
 import unix { FakeStderr, Stderr }
 import server/scenarios { CommandResult, run_command }
-import ../samples { herd, paddock }
-import ./farms { cows_to_pen, farm_until, farm_with_moves, may, move, rename, resting_pen, split }
+import ../samples { april, herd, paddock }
+import ./farms {
+  cows, cows_to_pen, creek, farm_until, farm_with_moves, may, move, rename, resting_pen, ridge,
+  split,
+}
 
 const example_farm: Str = embed "../../examples/farm.json"
 const example_plan: Str = embed "../../examples/plan.txt"
@@ -149,4 +152,23 @@ test "if a warning can't be written, the plan is printed and the exit code is 3"
       expect run.exit_code == exit_code and run.stdout == stdout
     },
   )
+}
+
+test "of several mistakes, only the first to be checked is named" with scenarios {
+  var farm = farm_until(
+    may(6),
+    [Paddock { ..creek, forage: 10_000_000_000_000_000 }, Paddock { ..ridge, last_grazed: may(1) }],
+    [cows, herd("Ewes", 5, "Creek")],
+    [rename(april(30), "Cows", "Dams")],
+  )
+  expect_refusal(farm, "the regrouping on 2027-04-30 is before the start")
+
+  farm.regroupings = []
+  expect_refusal(farm, `two herds start in "Creek"`)
+
+  farm.herds = [cows]
+  expect_refusal(farm, `"Creek" has more forage than can be counted`)
+
+  farm.paddocks[0] = creek
+  expect_refusal(farm, `last_grazed of "Ridge" has to be before the start`)
 }

@@ -180,3 +180,39 @@ test "a herd that lacks a whole day's feed makes way for one that's sent" with s
     "The herds are 380 kg short in all.",
   ])
 }
+
+test "a mistaken move is only named before a mistaken regrouping if its date is earlier"
+    with scenarios {
+  (date, message) = each(
+    (may(3), `on 2027-05-03, a split has to leave at least one animal in "Cows"`),
+    (may(2), `for the move on 2027-05-02, no paddock is named "Hill"`),
+  )
+
+  sale = split(may(3), "Cows", 10, "Sale")
+  farm = farm_until(may(6), [creek, ridge], [cows], [sale], [move(date, "Cows", "Hill")])
+  expect_refusal(farm, message)
+}
+
+test "a second move is refused though the first can't be made" with scenarios {
+  moves: List<Move> = [move(may(3), "Cows", "Ridge"), move(may(3), "Cows", "Creek")]
+  farm = farm_until(may(6), [creek, Paddock { ..ridge, regrowth: 3000.1 }], [cows], moves: moves)
+  expect_refusal(farm, `for the move on 2027-05-03, "Cows" already has a move that day`)
+}
+
+test "a herd that lacks a day's feed still occupies a paddock that needs rest" with scenarios {
+  asked = move(may(3), "Cows", "Ridge")
+  herds: List<StartingHerd> = [cows, herd("Ewes", 5, "Ridge")]
+  farm = farm_until(may(6), [creek, Paddock { ..ridge, forage: 120 }], herds, moves: [asked])
+  rows: List<Text> = [
+    "05-01 05-06 6 Cows 10 stays in Creek 5,000 4,400",
+    "05-01 05-03 3 Ewes 5 stays in Ridge 120 0",
+    "05-04 05-06 3 Ewes 5 to the yard",
+    "05-03 Ewes 50 30",
+    "05-04 Ewes 50 50",
+    "05-05 Ewes 50 50",
+    "05-06 Ewes 50 50",
+    "The herds are 180 kg short in all.",
+  ]
+
+  expect_plan(farm, 1, rows, move_warning(asked, "another herd is in the paddock"))
+}

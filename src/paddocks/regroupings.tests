@@ -1,8 +1,8 @@
 // The plans that the command prints when herds merge, split or are renamed.
-import paddocks { Paddock }
+import paddocks { Paddock, Split, StartingHerd }
 import server/scenarios
 import ../samples { herd, paddock }
-import ./farms { creek, cows, farm_until, may, merge, split }
+import ./farms { creek, cows, farm_until, may, merge, rename, ridge, split }
 import ./main { expect_plan }
 
 test "a bull joins the cows where they are" with scenarios {
@@ -65,6 +65,26 @@ test "a part that has just been split off brings no paddock" with scenarios {
     "05-01 05-01 1 Cows 20 stays in Creek 5,000 4,800",
     "05-02 05-03 2 Cows 15 stays in Creek 4,800 4,500",
     "05-02 05-03 2 Mob 6 stays in Ridge 990 870",
+    "No herd runs short.",
+  ])
+}
+
+test "calves stay in their paddock at weaning, if it's the cows that are split off" with scenarios {
+  farm = farm_until(
+    may(6),
+    [creek, ridge],
+    [cows, StartingHerd { name: "Calves", head: 10, appetite: 4 }],
+    [
+      merge(may(1), ["Cows", "Calves"], "Pairs"),
+      :split(Split { date: may(3), herd: "Pairs", head: 10, appetite: 10, into: "Dry" }),
+      rename(may(3), "Pairs", "Weaners"),
+    ],
+  )
+
+  expect_plan(farm, 0, [
+    "05-01 05-02 2 Pairs 20 stays in Creek 5,000 4,720",
+    "05-03 05-06 4 Dry 10 to Ridge 3,000 2,600",
+    "05-03 05-06 4 Weaners 10 stays in Creek 4,720 4,560",
     "No herd runs short.",
   ])
 }
