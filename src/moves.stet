@@ -2,7 +2,7 @@
 import ./farm { FarmError, Move }
 import ./grass { Field }
 import ./herds { Herd, Herds }
-import ./pasture { Pasture, Ration }
+import ./pasture { Pasture, Ration, is_in }
 import ./rolls { Roll }
 import ./takeovers { Takeovers }
 import ./units { Day, Name }
@@ -126,8 +126,8 @@ spec fn feeds_another(
   any other in herds {
     part = takeovers.stands_for(other.id)
     other.id != herd.id
-      and pasture.keeps_place(at, part, day)
-      and pasture.grams_offered(at, part, day) >= other.animals.exact_grams()
+      and pasture.may_stay_spec(at, part, day)
+      and pasture.on_offer_spec(at, part, day) >= other.animals.exact_grams()
   }
 }
 
@@ -162,9 +162,7 @@ pub spec fn lists_unmet(
 
 pub spec fn is_met(order: Order, rations: [Ration]) -> Bool {
   any ration in rations {
-    ration.herd_name == order.move.herd
-      and ration.place is :paddock(visit)
-      and visit.field == order.field
+    ration.herd_name == order.move.herd and is_in(ration, order.field)
   }
 }
 

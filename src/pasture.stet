@@ -1,6 +1,10 @@
 // The paddocks, and a record of what every herd has eaten from them. Recovery is a paddock's own
 // state, so no regrouping can reset it. The planner chooses where herds go, but it can only add to
 // the record through `Pasture.feed`.
+//
+// `may_stay`, `has_recovered` and `on_offer` answer from caches. Each is proved to agree with a
+// twin whose name ends in `_spec`, which works from the record alone. Keep the twins apart, or one
+// slip would change both a rule and its check.
 part proofs/pasture
 
 import ./grass { Field, Grass, Grazing }
@@ -64,22 +68,94 @@ pub type Pasture {
     is_current(@grass[at], field, at, @rations, @season_start, @season_end)
   }
 
-spec fn is_current(
-  grass: Grass,
-  field: Field,
-  at: Int,
-  rations: [Ration],
-  start: Int,
-  end: Int,
-) -> Bool {
-  grass.day == max(start, first_day_idle(at, rations))
-    and grass.day <= end
-    and grass.forage.units == grams_standing(field, at, rations, grass.day)
-    and field.grows_steadily(grass, end)
-}
-
 // What grazing has done to one paddock so far.
 data Wear { last_grazing: Grazing?, days_in_a_row: Int, ran_out: Bool = false }
+
+// The main rule, which protects a resting paddock: a herd only grazes where it may stay, or where
+// the paddock has recovered. Each ration is judged by those before it. Its forage also has to add
+// up, and it may only be short as `is_best_open` allows.
+spec fn is_sound(fields: [Field], rations: [Ration]) -> Bool {
+  ration = rations.last() else return true
+  earlier = rations[..rations.size - 1]
+  if not is_sound(fields, earlier) or not is_best_open(fields, earlier, ration) { return false }
+  :paddock(visit) = ration.place else return ration.eaten == 0
+  field = fields.get(visit.field) else return false
+
+  // Both put the last grazing on an earlier day, so two herds can't share a paddock.
+  (may_stay_spec(field, visit.field, earlier, ration.stands_for, ration.day)
+      or has_recovered_spec(field, visit.field, earlier, ration.day))
+    and forage_adds_up(field, earlier, ration, visit)
+}
+
+// The herd was the last one there, the day before, didn't run short, and hasn't used up the stay.
+spec fn may_stay_spec(field: Field, at: Int, rations: [Ration], herd: HerdId, day: Int) -> Bool {
+  last = last_grazing(field, at, rations) else return false
+  last.herd == herd
+    and day == last.day + 1
+    and not ran_out(at, rations)
+    and if field.max_stay is some(most) { days_in_a_row(field, at, rations) < most }
+}
+
+// The paddock has had its rest days, and either has its regrowth or is full.
+spec fn has_recovered_spec(field: Field, at: Int, rations: [Ration], day: Int) -> Bool {
+  forage = grams_standing(field, at, rations, day)
+  last = last_grazing(field, at, rations) else return forage >= field.regrowth.units
+  day > last.day + field.rest_days
+    and (forage >= last.left.units + field.regrowth.units or field.is_full_at(forage))
+}
+
+// The grams that the herd could eat there that day, which is 0 if the paddock is closed to it.
+spec fn on_offer_spec(field: Field, at: Int, rations: [Ration], herd: HerdId, day: Int) -> Int {
+  is_open =
+    may_stay_spec(field, at, rations, herd, day) or has_recovered_spec(field, at, rations, day)
+  if not is_open { return 0 }
+  forage = grams_standing(field, at, rations, day)
+  forage + field.grams_grown(forage, day)
+}
+
+// A herd is only short if no paddock that was open to it had more, whether its own or a ready one.
+// The one exception is a herd that was sent there that morning.
+spec fn is_best_open(fields: [Field], earlier: [Ration], ration: Ration) -> Bool {
+  ration.short <= 0 or ration.is_sent or every at, field in fields {
+    on_offer_spec(field, at, earlier, ration.stands_for, ration.day) <= ration.eaten.units
+  }
+}
+
+spec fn forage_adds_up(field: Field, earlier: [Ration], ration: Ration, visit: Visit) -> Bool {
+  visit.before.units == grams_standing(field, visit.field, earlier, ration.day)
+    and visit.after.units
+      == visit.before.units + field.grams_grown(visit.before.units, ration.day) - ration.eaten.units
+    and ration.eaten >= 0
+    and visit.after >= 0
+}
+
+spec fn turns_none_out(fields: [Field], rations: [Ration]) -> Bool {
+  ration = rations.last() else return true
+  earlier = rations[..rations.size - 1]
+  need = ration.eaten.units + ration.short.units
+  turns_none_out(fields, earlier)
+    and not is_turned_out(fields, earlier, ration.stands_for, need, ration.day)
+}
+
+// Earlier that morning, a move took a paddock where the herd could have stayed and eaten its
+// `need`.
+spec fn is_turned_out(
+  fields: [Field],
+  rations: [Ration],
+  herd: HerdId,
+  need: Int,
+  day: Int,
+) -> Bool {
+  ration = rations.last() else return false
+  if ration.day != day { return false }
+  earlier = rations[..rations.size - 1]
+  is_turned_out(fields, earlier, herd, need, day)
+    or (ration.is_sent
+      and ration.place is :paddock(visit)
+      and fields.get(visit.field) is some(field)
+      and may_stay_spec(field, visit.field, earlier, herd, day)
+      and on_offer_spec(field, visit.field, earlier, herd, day) >= need)
+}
 
 pub spec fn is_daily(rations: [Ration]) -> Bool {
   ration = rations.last() else return true
@@ -110,76 +186,9 @@ pub spec fn last_day_of(herd: HerdId, rations: [Ration]) -> Int? {
   if ration.herd == herd { ration.day } else { last_day_of(herd, rations[..rations.size - 1]) }
 }
 
-spec fn is_sound(fields: [Field], rations: [Ration]) -> Bool {
-  ration = rations.last() else return true
-  earlier = rations[..rations.size - 1]
-  if not is_sound(fields, earlier) or not is_best_open(fields, earlier, ration) { return false }
-  :paddock(visit) = ration.place else return ration.eaten == 0
-  field = fields.get(visit.field) else return false
-
-  // Both put the last grazing on an earlier day, so two herds can't share a paddock.
-  (keeps_place(field, visit.field, earlier, ration.stands_for, ration.day)
-      or is_ready(field, visit.field, earlier, ration.day))
-    and forage_adds_up(field, earlier, ration, visit)
-}
-
-// The herd was the last one there, the day before, didn't run short, and hasn't used up the stay.
-spec fn keeps_place(field: Field, at: Int, rations: [Ration], herd: HerdId, day: Int) -> Bool {
-  last = last_grazing(field, at, rations) else return false
-  last.herd == herd
-    and day == last.day + 1
-    and not ran_out(at, rations)
-    and if field.max_stay is some(most) { days_in_a_row(field, at, rations) < most }
-}
-
-spec fn is_ready(field: Field, at: Int, rations: [Ration], day: Int) -> Bool {
-  forage = grams_standing(field, at, rations, day)
-  last = last_grazing(field, at, rations) else return forage >= field.regrowth.units
-  day > last.day + field.rest_days
-    and (forage >= last.left.units + field.regrowth.units or field.is_full_at(forage))
-}
-
-// A herd is only short if no paddock that was open to it had more, whether its own or a ready one.
-// The one exception is a herd that was sent there that morning.
-spec fn is_best_open(fields: [Field], earlier: [Ration], ration: Ration) -> Bool {
-  ration.short <= 0 or ration.is_sent or every at, field in fields {
-    grams_open(field, at, earlier, ration.stands_for, ration.day) <= ration.eaten.units
-  }
-}
-
-spec fn turns_none_out(fields: [Field], rations: [Ration]) -> Bool {
-  ration = rations.last() else return true
-  earlier = rations[..rations.size - 1]
-  need = ration.eaten.units + ration.short.units
-  turns_none_out(fields, earlier)
-    and not is_turned_out(fields, earlier, ration.stands_for, need, ration.day)
-}
-
-// Earlier that morning, a move took a paddock where the herd could have stayed and eaten its
-// `need`.
-spec fn is_turned_out(
-  fields: [Field],
-  rations: [Ration],
-  herd: HerdId,
-  need: Int,
-  day: Int,
-) -> Bool {
-  ration = rations.last() else return false
-  if ration.day != day { return false }
-  earlier = rations[..rations.size - 1]
-  is_turned_out(fields, earlier, herd, need, day)
-    or (ration.is_sent
-      and ration.place is :paddock(visit)
-      and fields.get(visit.field) is some(field)
-      and keeps_place(field, visit.field, earlier, herd, day)
-      and grams_open(field, visit.field, earlier, herd, day) >= need)
-}
-
-spec fn grams_open(field: Field, at: Int, rations: [Ration], herd: HerdId, day: Int) -> Int {
-  is_open = keeps_place(field, at, rations, herd, day) or is_ready(field, at, rations, day)
-  if not is_open { return 0 }
-  forage = grams_standing(field, at, rations, day)
-  forage + field.grams_grown(forage, day)
+// The ration was grazed in the paddock at this position.
+pub spec fn is_in(ration: Ration, at: Int) -> Bool {
+  ration.place is :paddock(visit) and visit.field == at
 }
 
 // The forage on a morning that comes after the paddock's last grazing.
@@ -190,7 +199,7 @@ spec fn grams_standing(field: Field, at: Int, rations: [Ration], day: Int) -> In
 // The day after the record's last grazing of the paddock, or 0 if it has none.
 spec fn first_day_idle(at: Int, rations: [Ration]) -> Int {
   ration = rations.last() else return 0
-  if ration.place is :paddock(visit) and visit.field == at { return ration.day + 1 }
+  if is_in(ration, at) { return ration.day + 1 }
   first_day_idle(at, rations[..rations.size - 1])
 }
 
@@ -200,21 +209,13 @@ spec fn grams_left(field: Field, at: Int, rations: [Ration]) -> Int {
     or last_grazing(field, at, rations)?.day == first_day_idle(at, rations) - 1
 
   ration = rations.last() else return field.forage.units
-  if ration.place is :paddock(visit) and visit.field == at { return visit.after.units }
+  if is_in(ration, at) and ration.place is :paddock(visit) { return visit.after.units }
   grams_left(field, at, rations[..rations.size - 1])
-}
-
-spec fn forage_adds_up(field: Field, earlier: [Ration], ration: Ration, visit: Visit) -> Bool {
-  visit.before.units == grams_standing(field, visit.field, earlier, ration.day)
-    and visit.after.units
-      == visit.before.units + field.grams_grown(visit.before.units, ration.day) - ration.eaten.units
-    and ration.eaten >= 0
-    and visit.after >= 0
 }
 
 spec fn last_grazing(field: Field, at: Int, rations: [Ration]) -> Grazing? {
   ration = rations.last() else return field.last_grazing
-  if ration.place is :paddock(visit) and visit.field == at {
+  if is_in(ration, at) and ration.place is :paddock(visit) {
     return Grazing { day: ration.day, herd: ration.herd, left: visit.after }
   }
 
@@ -226,7 +227,7 @@ spec fn days_in_a_row(field: Field, at: Int, rations: [Ration]) -> Int {
   ration = rations.last() else return field.days_grazed
   earlier = rations[..rations.size - 1]
   so_far = days_in_a_row(field, at, earlier)
-  if ration.place is :paddock(visit) and visit.field == at {
+  if is_in(ration, at) {
     return if last_grazing(field, at, earlier)?.day == ration.day - 1 { so_far + 1 } else { 1 }
   }
 
@@ -236,7 +237,7 @@ spec fn days_in_a_row(field: Field, at: Int, rations: [Ration]) -> Int {
 // The last herd to graze the paddock ran short there.
 spec fn ran_out(at: Int, rations: [Ration]) -> Bool {
   ration = rations.last() else return false
-  if ration.place is :paddock(visit) and visit.field == at { return ration.short > 0 }
+  if is_in(ration, at) { return ration.short > 0 }
   ran_out(at, rations[..rations.size - 1])
 }
 
@@ -252,7 +253,7 @@ spec fn has_only_what_grew(fields: [Field], rations: [Ration]) -> Bool {
 // only a ceiling loses any. No day's feed is above both the ceiling and the starting forage.
 spec fn is_within_growth(field: Field, at: Int, rations: [Ration], ration: Ration) -> Bool {
   :paddock(visit) = ration.place else return true
-  if visit.field != at { return true }
+  if not is_in(ration, at) { return true }
   counted_on = grams_eaten_before(at, rations, ration.day + 1) + visit.after.units
   supply = field.forage.units + field.grams_between(0, ration.day + 1)
   ceiling = field.ceiling else return counted_on == supply
@@ -262,6 +263,21 @@ spec fn is_within_growth(field: Field, at: Int, rations: [Ration], ration: Ratio
 
 spec fn grams_eaten_before(at: Int, rations: [Ration], day: Int) -> Int {
   rations.sum(ration => if is_in(ration, at) and ration.day < day { ration.eaten.units } else { 0 })
+}
+
+// The cached `grass` agrees with the record, and has the right growth from `start` until `end`.
+spec fn is_current(
+  grass: Grass,
+  field: Field,
+  at: Int,
+  rations: [Ration],
+  start: Int,
+  end: Int,
+) -> Bool {
+  grass.day == max(start, first_day_idle(at, rations))
+    and grass.day <= end
+    and grass.forage.units == grams_standing(field, at, rations, grass.day)
+    and field.grows_steadily(grass, end)
 }
 
 internal fn Pasture.new(take fields: List<Field>) -> Pasture {
@@ -325,13 +341,8 @@ internal fn Pasture.forage(self, at: Size, day: Day) -> Kg {
   field.forage_on(@grass[at], day)
 }
 
-internal spec fn Pasture.is_ready(self, at: Int, day: Day) -> Bool {
-  field = @fields.get(at) else return false
-  is_ready(field, at, @rations, day)
-}
-
 internal fn Pasture.has_recovered(self, at: Size, day: Day) -> Bool {
-  claim if @has_started(day) { result == is_ready(@fields[at], at, @rations, day) }
+  claim if @has_started(day) { result == has_recovered_spec(@fields[at], at, @rations, day) }
 
   field = @fields[at]
   last = @wear[at].last_grazing else return @forage(at, day) >= field.regrowth
@@ -343,10 +354,15 @@ internal fn Pasture.has_recovered(self, at: Size, day: Day) -> Bool {
   forage - last.left >= field.regrowth or (field.ceiling is some(ceiling) and forage >= ceiling)
 }
 
+internal spec fn Pasture.has_recovered_spec(self, at: Int, day: Day) -> Bool {
+  field = @fields.get(at) else return false
+  has_recovered_spec(field, at, @rations, day)
+}
+
 // A herd that has run short has to leave. If it stayed to eat each day's growth, the paddock would
 // never get to rest. So does one in a paddock that has reached its `max_stay`.
 internal fn Pasture.may_stay(self, at: Size, herd: HerdId, day: Day) -> Bool {
-  claim result == @keeps_place(at, herd, day)
+  claim result == @may_stay_spec(at, herd, day)
 
   last = @wear[at].last_grazing else return false
   last.herd == herd
@@ -355,9 +371,9 @@ internal fn Pasture.may_stay(self, at: Size, herd: HerdId, day: Day) -> Bool {
     and not @has_reached_max_stay(at)
 }
 
-internal spec fn Pasture.keeps_place(self, at: Int, herd: HerdId, day: Day) -> Bool {
+internal spec fn Pasture.may_stay_spec(self, at: Int, herd: HerdId, day: Day) -> Bool {
   field = @fields.get(at) else return false
-  keeps_place(field, at, @rations, herd, day)
+  may_stay_spec(field, at, @rations, herd, day)
 }
 
 internal fn Pasture.was_last_grazed_on(self, at: Size, day: Day) -> Bool {
@@ -376,10 +392,15 @@ internal inline fn Pasture.on_offer(self, at: Size, herd: HerdId, day: Day) -> K
   proved require @has_started(day)
 
   // Neither the herd's own paddock nor a ready one is ever held back, and no other is offered.
-  claim result.units == @grams_offered(at, herd, day)
+  claim result.units == @on_offer_spec(at, herd, day)
 
   is_open = @may_stay(at, herd, day) or @has_recovered(at, day)
   if is_open { @forage(at, day + 1) } else { 0 }
+}
+
+internal spec fn Pasture.on_offer_spec(self, at: Int, herd: HerdId, day: Day) -> Int {
+  field = @fields.get(at) else return 0
+  on_offer_spec(field, at, @rations, herd, day)
 }
 
 // The place is open to the herd, and either feeds it fully or has as much as any that's open.
@@ -392,18 +413,13 @@ internal spec fn Pasture.is_good_choice(
 ) -> Bool {
   at = choice else return @offers_at_most(0, stands_for, day)
   if at >= @fields.size { return false }
-  offered = @grams_offered(at, stands_for, day)
+  offered = @on_offer_spec(at, stands_for, day)
   offered > 0
     and (offered >= herd.animals.exact_grams() or @offers_at_most(offered, stands_for, day))
 }
 
 spec fn Pasture.offers_at_most(self, grams: Int, herd: HerdId, day: Day) -> Bool {
-  every at in 0..@fields.size { @grams_offered(at, herd, day) <= grams }
-}
-
-internal spec fn Pasture.grams_offered(self, at: Int, herd: HerdId, day: Day) -> Int {
-  field = @fields.get(at) else return 0
-  grams_open(field, at, @rations, herd, day)
+  every at in 0..@fields.size { @on_offer_spec(at, herd, day) <= grams }
 }
 
 // A herd doesn't move while its own paddock has a whole day's feed.
@@ -414,18 +430,18 @@ internal spec fn Pasture.avoids_needless_move(
   day: Day,
   choice: Size?,
 ) -> Bool {
-  (choice is some(at) and @keeps_place(at, stands_for, day)) or every at in 0..@fields.size {
-    not @keeps_place(at, stands_for, day)
-      or @grams_offered(at, stands_for, day) < max(1, herd.animals.exact_grams())
+  (choice is some(at) and @may_stay_spec(at, stands_for, day)) or every at in 0..@fields.size {
+    not @may_stay_spec(at, stands_for, day)
+      or @on_offer_spec(at, stands_for, day) < max(1, herd.animals.exact_grams())
   }
 }
 
 // The herd may stay in the paddock, or it's ready, however little there is to eat.
 internal spec fn Pasture.may_graze(self, at: Int, herd: HerdId, day: Day) -> Bool {
-  @keeps_place(at, herd, day) or @is_ready(at, day)
+  @may_stay_spec(at, herd, day) or @has_recovered_spec(at, day)
 }
 
-internal spec fn Pasture.has_turned_out(self, herd: Herd, stands_for: HerdId, day: Day) -> Bool {
+internal spec fn Pasture.is_turned_out(self, herd: Herd, stands_for: HerdId, day: Day) -> Bool {
   is_turned_out(@fields, @rations, stands_for, herd.animals.exact_grams(), day)
 }
 
@@ -439,7 +455,7 @@ internal fn Pasture.feed(
   is_sent: Bool = false,
 ) {
   proved require @has_started(day) and is_due(@rations, herd.id, stands_for, herd.name, day)
-  proved require not @has_turned_out(herd, stands_for, day)
+  proved require not @is_turned_out(herd, stands_for, day)
   proved require if is_sent {
     choice is some(at) and @may_graze(at, stands_for, day)
   } else {

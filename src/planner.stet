@@ -430,7 +430,7 @@ fn feed_all(
 
 spec fn are_undisturbed(pasture: Pasture, herds: [Herd], takeovers: Takeovers, today: Day) -> Bool {
   every herd in herds {
-    not pasture.has_turned_out(herd, takeovers.stands_for(herd.id), today)
+    not pasture.is_turned_out(herd, takeovers.stands_for(herd.id), today)
   }
 }
 
@@ -463,7 +463,7 @@ fn settled_in(pasture: Pasture, herd: Herd, stands_for: HerdId, day: Day) -> Siz
   proved require pasture.has_started(day)
 
   claim if result is not none { pasture.is_good_choice(herd, stands_for, day, result) }
-  claim if result is some(at) { pasture.keeps_place(at, stands_for, day) }
+  claim if result is some(at) { pasture.may_stay_spec(at, stands_for, day) }
 
   for at in 0..pasture.fields.size {
     if pasture.may_stay(at, stands_for, day) {
@@ -487,13 +487,13 @@ fn best_paddock(pasture: Pasture, herd: Herd, stands_for: HerdId, day: Day) -> S
   for at, field in pasture.fields {
     invariant if best is some((chosen, leader)) {
       chosen < at
-        and pasture.grams_offered(chosen, stands_for, day) > 0
-        and leader.eaten.units == min(need.units, pasture.grams_offered(chosen, stands_for, day))
-        and leader.avoids_move == pasture.keeps_place(chosen, stands_for, day)
+        and pasture.on_offer_spec(chosen, stands_for, day) > 0
+        and leader.eaten.units == min(need.units, pasture.on_offer_spec(chosen, stands_for, day))
+        and leader.avoids_move == pasture.may_stay_spec(chosen, stands_for, day)
     }
 
     invariant every other in 0..at {
-      rival = pasture.grams_offered(other, stands_for, day)
+      rival = pasture.on_offer_spec(other, stands_for, day)
       if best is some((_, leader)) {
         min(need.units, rival) <= leader.eaten.units
       } else {

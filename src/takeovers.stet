@@ -39,9 +39,9 @@ pub fn Takeovers.add(edit self, merge: Merge, herds: Herds, pasture: Pasture, da
 // and isn't listed later.
 pub spec fn is_as_well_placed(pasture: Pasture, herd: HerdId, other: HerdId, day: Day) -> Bool {
   every at in 0..pasture.fields.size {
-    not pasture.keeps_place(at, other, day) or any home in 0..pasture.fields.size {
-      extra = pasture.grams_offered(home, herd, day) - pasture.grams_offered(at, other, day)
-      pasture.keeps_place(home, herd, day) and (extra > 0 or (extra == 0 and home <= at))
+    not pasture.may_stay_spec(at, other, day) or any home in 0..pasture.fields.size {
+      extra = pasture.on_offer_spec(home, herd, day) - pasture.on_offer_spec(at, other, day)
+      pasture.may_stay_spec(home, herd, day) and (extra > 0 or (extra == 0 and home <= at))
     }
   }
 }
@@ -58,7 +58,7 @@ fn richest_home(pasture: Pasture, parts: [HerdId], day: Day) -> Home? {
     if result is some(home) {
       is_as_well_placed(pasture, home.herd, part, day)
     } else {
-      every at in 0..pasture.fields.size { not pasture.keeps_place(at, part, day) }
+      every at in 0..pasture.fields.size { not pasture.may_stay_spec(at, part, day) }
     }
   }
 
@@ -67,14 +67,14 @@ fn richest_home(pasture: Pasture, parts: [HerdId], day: Day) -> Home? {
     invariant if best is some(leader) {
       leader.field < at
         and parts.has(leader.herd)
-        and pasture.keeps_place(leader.field, leader.herd, day)
-        and leader.feed.units == pasture.grams_offered(leader.field, leader.herd, day)
+        and pasture.may_stay_spec(leader.field, leader.herd, day)
+        and leader.feed.units == pasture.on_offer_spec(leader.field, leader.herd, day)
     }
 
     invariant every part in parts {
       every other in 0..at {
-        rival = pasture.grams_offered(other, part, day)
-        if pasture.keeps_place(other, part, day) {
+        rival = pasture.on_offer_spec(other, part, day)
+        if pasture.may_stay_spec(other, part, day) {
           best is some(leader)
             and (rival < leader.feed.units
               or (rival == leader.feed.units and leader.field <= other))

@@ -22,10 +22,7 @@ pub spec fn is_spaced(fields: [Field], rations: [Ration], earlier: Ration, later
   (idle_days >= field.rest_days
       and (grown >= field.regrowth.units or field.is_full_at(entered.before.units)))
     or any other in rations {
-      other.herd == later.stands_for
-        and other.day == later.day - 1
-        and other.place is :paddock(visit)
-        and visit.field == entered.field
+      other.herd == later.stands_for and other.day == later.day - 1 and is_in(other, entered.field)
     }
 }
 
@@ -60,16 +57,13 @@ proof fn last_grazing_is_latest(fields: [Field], rations: [Ration], at: Int) {
   require is_sound(fields, rations), 0 <= at < fields.size
 
   claim every ration in rations {
-    if ration.place is :paddock(visit) and visit.field == at {
+    if is_in(ration, at) {
       last_grazing(fields[at], at, rations) is some(last)
         and ration.day <= last.day
         and last.left.units == grams_left(fields[at], at, rations)
         and last.day + 1 == first_day_idle(at, rations)
         and any other in rations {
-          other.herd == last.herd
-            and other.day == last.day
-            and other.place is :paddock(its)
-            and its.field == at
+          other.herd == last.herd and other.day == last.day and is_in(other, at)
         }
     }
   }
@@ -99,10 +93,6 @@ pub spec fn follows_break(field: Field, at: Int, rations: [Ration], ration: Rati
 
 pub spec fn is_grazed_on(field: Field, at: Int, rations: [Ration], day: Int) -> Bool {
   -field.days_grazed <= day < 0 or any ration in rations { ration.day == day and is_in(ration, at) }
-}
-
-spec fn is_in(ration: Ration, at: Int) -> Bool {
-  ration.place is :paddock(visit) and visit.field == at
 }
 
 proof fn breaks_all(fields: [Field], rations: [Ration], at: Int) {
