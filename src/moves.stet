@@ -1,4 +1,6 @@
-// The moves that the user asks for, and what can keep one out of the plan.
+// The moves that the user asks for, and what can keep one out of the plan. A move is "blocked" if
+// it can't be made when its turn comes. It's "left out" if the plan doesn't have it, which isn't so
+// of a blocked move whose herd ends up in that paddock anyway.
 import ./farm { FarmError, Move }
 import ./grass { Field }
 import ./herds { Herd, Herds }
@@ -24,6 +26,8 @@ LeftOutReason is Shown {
 
 // A move that has been checked, with the position of its paddock.
 pub data Order { move: Move, field: Size }
+
+pub data BlockedMove { order: Order, reason: LeftOutReason }
 
 // Checks one morning's moves, against the herds as they stand after its regroupings.
 pub fn checked_orders(due: [Move], herds: Herds, fields: [Field]) -> List<Order> {
@@ -77,35 +81,53 @@ pub spec fn obeys(ration: Ration, move: Move, fields: [Field]) -> Bool {
   ration.herd_name == move.herd and field.name == move.paddock
 }
 
-// Why the herd can't be sent to this paddock, or none if it can. `waiting` has the herds that have
-// no place yet today.
-pub fn obstacle(
+// The paddock is closed to the herd, or the move would turn out another that has a day's feed
+// there. `waiting` has the herds that have no place yet today.
+pub fn is_blocked(
   pasture: Pasture,
   herd: Herd,
   to: Size,
   waiting: [Herd],
   takeovers: Takeovers,
   day: Day,
-) -> LeftOutReason? {
+) -> Bool {
   proved require pasture.has_started(day)
 
   // Nothing else stops a move.
-  claim (result is none)
+  claim (not result)
     == (pasture.may_graze(to, takeovers.stands_for(herd.id), day)
       and not feeds_another(pasture, to, herd, waiting, takeovers, day))
 
-  // Other herds are looked at first, since a paddock with no rest days can be ready with one in it.
-  var is_occupied = pasture.was_last_grazed_on(to, day)
-  for other in waiting {
-    part = takeovers.stands_for(other.id)
-    if other.id == herd.id or not pasture.may_stay(to, part, day) { continue }
-    if pasture.on_offer(to, part, day) >= other.animals.daily_need() { return :occupied }
-    is_occupied = true
-  }
+  is_open =
+    pasture.may_stay(to, takeovers.stands_for(herd.id), day) or pasture.has_recovered(to, day)
+  if not is_open { return true }
 
-  if pasture.may_stay(to, takeovers.stands_for(herd.id), day) or pasture.has_recovered(to, day) {
-    none
-  } else if is_occupied {
+  // A paddock with no rest days can count as recovered while a herd is still in it.
+  waiting.any(other => {
+    part = takeovers.stands_for(other.id)
+    other.id != herd.id
+      and pasture.may_stay(to, part, day)
+      and pasture.on_offer(to, part, day) >= other.animals.daily_need()
+  })
+}
+
+// The reason to give for a move that's blocked. Another herd comes first, even one that lacks a
+// day's feed, and so wouldn't have blocked the move by itself.
+pub fn why_blocked(
+  pasture: Pasture,
+  herd: Herd,
+  to: Size,
+  waiting: [Herd],
+  takeovers: Takeovers,
+  day: Day,
+) -> LeftOutReason {
+  // Moves come before the other turns, so only a herd that was sent can have grazed it today.
+  has_sent_herd = pasture.was_last_grazed_on(to, day)
+  is_occupied = has_sent_herd or waiting.any(other => {
+    other.id != herd.id and pasture.may_stay(to, takeovers.stands_for(other.id), day)
+  })
+
+  if is_occupied {
     :occupied
   } else if pasture.was_last_grazed_on(to, day - 1) and pasture.has_reached_max_stay(to) {
     :max_stay_reached
@@ -132,11 +154,12 @@ spec fn feeds_another(
 }
 
 // Those whose herd isn't in their paddock, in these rations of one day.
-pub fn unmet(blocked: [(Order, LeftOutReason)], rations: [Ration]) -> List<LeftOutMove> {
-  claim lists_unmet(result, blocked, rations)
+pub fn left_out_among(blocked: [BlockedMove], rations: [Ration]) -> List<LeftOutMove> {
+  claim lists_left_out(result, blocked, rations)
 
   var left_out = List<LeftOutMove>()
-  for (order, reason) in blocked {
+  for entry in blocked {
+    BlockedMove { order, reason } = entry
     is_there = rations.any(ration => {
       ration.place is :paddock(visit)
         and visit.field == order.field
@@ -149,18 +172,19 @@ pub fn unmet(blocked: [(Order, LeftOutReason)], rations: [Ration]) -> List<LeftO
   left_out
 }
 
-pub spec fn lists_unmet(
+pub spec fn lists_left_out(
   left_out: [LeftOutMove],
-  blocked: [(Order, LeftOutReason)],
+  blocked: [BlockedMove],
   rations: [Ration],
 ) -> Bool {
   every move: Move {
-    is_listed(move, left_out)
-      == any entry in blocked { entry.0.move == move and not is_met(entry.0, rations) }
+    is_listed(move, left_out) == any entry in blocked {
+      entry.order.move == move and not is_carried_out(entry.order, rations)
+    }
   }
 }
 
-pub spec fn is_met(order: Order, rations: [Ration]) -> Bool {
+pub spec fn is_carried_out(order: Order, rations: [Ration]) -> Bool {
   any ration in rations {
     ration.herd_name == order.move.herd and is_in(ration, order.field)
   }

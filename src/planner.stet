@@ -7,7 +7,7 @@ import ./grass { Field }
 import ./herds { Herd, HerdId, Herds, Regrouping }
 import ./moves {
   LeftOutMove, LeftOutReason, Order, are_placed, are_possible, checked_orders, is_listed, is_made,
-  is_met, lists_unmet, obeys, obstacle, unmet,
+  is_carried_out, lists_left_out, obeys, is_blocked, why_blocked, BlockedMove, left_out_among,
 }
 import ./opening {
   Opening, grams_of, has_all_animals, has_all_paddocks, head_of, is_consistent, is_countable,
@@ -105,11 +105,11 @@ pub fn plan(farm: Farm) -> Plan {
     if moves_by_day.get(day) is some(due) { orders = checked_orders(due, herds, pasture.fields) }
     prove orders.map(order => order.move) == moves_on(farm, day)
     spec dawn = pasture.rations
-    missed = feed_all(edit pasture, herds, takeovers, orders, day)
+    left_out_today = feed_all(edit pasture, herds, takeovers, orders, day)
     proof one_more_morning(
-      farm, day, orders, pasture.fields, dawn, pasture.rations, left_out, missed,
+      farm, day, orders, pasture.fields, dawn, pasture.rations, left_out, left_out_today,
     )
-    left_out.append(missed)
+    left_out.append(left_out_today)
   }
 
   late = late_moves(farm)
@@ -352,7 +352,7 @@ fn feed_all(
   }
 
   first_ration = pasture.rations.size
-  var waiting = copy herds.all, blocked = List<(Order, LeftOutReason)>()
+  var waiting = copy herds.all, blocked = List<BlockedMove>()
   spec dawn = pasture.rations
   spec var sent = herds.all[..0]
   for count, order in orders {
@@ -365,8 +365,9 @@ fn feed_all(
 
     at = waiting.find_where(herd => herd.name == order.move.herd)
       else panic("each order is for a different herd of this morning")
-    if obstacle(pasture, waiting[at], order.field, waiting, takeovers, today) is some(reason) {
-      blocked.push((order, reason))
+    if is_blocked(pasture, waiting[at], order.field, waiting, takeovers, today) {
+      reason = why_blocked(pasture, waiting[at], order.field, waiting, takeovers, today)
+      blocked.push(BlockedMove { order, reason })
       continue
     }
 
@@ -423,7 +424,7 @@ fn feed_all(
   }
 
   // A herd that couldn't be sent may have ended up there anyway, once the others had chosen.
-  left_out = unmet(blocked, pasture.rations[first_ration..])
+  left_out = left_out_among(blocked, pasture.rations[first_ration..])
   proof all_tried(pasture.fields, dawn, pasture.rations, blocked, left_out, orders, today)
   left_out
 }

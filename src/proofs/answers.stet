@@ -22,12 +22,12 @@ spec fn adds_orders(
 spec fn has_tried(
   fields: [Field],
   rations: [Ration],
-  blocked: [(Order, LeftOutReason)],
+  blocked: [BlockedMove],
   orders: [Order],
   today: Int,
 ) -> Bool {
-  (every entry in blocked { orders.has(entry.0) }) and every order in orders {
-    is_made(order.move, today, fields, rations) or any entry in blocked { entry.0 == order }
+  (every entry in blocked { orders.has(entry.order) }) and every order in orders {
+    is_made(order.move, today, fields, rations) or any entry in blocked { entry.order == order }
   }
 }
 
@@ -49,7 +49,7 @@ proof fn all_tried(
   fields: [Field],
   dawn: [Ration],
   rations: [Ration],
-  blocked: [(Order, LeftOutReason)],
+  blocked: [BlockedMove],
   left_out: [LeftOutMove],
   orders: [Order],
   today: Int,
@@ -58,13 +58,13 @@ proof fn all_tried(
   require every ration in dawn { ration.day < today }
   require adds_orders(fields, dawn, rations, orders, today)
   require has_tried(fields, rations, blocked, orders, today)
-  require lists_unmet(left_out, blocked, rations[dawn.size..])
+  require lists_left_out(left_out, blocked, rations[dawn.size..])
 
   claim answers_orders(fields, rations, left_out, orders, today)
 
   // No two paddocks have one name, so it's the same to go by position or by name.
   prove every order in orders {
-    is_met(order, rations[dawn.size..]) == is_made(order.move, today, fields, rations)
+    is_carried_out(order, rations[dawn.size..]) == is_made(order.move, today, fields, rations)
   }
 }
 
@@ -91,14 +91,14 @@ proof fn one_more_morning(
   dawn: [Ration],
   rations: [Ration],
   left_out: [LeftOutMove],
-  missed: [LeftOutMove],
+  left_out_today: [LeftOutMove],
 ) {
   require today >= 0, orders.map(order => order.move) == moves_on(farm, today)
   require answers_moves_before(fields, dawn, left_out, farm, today)
   require sends_as_asked(fields, dawn, farm), adds_orders(fields, dawn, rations, orders, today)
-  require answers_orders(fields, rations, missed, orders, today)
+  require answers_orders(fields, rations, left_out_today, orders, today)
 
-  claim answers_moves_before(fields, rations, left_out + missed, farm, today + 1)
+  claim answers_moves_before(fields, rations, left_out + left_out_today, farm, today + 1)
   claim sends_as_asked(fields, rations, farm)
 }
 
