@@ -1,5 +1,44 @@
-// Why `regroup_all` and `feed_all` keep their claims.
+// The terms of the claims in morning.stet, and why those hold. The ones on moves are in
+// answers.stet.
 part of planner
+
+// The record ends before today, and each herd was either fed yesterday or is new to it.
+spec fn is_up_to_date(rations: [Ration], herds: Herds, today: Int) -> Bool {
+  today >= 0
+    and (every ration in rations { ration.day < today })
+    and (every herd in herds.all {
+      (last_day_of(herd.id, rations) else (today - 1)) == today - 1
+    })
+    and every id: HerdId { id < herds.next_id or last_day_of(id, rations) is none }
+}
+
+// Only a herd that's new to the record stands for another, and that other is no longer on the farm.
+spec fn can_take_over(rations: [Ration], herds: Herds, takeovers: Takeovers, today: Int) -> Bool {
+  every herd in herds.all {
+    part = takeovers.stands_for(herd.id)
+    part == herd.id
+      or (last_day_of(herd.id, rations) is none
+        and (last_day_of(part, rations) else (today - 1)) == today - 1
+        and part < herds.next_id
+        and every other in herds.all { other.id != part })
+  }
+}
+
+spec fn keeps_best_homes(
+  dawn: Herds,
+  due: [Regrouping],
+  herds: Herds,
+  takeovers: Takeovers,
+  pasture: Pasture,
+  today: Day,
+) -> Bool {
+  every part in dawn.all {
+    any heir in herds.all {
+      dawn.roll().heir_after_all(Int(part.id), due) == Int(heir.id)
+        and is_as_well_placed(pasture, takeovers.stands_for(heir.id), part.id, today)
+    }
+  }
+}
 
 // A merge's parts become the one new herd, and are gone. Every other herd carries on as itself.
 proof fn heirs(before: Herds, regrouping: Regrouping, after: Herds) {
@@ -56,6 +95,36 @@ proof fn still_best_homes(
   }
 
   claim keeps_best_homes(dawn, done + [regrouping], after, later, pasture, today)
+}
+
+spec fn are_undisturbed(pasture: Pasture, herds: [Herd], takeovers: Takeovers, today: Day) -> Bool {
+  every herd in herds {
+    not pasture.is_turned_out(herd, takeovers.stands_for(herd.id), today)
+  }
+}
+
+spec fn adds_takeovers(
+  before: [Ration],
+  after: [Ration],
+  herds: Herds,
+  takeovers: Takeovers,
+  today: Day,
+) -> Bool {
+  every ration in after {
+    before.has(ration)
+      or (ration.day == today
+        and ration.stands_for == takeovers.stands_for(ration.herd)
+        and herds.all.any(herd => herd.id == ration.herd))
+  }
+}
+
+spec fn adds_herds(before: [Ration], after: [Ration], herds: [Herd], today: Day) -> Bool {
+  head = herds.sum(herd => herd.animals.exact_head())
+  grams = herds.sum(herd => herd.animals.exact_grams())
+  every day: Int {
+    head_on(after, day) == head_on(before, day) + (if day == today { head } else { 0 })
+      and grams_on(after, day) == grams_on(before, day) + (if day == today { grams } else { 0 })
+  }
 }
 
 // Since `dawn`, the record has gained today's ration for each of the herds in `fed`, and no other.
