@@ -99,6 +99,40 @@ fn feed_all(
   }
 
   first_ration = pasture.rations.size
+  spec dawn = pasture.rations
+  AfterMoves { waiting, blocked, sent } = make_moves(edit pasture, herds, takeovers, orders, today)
+  in_order = in_turn_order(waiting, pasture, takeovers, today)
+  take_turns(edit pasture, in_order, herds, takeovers, today, proof_only(dawn), sent)
+
+  // A herd that couldn't be sent may have ended up there anyway, once the others had chosen.
+  left_out = left_out_among(blocked, pasture.rations[first_ration..])
+
+  proof permutation_map(sent + in_order, herds.all, herd => herd.tally())
+  proof all_tried(pasture.fields, dawn, pasture.rations, blocked, left_out, orders, today)
+  left_out
+}
+
+data AfterMoves { waiting: List<Herd>, blocked: List<BlockedMove>, sent: ProofOnly<List<Herd>> }
+
+// Tries each move once, in the order listed, and feeds the herds that can be sent.
+fn make_moves(
+  edit pasture: Pasture,
+  herds: Herds,
+  takeovers: Takeovers,
+  orders: [Order],
+  today: Day,
+) -> AfterMoves {
+  proved require pasture.has_started(today) and is_up_to_date(pasture.rations, herds, today)
+  proved require can_take_over(pasture.rations, herds, takeovers, today)
+  proved require are_placed(orders, pasture.fields)
+
+  claim has_tried(pasture.fields, pasture.rations, result.blocked, orders, today)
+  claim adds_orders(pasture.fields, old pasture.rations, pasture.rations, orders, today)
+  claim pasture.fields == old pasture.fields and pasture.has_started(today)
+  claim is_permutation(result.sent + result.waiting, herds.all)
+  claim has_fed(old pasture.rations, pasture.rations, result.sent, herds, takeovers, today)
+  claim are_undisturbed(pasture, result.waiting, takeovers, today)
+
   var waiting = copy herds.all, blocked = List<BlockedMove>()
   spec dawn = pasture.rations
   spec var sent = herds.all[..0]
@@ -127,53 +161,75 @@ fn feed_all(
     spec sent = sent + [herd]
   }
 
-  // Of the rest, herds that needn't move go first, so that nobody takes their paddock. Then the
-  // hungriest choose, since fewer paddocks can feed them.
-  spec rest = waiting
-  var turns = List<(Herd, Bool)>()
+  AfterMoves { waiting, blocked, sent: proof_only(sent) }
+}
+
+data Turn { herd: Herd, must_move: Bool }
+
+// Herds that needn't move go first, so that nobody takes their paddock. Then the hungriest choose,
+// since fewer paddocks can feed them.
+fn in_turn_order(
+  take waiting: List<Herd>,
+  pasture: Pasture,
+  takeovers: Takeovers,
+  today: Day,
+) -> List<Herd> {
+  proved require pasture.has_started(today)
+
+  claim is_permutation(result, old waiting)
+
+  var turns = List<Turn>()
   for at, herd in take waiting {
-    invariant turns.map(((each, _)) => each) == rest[..at]
+    invariant turns.map(turn => turn.herd) == (old waiting)[..at]
 
     must_move = settled_in(pasture, herd, takeovers.stands_for(herd.id), today) is none
-    turns.push((herd, must_move))
+    turns.push(Turn { herd, must_move })
   }
 
-  turns.sort_by(((herd, must_move)) => (must_move, -herd.animals.daily_need()))
-  in_order = turns.map(((herd, _)) => herd)
-  prove is_permutation(in_order, rest)
-  prove is_permutation(sent + in_order, herds.all)
-  proof permutation_map(sent + in_order, herds.all, herd => herd.tally())
+  turns.sort_by(turn => (turn.must_move, -turn.herd.animals.daily_need()))
+  turns.map(turn => turn.herd)
+}
+
+// Each herd that wasn't sent stays where it is if it can, and otherwise takes the best that's left.
+fn take_turns(
+  edit pasture: Pasture,
+  in_order: [Herd],
+  herds: Herds,
+  takeovers: Takeovers,
+  today: Day,
+  dawn: ProofOnly<List<Ration>>,
+  sent: ProofOnly<List<Herd>>,
+) {
+  proved require pasture.has_started(today) and is_up_to_date(dawn, herds, today)
+  proved require can_take_over(dawn, herds, takeovers, today)
+  proved require is_permutation(sent + in_order, herds.all)
+  proved require has_fed(dawn, pasture.rations, sent, herds, takeovers, today)
+  proved require are_undisturbed(pasture, in_order, takeovers, today)
+
+  claim adds_orders(pasture.fields, old pasture.rations, pasture.rations, [], today)
+  claim pasture.fields == old pasture.fields and pasture.has_started(today)
+  claim has_fed(dawn, pasture.rations, sent + in_order, herds, takeovers, today)
+
   for at, herd in in_order {
-    invariant has_tried(pasture.fields, pasture.rations, blocked, orders, today)
-    invariant adds_orders(pasture.fields, dawn, pasture.rations, orders, today)
+    spec fed = sent + in_order[..at]
+
+    invariant adds_orders(pasture.fields, old pasture.rations, pasture.rations, [], today)
     invariant pasture.fields == old pasture.fields and pasture.has_started(today)
-    invariant has_fed(dawn, pasture.rations, sent + in_order[..at], herds, takeovers, today)
+    invariant has_fed(dawn, pasture.rations, fed, herds, takeovers, today)
     invariant are_undisturbed(pasture, in_order, takeovers, today)
 
     proof is_waiting(sent, in_order, at, herds)
     spec earlier = pasture.rations
-    proof is_next(dawn, earlier, sent + in_order[..at], herd, herds, takeovers, today)
+    proof is_next(dawn, earlier, fed, herd, herds, takeovers, today)
+
     stands_for = takeovers.stands_for(herd.id)
     choice = settled_in(pasture, herd, stands_for, today)
       else best_paddock(pasture, herd, stands_for, today)
     pasture.feed(herd, stands_for, today, choice)
-    proof one_more_fed(
-      dawn,
-      earlier,
-      pasture.rations,
-      sent + in_order[..at],
-      herd,
-      herds,
-      takeovers,
-      today,
-    )
-    prove sent + in_order[..at + 1] == sent + in_order[..at] + [herd]
-  }
 
-  // A herd that couldn't be sent may have ended up there anyway, once the others had chosen.
-  left_out = left_out_among(blocked, pasture.rations[first_ration..])
-  proof all_tried(pasture.fields, dawn, pasture.rations, blocked, left_out, orders, today)
-  left_out
+    proof one_more_fed(dawn, earlier, pasture.rations, fed, herd, herds, takeovers, today)
+    prove sent + in_order[..at + 1] == fed + [herd]
+  }
 }
 
 // The paddock that the herd is in, if that can feed it for another whole day.
