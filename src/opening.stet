@@ -1,4 +1,7 @@
-// Checks a farm, and works out how things stand on the first morning of its plan.
+// Works out how things stand on the first morning of a plan. checks.stet has the checks on its
+// farm.
+part checks
+
 import time { Date }
 import ./animals { Animals }
 import ./farm { Farm, FarmError, Paddock, Season, StartingHerd }
@@ -6,7 +9,7 @@ import ./grass { Field, Grazing, seasonal_total }
 import ./herds { HerdId, Herds }
 import ./rolls { starting_roll }
 import ./seasons { Period, Seasons }
-import ./units { Cover, Kg, Name, times }
+import ./units { Cover, Day, Kg, Name, times }
 
 pub data Opening { fields: List<Field>, herds: Herds }
 
@@ -26,86 +29,121 @@ pub fn Opening.new(farm: Farm) -> Opening {
   claim if is_consistent(farm) and is_countable(farm) { succeeds }
 
   check_dates(farm)
-  if total_demand(farm) is none { fail FarmError.too_much_demand }
+  check_demand(farm)
   check_names(farm.paddocks)
   check_arrivals(farm)
-  farm_seasons = checked_seasons(farm, farm.seasons, none)
+  check_seasons(farm.seasons, none)
+  check_herds(farm)
 
-  var occupants = Map<Text, HerdId?>()
-  for at, paddock in farm.paddocks {
-    invariant every name: Name {
-      occupants.has(name) == farm.paddocks[..at].any(each => each.name == name)
-    }
+  (herds, occupants) = place_herds(farm)
+  farm_seasons = by_day(farm.seasons, farm)
 
-    // No herd has been placed yet.
-    invariant every _, occupant in occupants { occupant is none }
+  // Each paddock is set up before the next is checked, so that a refusal names the first one that's
+  // either mistaken or too large.
+  fields = farm.paddocks.map(paddock => {
+    check_paddock(paddock, farm)
+    field = ungrazed_field(paddock, farm, farm_seasons)
+    check_growth(field, farm)
+    with_past(field, paddock, occupants.get(paddock.name), farm)
+  })
 
-    occupants[paddock.name] = none
-  }
+  Opening { fields, herds }
+}
 
-  var herds = Herds()
+// The herd that starts in a paddock.
+data Occupant { id: HerdId, since: Date? }
+
+// Returns the herds, and the occupant of each paddock that has one.
+fn place_herds(farm: Farm) -> (Herds, Map<Text, Occupant>) {
+  proved require herds_have_room(farm.herds, farm.paddocks)
+
+  claim has_all_animals(result.0, farm) and result.0.roll() == starting_roll(farm.herds)
+  claim every name: Name { is_occupant(result.1.get(name), farm.herds, name) }
+
+  var herds = Herds(), occupants = Map<Text, Occupant>()
   for at, herd in farm.herds {
     // The herds so far have all of their animals, and all of their need.
     invariant herds.total_head() == head_of(farm.herds[..at])
     invariant herds.total_grams() == grams_of(farm.herds[..at])
     invariant Int(herds.next_id) == at and herds.roll() == starting_roll(farm.herds[..at])
     invariant herds.all.size == at and every i in 0..at { herds.all[i].name == farm.herds[i].name }
-    invariant herds_have_room(farm.herds[..at], farm.paddocks)
-    invariant every name: Name {
-      occupants.has(name) == farm.paddocks.any(each => each.name == name)
-    }
+    invariant every name: Name { is_occupant(occupants.get(name), farm.herds[..at], name) }
 
-    invariant every name: Name {
-      if occupants.get(name) is some(occupant) { occupant == occupant_of(farm.herds[..at], name) }
-    }
+    // This rules out the panic below.
+    prove not herds.has(herd.name)
 
-    prove if farm.herds.all_distinct(each => each.name) { not herds.has(herd.name) }
     animals = Animals(herd.head, herd.appetite)
-    id = herds.add(herd.name, animals) catch problem { fail FarmError.bad_herd(problem) }
-    name = herd.paddock else continue
-    prove if herds_have_room(farm.herds, farm.paddocks) {
-      occupants.has(name) and occupant_of(farm.herds[..at], name) is none
-    }
-
-    edit occupant = occupants.get(name) else fail FarmError.unknown_paddock(name)
-    if occupant is not none { fail FarmError.shared_paddock(name) }
-    occupant = id
+    id = herds.add(herd.name, animals) catch _ { panic("check_herds refuses a repeated name") }
+    if herd.paddock is some(name) { occupants[name] = Occupant { id, since: herd.since } }
   }
 
-  fields = farm.paddocks.map(paddock => {
-    opening_field(farm, paddock, farm_seasons, occupants[paddock.name])
-      else fail FarmError.too_much_forage(paddock.name)
-  })
-
-  Opening { fields, herds }
+  (herds, occupants)
 }
 
-pub spec fn is_consistent(farm: Farm) -> Bool {
-  has_dates_in_order(farm)
-    and farm.paddocks.all_distinct(paddock => paddock.name)
-    and have_clear_names(farm.paddocks)
-    and herds_have_room(farm.herds, farm.paddocks)
-    and have_possible_arrivals(farm)
-    and follow_in_order(farm.seasons)
-    and every paddock in farm.paddocks { is_possible(paddock, farm) }
-}
+// The paddock's amounts for its whole area, as if nothing had grazed it before the start.
+fn ungrazed_field(paddock: Paddock, farm: Farm, farm_seasons: Seasons) -> Field {
+  proved require is_possible(paddock, farm)
+  proved require farm_seasons.periods.value == as_periods(farm.seasons, farm.start)
 
-spec fn is_possible(paddock: Paddock, farm: Farm) -> Bool {
-  has_possible_past(paddock, farm.start)
-    and has_possible_limits(paddock)
-    and follow_in_order(seasons_of(paddock, farm))
-}
+  claim succeeds == has_countable_amounts(paddock)
+  claim if succeeds {
+    describes(result, paddock, farm) and result.last_grazing is none
+  }
 
-spec fn have_possible_arrivals(farm: Farm) -> Bool {
-  every herd in farm.herds {
-    if herd.since is some(date) {
-      herd.paddock is not none and time.days_between(date, farm.start) > 0
-    }
+  Field {
+    name: paddock.name,
+    area: paddock.area,
+    forage: over_area(paddock.forage, paddock),
+    daily_growth: over_area(paddock.growth, paddock),
+    rest_days: paddock.rest_days,
+    regrowth: over_area(paddock.regrowth, paddock),
+    last_grazing: none,
+    seasons: if paddock.seasons is some(own) { by_day(own, farm) } else { farm_seasons },
+    ceiling: if paddock.max_forage is some(cover) { over_area(cover, paddock) } else { none },
+    max_stay: paddock.max_stay,
   }
 }
 
-spec fn follow_in_order(seasons: [Season]) -> Bool {
-  every at in 1..seasons.size { seasons[at - 1].from < seasons[at].from }
+// Adds the paddock's last grazing before the start, which is still going on if it has an occupant.
+fn with_past(take field: Field, paddock: Paddock, occupant: Occupant?, farm: Farm) -> Field {
+  proved require is_possible(paddock, farm) and have_possible_arrivals(farm)
+  proved require describes(field, paddock, farm) and field.last_grazing is none
+  proved require is_occupant(occupant, farm.herds, paddock.name)
+
+  claim opens_as(result, paddock, farm)
+
+  if occupant is some(herd) {
+    last_grazing = Grazing { day: -1, herd: herd.id, left: field.forage }
+    return Field { ..field, last_grazing, days_grazed: -farm.day_of(herd.since else farm.start) }
+  }
+
+  date = paddock.last_grazed else return field
+  day = farm.day_of(date)
+  left = if paddock.forage_left is some(cover) {
+    // It's no more than `forage`, so it can be counted too.
+    Kg.units(cover.units * paddock.area.units)
+  } else {
+    field.forage - estimated_regrowth(field, day)
+  }
+
+  Field { ..field, last_grazing: Grazing { day, herd: none, left } }
+}
+
+// No more can have grown back than is standing now, whatever the estimate says. One that's too
+// large to count is more than that too. A ceiling only cut any if the paddock is now full, and then
+// it needs no regrowth.
+fn estimated_regrowth(field: Field, last_grazed: Day) -> Kg {
+  min(field.forage, field.growth_between(last_grazed + 1, 0) else field.forage)
+}
+
+fn by_day(seasons: [Season], farm: Farm) -> Seasons {
+  proved require follow_in_order(seasons)
+
+  claim result.periods.value == as_periods(seasons, farm.start)
+
+  Seasons(seasons.map(season => {
+    Period { first_day: farm.day_of(season.from), percent: season.percent }
+  }))
 }
 
 spec fn seasons_of(paddock: Paddock, farm: Farm) -> [Season] { paddock.seasons else farm.seasons }
@@ -116,63 +154,11 @@ spec fn as_periods(seasons: [Season], start: Date) -> [Period] {
   })
 }
 
-// What a paddock's seasons let it grow between two mornings.
-spec fn grams_grown(paddock: Paddock, farm: Farm, from: Int, to: Int) -> Int {
+// What a paddock's seasons let it grow between two mornings, before any ceiling, as in
+// `Field.grams_between`.
+spec fn grams_between(paddock: Paddock, farm: Farm, from: Int, to: Int) -> Int {
   periods = as_periods(seasons_of(paddock, farm), farm.start)
   seasonal_total(paddock.growth.units, paddock.area.units, periods, from, to)
-}
-
-spec fn have_clear_names(paddocks: [Paddock]) -> Bool {
-  paddocks.all_distinct(paddock => paddock.name.trim_chars(" ").lower_ascii())
-    and every paddock in paddocks { paddock.name.trim_chars(" ").lower_ascii() != "the yard" }
-}
-
-spec fn has_possible_past(paddock: Paddock, start: Date) -> Bool {
-  date = paddock.last_grazed else return paddock.forage_left is none
-  time.days_between(date, start) > 0
-    and if paddock.forage_left is some(left) { left <= paddock.forage }
-}
-
-spec fn has_possible_limits(paddock: Paddock) -> Bool {
-  (paddock.max_stay is none or paddock.rest_days > 0)
-    and if paddock.max_forage is some(ceiling) { ceiling >= paddock.regrowth }
-}
-
-// In grams, an Int can hold all that the herds need during the plan, and each paddock's amounts.
-pub spec fn is_countable(farm: Farm) -> Bool {
-  grams_of(farm.herds) * days_of(farm) <= Int.max_value()
-    and every paddock in farm.paddocks { has_countable_forage(paddock, farm) }
-}
-
-spec fn has_countable_forage(paddock: Paddock, farm: Farm) -> Bool {
-  area = paddock.area.units
-  most = if paddock.max_forage is some(ceiling) {
-    max(paddock.forage.units * area, ceiling.units * area)
-  } else {
-    paddock.forage.units * area + grams_grown(paddock, farm, 0, days_of(farm))
-  }
-
-  most <= Int.max_value()
-    and paddock.growth.units * area <= Int.max_value()
-    and paddock.regrowth.units * area <= Int.max_value()
-}
-
-spec fn days_of(farm: Farm) -> Int { time.days_between(farm.start, farm.end) + 1 }
-
-spec fn has_dates_in_order(farm: Farm) -> Bool {
-  farm.start <= farm.end
-    and (every regrouping in farm.regroupings { regrouping.date() >= farm.start })
-    and every move in farm.moves { move.date >= farm.start }
-}
-
-// Each has a name of its own, and any that starts in a paddock has a real one to itself.
-spec fn herds_have_room(herds: [StartingHerd], paddocks: [Paddock]) -> Bool {
-  herds.all_distinct(herd => herd.name) and every at, herd in herds {
-    if herd.paddock is some(name) {
-      paddocks.any(paddock => paddock.name == name)
-        and every other in herds[..at] { other.paddock != name }
-    }
-  }
 }
 
 pub spec fn head_of(herds: [StartingHerd]) -> Int { herds.sum(herd => herd.head) }
@@ -186,11 +172,14 @@ pub spec fn has_all_animals(herds: Herds, farm: Farm) -> Bool {
 }
 
 pub spec fn has_all_paddocks(fields: [Field], farm: Farm) -> Bool {
-  fields.size == farm.paddocks.size and every at, field in fields {
-    paddock = farm.paddocks[at]
-    describes(field, paddock, farm)
-      and starts_as(field, paddock, occupant_of(farm.herds, paddock.name), farm)
-  }
+  fields.size == farm.paddocks.size
+    and every at, field in fields { opens_as(field, farm.paddocks[at], farm) }
+}
+
+spec fn opens_as(field: Field, paddock: Paddock, farm: Farm) -> Bool {
+  describes(field, paddock, farm)
+    and starts_as(field, paddock, occupant_of(farm.herds, paddock.name), farm)
+    and field.days_grazed == days_since_arrival(farm, paddock.name)
 }
 
 spec fn describes(field: Field, paddock: Paddock, farm: Farm) -> Bool {
@@ -198,7 +187,6 @@ spec fn describes(field: Field, paddock: Paddock, farm: Farm) -> Bool {
     and field.area == paddock.area
     and field.rest_days == paddock.rest_days
     and field.max_stay == paddock.max_stay
-    and field.days_grazed == days_since_arrival(farm, paddock.name)
     and field.forage.units == paddock.forage.units * paddock.area.units
     and field.daily_growth.units == paddock.growth.units * paddock.area.units
     and field.regrowth.units == paddock.regrowth.units * paddock.area.units
@@ -231,7 +219,7 @@ spec fn starts_as(field: Field, paddock: Paddock, occupant: HerdId?, farm: Farm)
       == if paddock.forage_left is some(left) {
         left.units * paddock.area.units
       } else {
-        max(0, field.forage.units - grams_grown(paddock, farm, -days_rested, 0))
+        max(0, field.forage.units - grams_between(paddock, farm, -days_rested, 0))
       }
 }
 
@@ -241,167 +229,7 @@ spec fn occupant_of(herds: [StartingHerd], paddock: Name) -> HerdId? {
   HerdId(at)
 }
 
-fn check_dates(farm: Farm) {
-  claim succeeds == has_dates_in_order(farm)
-
-  if farm.end < farm.start { fail FarmError.ends_before_start }
-
-  // There's no telling whether the starting herds already show an earlier regrouping.
-  for regrouping in farm.regroupings {
-    if regrouping.date() < farm.start { fail FarmError.regrouping_before_start(regrouping.date()) }
-  }
-
-  for move in farm.moves {
-    if move.date < farm.start { fail FarmError.move_before_start(move.date) }
-  }
-}
-
-fn check_arrivals(farm: Farm) {
-  claim succeeds == have_possible_arrivals(farm)
-
-  for herd in farm.herds {
-    date = herd.since else continue
-    if herd.paddock is none { fail FarmError.since_without_paddock(herd.name) }
-    if farm.day_of(date) >= 0 { fail FarmError.since_after_start(herd.name) }
-  }
-}
-
-// Two names that look alike may be one piece of ground, which would then be grazed with no rest.
-fn check_names(paddocks: [Paddock]) {
-  claim succeeds == have_clear_names(paddocks)
-
-  var spellings = Map<Text, Name>()
-  for at, paddock in paddocks {
-    invariant have_clear_names(paddocks[..at])
-    invariant every seen: Text {
-      spellings.has(seen)
-        == paddocks[..at].any(each => each.name.trim_chars(" ").lower_ascii() == seen)
-    }
-
-    key = paddock.name.trim_chars(" ").lower_ascii()
-    if key == "the yard" { fail FarmError.paddock_named_yard(paddock.name) }
-    if spellings.get(key) is some(earlier) {
-      if earlier == paddock.name { fail FarmError.repeated_paddock(paddock.name) }
-      fail FarmError.lookalike_paddock(paddock.name)
-    }
-
-    spellings[key] = paddock.name
-  }
-}
-
-// `owner` is the paddock that they belong to, unless they're the farm's.
-fn checked_seasons(farm: Farm, seasons: [Season], owner: Text?) -> Seasons {
-  claim succeeds == follow_in_order(seasons)
-  claim if succeeds { result.periods.value == as_periods(seasons, farm.start) }
-
-  for at in 1..seasons.size {
-    date = seasons[at].from
-    if date <= seasons[at - 1].from { fail FarmError.season_out_of_order(date, owner) }
-  }
-
-  Seasons(seasons.map(season => {
-    Period { first_day: farm.day_of(season.from), percent: season.percent }
-  }))
-}
-
-// All that the herds need during the plan, or none if that overflows. If it doesn't, nor does any
-// head count, daily need or total of shortfalls.
-fn total_demand(farm: Farm) -> Kg? {
-  claim if days_of(farm) > 0 and result is none {
-    grams_of(farm.herds) * days_of(farm) > Int.max_value()
-  }
-
-  var daily: Kg = 0
-  for herd in farm.herds {
-    daily = try daily.checked_add(try times(herd.appetite, herd.head))
-  }
-
-  times(daily, farm.day_count())
-}
-
-// Returns none if the forage could overflow during the plan.
-fn opening_field(farm: Farm, paddock: Paddock, farm_seasons: Seasons, occupant: HerdId?) -> Field? {
-  proved require have_possible_arrivals(farm) and follow_in_order(farm.seasons)
-  proved require farm_seasons.periods.value == as_periods(farm.seasons, farm.start)
-  proved require occupant == occupant_of(farm.herds, paddock.name)
-
-  claim succeeds == is_possible(paddock, farm)
-  claim if succeeds and result is some(field) {
-    describes(field, paddock, farm) and starts_as(field, paddock, occupant, farm)
-  }
-
-  claim if succeeds and days_of(farm) > 0 {
-    (result is not none) == has_countable_forage(paddock, farm)
-  }
-
-  if paddock.last_grazed is some(date) and farm.day_of(date) >= 0 {
-    fail FarmError.grazed_after_start(paddock.name)
-  }
-
-  if paddock.forage_left is some(left) {
-    if paddock.last_grazed is none { fail FarmError.forage_left_undated(paddock.name) }
-    if left > paddock.forage { fail FarmError.forage_left_above_forage(paddock.name) }
-  }
-
-  if paddock.max_forage is some(ceiling) and ceiling < paddock.regrowth {
-    fail FarmError.ceiling_below_regrowth(paddock.name)
-  }
-
-  // With no rest, a herd that had to leave could walk straight back in.
-  if paddock.max_stay is not none and paddock.rest_days == 0 {
-    fail FarmError.max_stay_without_rest(paddock.name)
-  }
-
-  seasons = if paddock.seasons is some(own) {
-    checked_seasons(farm, own, paddock.name)
-  } else {
-    farm_seasons
-  }
-
-  forage = try over_area(paddock.forage, paddock)
-  var field = Field {
-    name: paddock.name,
-    area: paddock.area,
-    forage,
-    daily_growth: try over_area(paddock.growth, paddock),
-    rest_days: paddock.rest_days,
-    regrowth: try over_area(paddock.regrowth, paddock),
-    last_grazing: none,
-    seasons,
-    max_stay: paddock.max_stay,
-  }
-
-  if paddock.max_forage is some(ceiling) {
-    field.ceiling = try over_area(ceiling, paddock)
-  } else {
-    _ = try forage.checked_add(try field.growth_between(0, farm.day_count()))
-  }
-
-  field.last_grazing = if occupant is not none {
-    Grazing { day: -1, herd: occupant, left: forage }
-  } else if paddock.last_grazed is some(date) {
-    day = farm.day_of(date)
-    left = if paddock.forage_left is some(cover) {
-      try over_area(cover, paddock)
-    } else {
-      // No more can have grown back than is standing now, whatever the estimate says. One that's
-      // too large to count is more than that too. A ceiling only cut any if the paddock is now
-      // full, and then it needs no regrowth.
-      forage - min(forage, field.growth_between(day + 1, 0) else forage)
-    }
-
-    Grazing { day, herd: none, left }
-  } else {
-    none
-  }
-
-  if occupant is some(id) and farm.herds[Int(id)].since is some(since) {
-    field.days_grazed = -farm.day_of(since)
-  }
-
-  field
-}
-
-fn over_area(cover: Cover, paddock: Paddock) -> Kg? {
-  Kg.units(try cover.units.checked_mul(paddock.area.units))
+spec fn is_occupant(occupant: Occupant?, herds: [StartingHerd], paddock: Name) -> Bool {
+  at = herds.find_where(herd => herd.paddock == paddock) else return occupant is none
+  occupant is some(found) and Int(found.id) == at and found.since == herds[at].since
 }
