@@ -1,10 +1,14 @@
 # Paddock recovery planner
 
-A Stet library, with a small command, that plans herd moves from forage growth estimates. It keeps
-every animal out of a paddock until that has recovered, even when herds split, merge or are renamed.
-When no paddock is ready, it says which herd runs short, on what day and by how much.
+Ranchers rotate herds through paddocks, the fenced sections of their pasture, so that the grass can
+regrow. This Stet library, with its small command, plans those moves from your estimates of forage and
+growth. It keeps every animal out of a paddock until that has recovered, even when herds split, merge
+or are renamed. When no paddock is ready, it says which herd runs short, on what day and by how much.
 
 ## The command
+
+Describe your paddocks and herds in a [farm file](#the-farm-file), and give that to the command. From
+this folder, these two lines build the command and plan the example farm.
 
     stet build src/paddocks/main.stet -o tmp/paddocks
     tmp/paddocks examples/farm.json
@@ -214,9 +218,13 @@ these reasons:
 | Reason | When its turn comes |
 |-|-|
 | `after_end` | It's dated after the end, and so isn't checked at all |
-| `occupied` | Another herd was sent there earlier that morning, or one may stay there and hasn't been sent elsewhere. The latter only makes way if it lacks a whole day's feed there, and the paddock needs no rest and is ready |
+| `occupied` | Another herd is in the paddock |
 | `not_recovered` | The paddock lacks its rest days or its regrowth, and isn't one that the herd may stay in |
 | `max_stay_reached` | The paddock reached its `max_stay` the day before |
+
+A herd counts as in a paddock if it was sent there earlier that morning. It also counts if it may stay
+on from yesterday, and hasn't been sent away. There is one exception: a herd that's staying on makes
+way if it lacks a whole day's feed there, and the paddock is ready without any rest.
 
 ## How paddocks are chosen
 
@@ -229,6 +237,21 @@ so that the paddock can start to rest.
 The planner doesn't look ahead or try other orders of turns, so a cleverer rotation may run short less
 often. Without `seasons` and `max_forage`, grass grows evenly for ever, so a long plan can hide a real
 shortfall.
+
+## What may surprise you
+
+- **Seasons don't repeat in a second year.** The last entry lasts until the plan ends, so list each
+  year's seasons.
+- **No paddock is saved for a later move.** The planner may graze it first, and then your move is left
+  out if the paddock is occupied or hasn't recovered.
+- **A one-day move ends the herd's grazing where it was.** The herd can't go back until that paddock has
+  recovered, however much feed is left in it.
+- **Two fed herds can't swap paddocks in one morning.** Each move finds the other herd still there, so
+  both are left out.
+- **A bare pen needs `regrowth` 0.** Otherwise it doesn't count as recovered, and a move there is left
+  out.
+- **To leave calves in their paddock at weaning, split off the cows.** It's the animals that are split
+  off that need a new paddock. You can rename the rest that same morning.
 
 ## The library
 
@@ -264,112 +287,66 @@ fn main() {
 }
 ```
 
-## What's proved, and what's tested
+## What's proved, and what's only tested
 
-These are proved, from the `Farm` that you give `plan` through to `stays()` and `shortfalls()`.
+The planner makes you three promises:
 
-**Recovery**
+- No paddock is grazed again before it has recovered, even by a newly split, merged or renamed herd.
+- Every animal is in exactly one place each day, and regrouping never changes the total being fed.
+- When a herd runs short, the plan says which herd, on what day and by how much.
 
-- On the first morning, a paddock with a herd in it belongs to that herd, and has had no rest and no
-  regrowth. Any other belongs to no herd. Its rest counts from `last_grazed`. Its regrowth is `forage`
-  less `forage_left`, or without that, is estimated from `growth` at each past day's season's rate.
-- A herd only grazes a paddock that has had its rest days and either has its regrowth or is full, or
-  one that it, or a herd that was merged into it that morning, was in the day before without running
-  short or reaching `max_stay`. No two herds share a paddock on one day.
-- A renamed herd is the same herd, and so is what's left after a split. The animals that are split off
-  are a new herd with no paddock. A merged herd is new too, so no animal ever joins an existing herd.
-- Once a morning's regroupings are done, however many there are, a merged herd may stay in the paddock
-  with the most to eat of those that its parts could have stayed in, or the first listed in a tie.
-- In the stays, a move into a paddock comes after its rest days, counting from any earlier stay
-  there. By then it's full, or the seasons have let it grow enough to make its regrowth.
-- The stays never keep a paddock grazed for more than `max_stay` days in a row, whichever herds they
-  belong to, and counting the days from `since`.
+All three are proved of every plan that the library returns. Reading your file and printing the plan
+are only tested.
 
-**Animals**
+### Proved
 
-- Each day has each herd that the farm should have by then exactly once, with the right name, head
-  count and daily need, and no other herd. So each regrouping takes effect on its date, in the order
-  listed.
-- `plan.left_out_regroupings` has just the regroupings that no day of the plan applies, in the order
-  listed.
-- A split, merge or rename leaves each herd with the right number of animals of each appetite.
-- Each day's head counts add up to the farm's starting total, and what's eaten plus what's short adds
-  up to its starting daily need.
+- **Recovery.** A herd only enters a paddock that has had its rest days, and either has its regrowth or
+  is full. On the first morning, those are counted from what your farm says of the paddock's past.
+- **Staying on.** A herd only stays on where it, or a herd that was merged into it that morning, grazed
+  the day before without running short. Animals that are split off have no paddock to stay in. No
+  paddock is grazed beyond its `max_stay`, counting from `since`, or by two herds on one day.
+- **Animals.** Each day has just the herds that your regroupings call for, once each, with the right
+  names, head counts and needs. Those add up to the animals and the need that you began with.
+- **Grass.** A paddock's forage is what it began with, plus what the seasons and its ceiling let grow,
+  less what was eaten. It never goes below 0.
+- **Running short.** A herd is only short if nothing is left where it is. Unless you sent it there that
+  day, no paddock that was open to it had more when its turn came.
+- **Needless moves.** Unless you send it, a herd stays in a paddock that has its whole day's feed and is
+  still open to it when its turn comes.
+- **What you asked for.** Each move and each regrouping is either in the plan on its date or listed as
+  left out, and never both. No herd is sent where another, which is still waiting for its place that
+  day, may stay and has a whole day's feed.
+- **The stays and shortfalls.** Each day of each herd is in exactly one stay, with the right herd, head
+  count, paddock and amounts. There's one shortfall, with the right amounts, for each day that a herd
+  is short, and there are no others. Both lists are in order of date, and then of name.
+- **Refusals.** A farm gets no plan if its names clash, its dates are out of order, its fields
+  contradict each other, a herd starts in an unknown or shared paddock, or a move within the plan has a
+  mistake. Any other is only refused for a regrouping, or for an amount that's too large to count.
+- **Warnings.** Once it has a plan, the command only exits with 0 or 1 if it made as many whole writes
+  to standard error as there are regroupings and moves that were left out.
 
-**Feed**
+### Only tested
 
-- A paddock's forage is what it began with, plus growth, less what was eaten, and no grazing takes it
-  below 0. A day's growth is its season's percent of `growth`, rounded down, and cut to the ceiling.
-- What has been eaten from a paddock, plus what's left, is never more than it began with plus what the
-  seasons let grow. No day's grazing counts on more than its ceiling, or than its starting forage if
-  that's more.
-- A herd is only short if nothing is left where it is. Unless you sent it there, neither a ready
-  paddock nor the one that it could stay in had more when its turn came.
-- Unless you send it, a herd stays in a paddock that has a whole day's feed and is still open to it
-  when its turn comes.
+- The command reads the farm file rightly, and refuses a value such as a negative percent. Its tables,
+  day counts, rounding, messages and choice of exit code are right.
+- A farm that's accepted gets its plan. The proofs say nothing of a run that crashes, though an overflow
+  would stop the program and not give a wrong plan.
+- A farm is refused for a regrouping just when that can't be done to the herds as they stand.
+- In the finished plan, a merged herd takes over the best of its parts' paddocks, or none if they bring
+  none. So a merge doesn't turn animals out of a paddock that could feed them all.
+- Your moves go first and in the order listed, each is made whenever it can be, and the reason given for
+  any other is right. A move changes nothing before its date, and nothing at all if it's left out.
+- Herds take their turns in the order described, and paddocks that would feed a herd equally well are
+  ranked as described. In a paddock that needs no rest, only that order stops a herd that you didn't
+  send from pushing another out.
 
-**Your moves**
+src/audit.tests follows the plans of random farms an animal at a time, and checks each rule against its
+own model of the grass. The tests in src/paddocks/ run the command, with a file for each topic. The
+scripts in test/ plan ten years for 1,000 paddocks, write to a full disk, and use the library from
+another project. To check it all, run `stet prove --thorough` and `stet test --thorough --scripts`.
 
-- Each move is either in the plan, with its herd in its paddock on its date, or in `plan.left_out`,
-  and never both. Nothing else is in that list. That a move is made whenever it can be is only tested.
-- No herd is sent to a paddock in which another may stay and has a whole day's feed, unless that one has
-  already been given its place for the day.
-- The exceptions under Feed for a herd that you send only apply on the date of its move, and only if
-  it's in the paddock that you named.
+## Reading the code
 
-**What you read**
-
-- Each day of each herd is in exactly one stay. A stay has the right dates, herd, head count, paddock,
-  amount eaten, and forage before and after. It lasts until the herd's place, name or animals change.
-- A stay is a move unless the herd, or the part whose paddock it took over, was there the day before.
-- There's one shortfall for each day that a herd is short, with that date, herd, need and amount, and
-  there are no others. Both lists are in order of date, and then of name.
-
-**Refusals**
-
-- A farm is refused if two paddocks or two starting herds have one name, if a herd starts in an
-  unknown or shared paddock, or if its dates are out of order. So is one with a paddock whose name
-  looks like another's or the yard's, or whose `forage_left` is above `forage` or has no `last_grazed`.
-- So is one whose seasons are out of order, with a `max_forage` below `regrowth`, with a `max_stay`
-  and no rest days, or with a `since` that has no `paddock` or isn't before the start.
-- So is one with a move that's before the start, or that's within the plan and names no paddock, no
-  herd of that morning, or a herd that has another move that day.
-- Any other farm is only refused for a regrouping, or for an amount that really is too large to count.
-- The check on a regrouping finds fault just when it can't be done to the herds as they stand.
-
-**The command**
-
-- Once it has a plan, it only exits with 0 or 1 if it made as many whole writes to standard error as
-  there are regroupings after the end and moves that were left out. What they say is only tested.
-
-The proofs say nothing of a call that panics. Arithmetic is checked at run time, so an overflow would
-stop the program and not give a wrong plan. These are only tested:
-
-- That a farm is refused when that check finds fault, and isn't refused for a regrouping otherwise.
-  Regroupings after the plan's end aren't checked against the herds at all.
-- That `plan` passes the paddock that's picked for a merged herd on to that day's turns. So it's only
-  tested, end to end, that a merge doesn't turn animals out of a paddock that could feed them all.
-- That a merged herd takes over nothing if no part brings a paddock, so that its first row is a move,
-  even to the yard.
-- That a move changes nothing before its date, and nothing at all if it's left out.
-- That moves go first and in the order listed, that `plan` makes each one that passes its check, and
-  that the reason given for any other is right. The check itself is proved to stop a move just when the
-  herd may not graze that paddock, or another that has no place yet may stay there and has a whole
-  day's feed. So it never stops one for too little feed.
-- That nothing overflows in a farm that's accepted.
-- The order of turns, and the ranking of paddocks that would feed a herd equally well. If a paddock
-  needs no rest, and is full or needs no regrowth, only that order stops a herd that you didn't send
-  from pushing another out of it, even a merged herd that has just taken it over.
-- Reading the farm file, which is what refuses a negative percent or a `max_stay` of 0, and printing
-  the plan with its day counts and rounding, the messages, and which exit code a run gets.
-
-One test follows the plans of random farms an animal at a time, and checks every rule, each move,
-each reason for leaving one out and each choice of paddock against its own model of the grass. Others
-plan them again without each move, read plans back from the printed tables, and try amounts that are
-close to overflowing. A script plans ten years for 1,000 paddocks and 50 herds, with and without
-seasons, ceilings, longest stays and moves, which takes a few seconds in all. Others put standard error
-on a full disk, and use the library from a separate project.
-
-The claims stand beside the code, starting with `plan` in src/planner.stet, which `paddocks.plan` just
-calls. src/rolls.stet says which herds a farm should have on each day, src/grass.stet says how much
-grows, and src/proofs/ has the longer arguments.
+Start with `plan` and its claims, in src/planner.stet. src/checks.stet refuses a mistaken farm,
+src/opening.stet sets up the first morning, and src/morning.stet plans each day. The rule that protects
+a resting paddock is `is_sound`, in src/pasture.stet. The longer arguments are in src/proofs/.
