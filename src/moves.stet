@@ -123,7 +123,9 @@ pub fn why_blocked(
 ) -> LeftOutReason {
   // Moves come before the other turns, so only a herd that was sent can have grazed it today.
   has_sent_herd = pasture.was_last_grazed_on(to, day)
-  is_occupied = has_sent_herd or waiting.any(other => {
+
+  // If it has recovered, only a herd in it can have blocked the move, so there's no need to search.
+  is_occupied = has_sent_herd or pasture.has_recovered(to, day) or waiting.any(other => {
     other.id != herd.id and pasture.may_stay(to, takeovers.stands_for(other.id), day)
   })
 
