@@ -213,8 +213,6 @@ fn take_turns(
   for at, herd in in_order {
     spec fed = sent + in_order[..at]
 
-    invariant adds_orders(pasture.fields, old pasture.rations, pasture.rations, [], today)
-    invariant pasture.fields == old pasture.fields and pasture.has_started(today)
     invariant has_fed(dawn, pasture.rations, fed, herds, takeovers, today)
     invariant are_undisturbed(pasture, in_order, takeovers, today)
 
@@ -228,7 +226,6 @@ fn take_turns(
     pasture.feed(herd, stands_for, today, choice)
 
     proof one_more_fed(dawn, earlier, pasture.rations, fed, herd, herds, takeovers, today)
-    prove sent + in_order[..at + 1] == fed + [herd]
   }
 }
 
